@@ -1,0 +1,18 @@
+// The tables, and the rules that the database keeps whichever route writes to it.
+import server/db
+import server/idempotency_sql
+
+pub type Migrations {}
+
+// At startup the server runs any of these that it hasn't run before. To change a table, add a step
+// at the end, and never edit one that has run.
+pub Migrations is db.Schema {
+  steps = [
+    db.app_id("c39d1c68de44770f"),
+    idempotency_sql.create_table,
+    db.step(
+      "create_school",
+      "create table school (id bigserial primary key, name text not null unique)",
+    ),
+  ]
+}

@@ -1,0 +1,32 @@
+// The schools that take part. The director adds them.
+import error
+import json { Json }
+import sql { Row }
+import server/db { Tx }
+import server/http { Created }
+import server/row
+import server/row_ids { Id }
+import server/verbs { Verbs }
+import ./access { Director, Schools }
+import ./fields { Name }
+
+pub fn add_routes(edit router: http.Router<Text>) { router.change("POST /schools", add_school) }
+
+const max_schools = 1000
+
+data School is Json, Row { id: Id<Schools>, name: Text }
+data NewSchool is Json { name: Name }
+
+fn add_school(director: Director, edit tx: Tx, new: NewSchool) -> Created<School> {
+  schools = access.editable_schools(director)
+  if row.required(tx.one<Int>("select count(*) from {schools}")) >= max_schools {
+    fail error.conflict("A tournament can have {max_schools} schools.", code: "over_quota")
+  }
+
+  Created(
+    tx.execute_one<School>("""
+      insert into {schools} (name) values ({new.name}) on conflict (name) do nothing returning *
+      """)
+      else fail error.conflict("A school already has that name.", code: "name_taken")
+  )
+}

@@ -1,0 +1,22 @@
+import keys
+import server/scenarios { anonymous }
+import ./scene { conflict, director, named, with_server }
+
+with scenarios
+with Keys, keys.KeyChecks = scene.fake_keys()
+
+test "the director adds a school once" {
+  with_server(() => {
+    expect anonymous().post("/schools", named("Ash")).status() == 401
+    expect director().post("/schools", named("Ash")).body == `{"id":1,"name":"Ash"}`
+    expect conflict(director().post("/schools", named("Ash"))) == "name_taken"
+  })
+}
+
+test "a school needs a name" {
+  with_server(() => {
+    for name in ["", " ", "Ash ", "a\u{0}b", "x".repeat(101)] {
+      expect director().post("/schools", named(name)).status() == 400
+    }
+  })
+}
