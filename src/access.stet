@@ -5,7 +5,9 @@ import json { Json }
 import keys
 import sql { Row }
 import server/auth
-import server/http
+import server/db { Tx }
+import server/http { SignedIn }
+import server/row
 import server/row_ids
 import server/tables
 import server/verbs
@@ -20,14 +22,56 @@ pub Role is Row
 pub type Director = verbs.HasRole<Text, 2>
 expect Int(Role.director) == 2
 
+// A migration adds this account.
 const first_director_id: Str = "1"
 
+data TokenOwner is Row { id: Int, role: Role }
+
+// The first director's token is a setting. Every other is stored, as its hash.
 pub fn sign_in(request: http.SignInRequest, director_token: keys.Key) -> auth.SignIn<Text> {
   proof = auth.verify_key("DIRECTOR_TOKEN", request.bearer(), director_token) catch e {
     return auth.key_unavailable(e)
   }
 
-  auth.by_proof_lookup(proof, _ => :found(copy first_director_id, Int(Role.director)))
+  if proof is not none {
+    return auth.by_proof_lookup(proof, _ => :found(copy first_director_id, Int(Role.director)))
+  }
+
+  auth.by_hash(request.bearer(), hash => {
+    owner = Accounts.whole().find_by_token<TokenOwner>("token_hash", hash) else return :unknown
+    :found("{owner.id}", Int(owner.role))
+  })
+}
+
+// Anyone with an account. `coached_school` is none for staff and directors, who see every school.
+pub check Member { coached_school: Int? }
+
+data Seat is Row { school_id: Int? }
+
+pub Member is verbs.Caller<Text> {
+  checks = ["account"]
+  fn admit(take by: SignedIn<Text>, _given: (), edit tx: Tx) -> Member {
+    seat = row.required(tx.one<Seat>("select school_id from {Accounts.readable(by.owner())}"))
+    Member { coached_school: seat.school_id }
+  }
+}
+
+// ## Accounts
+
+pub type Accounts {}
+
+Accounts is tables.OfMember {
+  name = "account"
+  member_column = "id"
+}
+
+pub Accounts is row_ids.Table {
+  Key = Int
+  fn column() -> row_ids.Column { Accounts.whole().ids_in("id") }
+}
+
+pub fn editable_accounts(_: Director) -> sql.Writable<Accounts, sql.Everyone> {
+  Accounts.whole().shared()
 }
 
 // ## Schools
@@ -41,3 +85,8 @@ pub Schools is row_ids.Table {
 }
 
 pub fn editable_schools(_: Director) -> sql.Writable<Schools, sql.Everyone> { Schools.rows() }
+
+pub fn visible_schools(member: Member) -> sql.Rows<Schools> {
+  schools = Schools.rows().read_only()
+  if member.coached_school is some(id) { schools.where("id = {id}") } else { schools }
+}

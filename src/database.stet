@@ -14,5 +14,18 @@ pub Migrations is db.Schema {
       "create_school",
       "create table school (id bigserial primary key, name text not null unique)",
     ),
+    db.step(
+      "create_account",
+      """
+        create table account (
+          id bigserial primary key,
+          name text not null,
+          role text not null,
+          school_id bigint references school,
+          token_hash bytea unique,
+          constraint only_coaches_have_a_school check ((role = 'coach') = (school_id is not null)));
+        insert into account (name, role) values ('Director', 'director')
+        """,
+    ),
   ]
 }

@@ -30,3 +30,24 @@ pub fn conflict(reply: Reply) -> Text {
   expect reply.status() == 409
   reply.text_at("code")
 }
+
+// The id of what a request has just created.
+pub fn new_id(reply: Reply) -> Int {
+  expect reply.status() == 201
+  reply.int_at("id")
+}
+
+fn new_account(name: Str, role: Str, school_id: Int?) -> TestClient {
+  body = json.object().put("name", name).put("role", role).put("school_id", school_id).finish()
+  id = new_id(director().post("/accounts", body))
+  with_token(name, director().post("/accounts/{id}/token", "").text_at("token"))
+}
+
+pub fn new_staff(name: Str = "staff") -> TestClient { new_account(name, "staff", none) }
+
+pub data TestSchool { id: Int, path: Text, coach: TestClient }
+
+pub fn new_school(name: Str) -> TestSchool {
+  id = new_id(director().post("/schools", named(name)))
+  TestSchool { id, path: "/schools/{id}", coach: new_account("{name} coach", "coach", id) }
+}

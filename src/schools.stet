@@ -2,15 +2,18 @@
 import error
 import json { Json }
 import sql { Row }
-import server/db { Tx }
+import server/db { Page, Tx }
 import server/http { Created }
 import server/row
 import server/row_ids { Id }
 import server/verbs { Verbs }
-import ./access { Director, Schools }
-import ./fields { Name }
+import ./access { Director, Member, Schools }
+import ./fields { Name, Paging }
 
-pub fn add_routes(edit router: http.Router<Text>) { router.change("POST /schools", add_school) }
+pub fn add_routes(edit router: http.Router<Text>) {
+  router.change("POST /schools", add_school)
+  router.query("GET /schools", list_schools)
+}
 
 const max_schools = 1000
 
@@ -29,4 +32,8 @@ fn add_school(director: Director, edit tx: Tx, new: NewSchool) -> Created<School
       """)
       else fail error.conflict("A school already has that name.", code: "name_taken")
   )
+}
+
+fn list_schools(member: Member, edit tx: Tx, paging: Paging) -> Page<School> {
+  tx.page<School>(access.visible_schools(member), "id", paging.page())
 }

@@ -1,6 +1,6 @@
 import keys
 import server/scenarios { anonymous }
-import ./scene { conflict, director, named, with_server }
+import ./scene { new_school, new_staff, conflict, director, named, with_server }
 
 with scenarios
 with Keys, keys.KeyChecks = scene.fake_keys()
@@ -18,5 +18,13 @@ test "a school needs a name" {
     for name in ["", " ", "Ash ", "a\u{0}b", "x".repeat(101)] {
       expect director().post("/schools", named(name)).status() == 400
     }
+  })
+}
+
+test "staff see every school, and a coach only their own" {
+  with_server(() => {
+    (_, birch) = (new_school("Ash"), new_school("Birch"))
+    expect new_staff().get("/schools").int_at("items.size") == 2
+    expect birch.coach.get("/schools").json_at("items") == `[{"id":2,"name":"Birch"}]`
   })
 }
