@@ -1,0 +1,118 @@
+// How much judging a school owes in one division, and how its judges' service is matched to that.
+// Nothing here reads the database or the clock.
+import json { Json }
+import sql { Row }
+
+// ## What teams owe
+
+pub type TeamStatus = entered | dropped | dropped_late
+pub TeamStatus is Json
+pub TeamStatus is Row
+
+pub table TeamStatus.is_liable(self) -> Bool {
+  :entered or :dropped_late => true
+  :dropped                  => false
+}
+
+pub fn is_late(now: Moment, deadline: Moment) -> Bool { now > deadline }
+
+// A drop is judged once, by the deadline in force at the time. Repeating it changes nothing.
+pub fn TeamStatus.after_drop(self, now: Moment, deadline: Moment) -> TeamStatus {
+  claim if self is :entered {
+    result == if now <= deadline { TeamStatus.dropped } else { TeamStatus.dropped_late }
+  }
+
+  claim if self is not :entered { result == self }
+
+  match self {
+    :entered => if is_late(now, deadline) { :dropped_late } else { :dropped }
+    :dropped | :dropped_late => self
+  }
+}
+
+pub type RoundsOwed = Int where 0 <= it <= 100
+pub type TeamGroup = Int where 1 <= it <= 100
+
+// A school owes `rounds_owed` rounds for every `per_teams` teams.
+pub data Ratio is Json, Row { rounds_owed: RoundsOwed, per_teams: TeamGroup }
+
+// Part of a round counts as a whole one.
+pub fn Ratio.owed_for(self, liable_teams: Size) -> Int {
+  claim result * @per_teams >= liable_teams * @rounds_owed
+  claim (result - 1) * @per_teams < liable_teams * @rounds_owed
+
+  (liable_teams * @rounds_owed).ceil_div(@per_teams)
+}
+
+// ## What judges serve
+
+// A round is `pledged` until staff record it. `unused` is a judge who came but got no debate.
+pub type Attendance = pledged | judged | unused | missed
+pub Attendance is Json
+pub Attendance is Row
+
+pub table Attendance.earns_credit(self) -> Bool {
+  :judged or :unused  => true
+  :pledged or :missed => false
+}
+
+pub data Team is Json, Row { name: Text, status: TeamStatus }
+
+// One judge's round for the school.
+pub data Duty is Json, Row { round: Int, judge: Text, is_hired: Bool, attendance: Attendance }
+
+// What became of the rounds that a school owes. Service beyond those isn't counted.
+pub data Obligation is Json { owed: Int, served: Int, hired: Int, uncovered: Int }
+
+spec fn rounds_present(duties: [Duty], is_hired: Bool) -> Int {
+  duties.count(duty => duty.is_hired == is_hired and duty.attendance is :judged | :unused)
+}
+
+// The school's own judges are matched first, so it only pays for the hires that it needed.
+pub fn settle(ratio: Ratio, teams: [Team], duties: [Duty]) -> Obligation {
+  claim result.owed == ratio.owed_for(teams.count(team => team.status is not :dropped))
+  claim result.served == min(result.owed, rounds_present(duties, false))
+  claim result.hired == min(result.owed - result.served, rounds_present(duties, true))
+
+  // Each round is settled once, and none is uncovered if enough judges came.
+  claim result.served + result.hired + result.uncovered == result.owed
+  claim result.served >= 0 and result.hired >= 0 and result.uncovered >= 0
+  claim (result.uncovered == 0)
+    == (rounds_present(duties, false) + rounds_present(duties, true) >= result.owed)
+
+  owed = ratio.owed_for(teams.count(team => team.status.is_liable()))
+  served = min(owed, duties.count(duty => not duty.is_hired and duty.attendance.earns_credit()))
+  hired = min(owed - served, duties.count(duty => duty.is_hired and duty.attendance.earns_credit()))
+  Obligation { owed, served, hired, uncovered: owed - served - hired }
+}
+
+// ## What must never happen
+
+pub proof fn late_drop_keeps_what_is_owed(
+  ratio: Ratio,
+  before: [Team],
+  after: [Team],
+  duties: [Duty],
+  now: Moment,
+  deadline: Moment,
+) {
+  // Any number of the teams are dropped, after the deadline.
+  require now > deadline and after.size == before.size
+  require every i in 0..before.size {
+    after[i].status == before[i].status
+      or after[i].status == before[i].status.after_drop(now, deadline)
+  }
+
+  claim settle(ratio, after, duties).owed == settle(ratio, before, duties).owed
+}
+
+pub proof fn unused_counts_as_judged(ratio: Ratio, teams: [Team], used: [Duty], spare: [Duty]) {
+  // Any number of the judges who judged are left unused instead.
+  require spare.size == used.size
+  require every i in 0..used.size {
+    spare[i] == used[i]
+      or (used[i].attendance is :judged and spare[i] == Duty { ..used[i], attendance: :unused })
+  }
+
+  claim settle(ratio, teams, spare) == settle(ratio, teams, used)
+}

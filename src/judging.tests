@@ -1,0 +1,40 @@
+const deadline = Moment.from_seconds(1_800_000_000)
+const five_per_two = Ratio { rounds_owed: 5, per_teams: 2 }
+
+fn teams(statuses: [TeamStatus]) -> List<Team> { statuses.map(status => Team { name: "", status }) }
+
+fn duties(count: Size, attendance: Attendance, is_hired: Bool = false) -> List<Duty> {
+  List.filled_by(count, round => Duty { round, judge: "", is_hired, attendance })
+}
+
+test "a drop at the deadline itself is on time" {
+  expect TeamStatus.entered.after_drop(deadline, deadline) == :dropped
+  expect TeamStatus.entered.after_drop(deadline + 1us, deadline) == :dropped_late
+}
+
+test "a repeated drop keeps its first verdict" {
+  expect TeamStatus.dropped.after_drop(deadline + 1h, deadline) == :dropped
+  expect TeamStatus.dropped_late.after_drop(deadline - 1h, deadline) == :dropped_late
+}
+
+test "part of a round is rounded up" {
+  expect [0, 1, 2, 3].map(count => five_per_two.owed_for(count)) == [0, 3, 5, 8]
+}
+
+test "own judges cover first, then hires, and the rest is uncovered" {
+  brought = teams([:entered, :entered, :dropped_late, :dropped])
+  rounds = duties(2, :judged)
+    + duties(1, :unused)
+    + duties(1, :missed)
+    + duties(1, :pledged)
+    + duties(2, :unused, is_hired: true)
+    + duties(1, :missed, is_hired: true)
+  expect settle(five_per_two, brought, rounds)
+    == Obligation { owed: 8, served: 3, hired: 2, uncovered: 3 }
+}
+
+test "a hire that the school didn't need isn't counted" {
+  rounds = duties(2, :judged, is_hired: true) + duties(4, :judged)
+  expect settle(five_per_two, teams([:entered]), rounds)
+    == Obligation { owed: 3, served: 3, hired: 0, uncovered: 0 }
+}
