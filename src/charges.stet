@@ -1,0 +1,104 @@
+// Prices a school's entries and judging. Nothing here reads the database or the clock.
+import json { Json }
+import sql { Row }
+import ./judging { Duty, Obligation, Ratio, Team }
+
+pub type Money = Decimal(2)
+pub type Fee = Money where 0 <= it <= 1_000_000
+
+pub data Fees is Json, Row {
+  entry_fee: Fee,
+  late_drop_fee: Fee,
+  missed_round_fee: Fee,
+  hire_fee: Fee,
+  uncovered_round_fee: Fee,
+}
+
+pub type Charge = entry | late_drop | missed_round | hired_round | uncovered_round
+pub data Line is Json { charge: Charge, quantity: Int, unit_price: Money, amount: Money }
+
+// All that a school did in one division, and that division's terms.
+pub data Activity {
+  division: Text,
+  ratio: Ratio,
+  fees: Fees,
+  teams: List<Team>,
+  duties: List<Duty>,
+}
+
+// One division's part of a statement. It lists the teams and rounds that its lines count.
+pub data Section is Json {
+  division: Text,
+  teams: List<Team>,
+  rounds: List<Duty>,
+  judging: Obligation,
+  lines: List<Line>,
+  subtotal: Money,
+}
+
+pub data Statement is Json { sections: List<Section>, total: Money }
+
+// What a school has to pay for a division, in cents.
+spec fn cents_due(activity: Activity) -> Int {
+  Activity { ratio, fees, teams, duties, .. } = activity
+  settled = judging.settle(ratio, teams, duties)
+  no_shows = duties.count(duty => duty.attendance is :missed and not duty.is_hired)
+  fees.entry_fee.units * teams.count(team => team.status is not :dropped)
+    + fees.late_drop_fee.units * teams.count(team => team.status is :dropped_late)
+    + fees.missed_round_fee.units * no_shows
+    + fees.hire_fee.units * settled.hired
+    + fees.uncovered_round_fee.units * settled.uncovered
+}
+
+fn line(charge: Charge, quantity: Int, unit_price: Fee) -> Line {
+  Line { charge, quantity, unit_price, amount: Money(unit_price) * quantity }
+}
+
+pub fn section(activity: Activity) -> Section {
+  claim result.judging == judging.settle(activity.ratio, activity.teams, activity.duties)
+  claim result.subtotal.units == cents_due(activity)
+  claim result.subtotal == result.lines.sum(item => item.amount)
+  claim every item in result.lines {
+    item.quantity > 0
+      and item.amount >= 0
+      and item.amount.units == item.unit_price.units * item.quantity
+  }
+
+  Activity { division, ratio, fees, teams, duties } = activity
+  settled = judging.settle(ratio, teams, duties)
+
+  // A hired judge works for the tournament, so the school isn't fined for their absence.
+  missed = duties.count(duty => not duty.is_hired and duty.attendance is :missed)
+  candidates = [
+    line(:entry, teams.count(team => team.status.is_liable()), fees.entry_fee),
+    line(:late_drop, teams.count(team => team.status is :dropped_late), fees.late_drop_fee),
+    line(:missed_round, missed, fees.missed_round_fee),
+    line(:hired_round, settled.hired, fees.hire_fee),
+    line(:uncovered_round, settled.uncovered, fees.uncovered_round_fee),
+  ]
+
+  lines = candidates.filter(item => item.quantity > 0)
+  subtotal = lines.sum(item => item.amount)
+  Section { division, teams, rounds: duties, judging: settled, lines, subtotal }
+}
+
+pub fn statement(activities: [Activity]) -> Statement {
+  claim result.sections.size == activities.size
+  claim every i in 0..activities.size { result.sections[i] == section(activities[i]) }
+  claim result.total == result.sections.sum(part => part.subtotal)
+
+  sections = activities.map(section)
+  total = sections.sum(part => part.subtotal)
+  Statement { sections, total }
+}
+
+// ## What must never happen
+
+// Whatever the fees are, a school is never worse off because one of its judges came.
+pub proof fn coming_never_costs_more(absent: Activity, present: Activity, duty: Duty) {
+  require present.ratio == absent.ratio and present.fees == absent.fees
+  require present.teams == absent.teams and present.duties == absent.duties + [duty]
+  require not duty.is_hired and duty.attendance is :judged | :unused
+
+  claim section(present).subtotal <= section(absent).subtotal
+}

@@ -1,0 +1,54 @@
+import ./judging { Attendance, TeamStatus }
+
+const fees = Fees {
+  entry_fee: 60,
+  late_drop_fee: 15,
+  missed_round_fee: 10,
+  hire_fee: 25.50,
+  uncovered_round_fee: 40,
+}
+
+fn activity(statuses: [TeamStatus], own: [Attendance], hired: [Attendance]) -> Activity {
+  Activity {
+    division: "Varsity",
+    ratio: Ratio { rounds_owed: 2, per_teams: 1 },
+    fees,
+    teams: statuses.map(status => Team { name: "", status }),
+    duties: own.map(attendance => Duty { round: 1, judge: "", is_hired: false, attendance })
+      + hired.map(attendance => Duty { round: 1, judge: "", is_hired: true, attendance }),
+  }
+}
+
+fn itemized(part: Section) -> List<Text> {
+  part.lines.map(item => "{item.charge}: {item.quantity} x {item.unit_price} = {item.amount}")
+}
+
+test "each kind of charge has a line" {
+  part = section(
+    activity([:entered, :entered, :dropped_late, :dropped], [:judged, :unused, :missed], [:judged])
+  )
+  expect itemized(part) == [
+    "entry: 3 x 60.00 = 180.00",
+    "late_drop: 1 x 15.00 = 15.00",
+    "missed_round: 1 x 10.00 = 10.00",
+    "hired_round: 1 x 25.50 = 25.50",
+    "uncovered_round: 3 x 40.00 = 120.00",
+  ]
+  expect part.subtotal == 350.50
+}
+
+test "a hired judge who doesn't come brings no fee and no fine" {
+  expect itemized(section(activity([:entered], [:judged], [:missed])))
+    == ["entry: 1 x 60.00 = 60.00", "uncovered_round: 1 x 40.00 = 40.00"]
+}
+
+test "spare judging in one division doesn't pay for another" {
+  spare = activity([:entered], [:judged, :judged, :judged, :judged], [])
+  short = activity([:entered], [], [])
+  expect statement([spare, short]).total == 200
+}
+
+test "a school that dropped in time owes nothing" {
+  expect statement([activity([:dropped], [], [])]).total == 0
+  expect statement([]).total == 0
+}
