@@ -90,3 +90,30 @@ pub fn visible_schools(member: Member) -> sql.Rows<Schools> {
   schools = Schools.rows().read_only()
   if member.coached_school is some(id) { schools.where("id = {id}") } else { schools }
 }
+
+// ## Rounds and divisions
+// Everyone with an account may read these.
+
+pub type Rounds {}
+Rounds is tables.Shared { name = "round" }
+
+pub fn rounds() -> sql.Rows<Rounds> { Rounds.rows().read_only() }
+pub fn editable_rounds(_: Director) -> sql.Writable<Rounds, sql.Everyone> { Rounds.rows() }
+
+pub type Divisions {}
+Divisions is tables.Shared { name = "division" }
+
+pub Divisions is row_ids.Table {
+  Key = Int
+  fn column() -> row_ids.Column { Divisions.whole().ids_in("id") }
+}
+
+pub fn divisions() -> sql.Rows<Divisions> { Divisions.rows().read_only() }
+pub fn editable_divisions(_: Director) -> sql.Writable<Divisions, sql.Everyone> { Divisions.rows() }
+
+// The rounds in which each division debates.
+pub type Schedule {}
+Schedule is tables.Shared { name = "division_round" }
+
+pub fn schedule() -> sql.Rows<Schedule> { Schedule.rows().read_only() }
+pub fn editable_schedule(_: Director) -> sql.Writable<Schedule, sql.Everyone> { Schedule.rows() }

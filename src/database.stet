@@ -27,5 +27,29 @@ pub Migrations is db.Schema {
         insert into account (name, role) values ('Director', 'director')
         """,
     ),
+    db.step(
+      "create_round",
+      "create table round (number bigint primary key, starts_at timestamptz not null)",
+    ),
+    db.step(
+      "create_division",
+      """
+        create table division (
+          id bigserial primary key,
+          name text not null unique,
+          drop_deadline timestamptz not null,
+          rounds_owed bigint not null,
+          per_teams bigint not null,
+          entry_fee numeric(9, 2) not null,
+          late_drop_fee numeric(9, 2) not null,
+          missed_round_fee numeric(9, 2) not null,
+          hire_fee numeric(9, 2) not null,
+          uncovered_round_fee numeric(9, 2) not null);
+        create table division_round (
+          division_id bigint not null references division,
+          round bigint not null references round,
+          primary key (division_id, round))
+        """,
+    ),
   ]
 }

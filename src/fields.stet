@@ -1,4 +1,5 @@
-// Kinds of value that several routes accept. Each is checked as the request is read.
+// Kinds of value that several routes accept or return.
+import json { Json }
 import unicode
 import server/owned
 
@@ -8,3 +9,7 @@ fn is_name(text: Str) -> Bool { 1 <= text.char_count() <= 100 and unicode.trim(t
 
 // Reads a list's `after` and `limit` from the query string.
 pub type Paging = owned.Wanted<200>
+
+// A list that's sent whole. It has the shape of a page, so clients can read both alike.
+pub data Items<T> { items: List<T> }
+pub Items<T: Json> is Json

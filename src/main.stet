@@ -12,11 +12,15 @@ import server/http
 import ./access { Role }
 import ./accounts
 import ./database
+import ./divisions
+import ./rounds
 import ./schools
 
 fn add_routes(edit router: http.Router<Text>) {
   schools.add_routes(edit router)
   accounts.add_routes(edit router)
+  rounds.add_routes(edit router)
+  divisions.add_routes(edit router)
   router.health("/healthz", () => true)
 }
 

@@ -51,3 +51,34 @@ pub fn new_school(name: Str) -> TestSchool {
   id = new_id(director().post("/schools", named(name)))
   TestSchool { id, path: "/schools/{id}", coach: new_account("{name} coach", "coach", id) }
 }
+
+// Rounds 1 to 3 start at 10:00, 12:00 and 14:00 on the scene's third day.
+pub fn set_rounds() {
+  for number in 1..=3 {
+    body = json.object().put("starts_at", "2027-03-03T{8 + 2 * number}:00:00Z").finish()
+    expect director().put("/rounds/{number}", body).status() == 200
+  }
+}
+
+// Each team owes two rounds, and the drop deadline is at midnight after the scene's first day.
+pub fn division_terms(name: Str, rounds: Str = "[1,2,3]") -> Text {
+  """
+    \{"name":"{name}","rounds":{rounds},"drop_deadline":"2027-03-02T00:00:00Z",
+    "judging":\{"rounds_owed":2,"per_teams":1},
+    "fees":\{"entry_fee":60,"late_drop_fee":15,"missed_round_fee":10,"hire_fee":25.50,
+    "uncovered_round_fee":40}}
+    """
+}
+
+pub const varsity = 1
+pub const novice = 2
+
+// Starts a server where Varsity debates in rounds 1 to 3, and Novice in rounds 1 and 2.
+pub fn with_tournament(scene: fn()) {
+  with_server(() => {
+    set_rounds()
+    expect new_id(director().post("/divisions", division_terms("Varsity"))) == varsity
+    expect new_id(director().post("/divisions", division_terms("Novice", "[1,2]"))) == novice
+    scene()
+  })
+}

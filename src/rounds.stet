@@ -1,0 +1,31 @@
+// A round is a time slot that all divisions share, so a judge can only be in one place for it.
+import json { Json }
+import sql { Row }
+import server/db { Tx }
+import server/http
+import server/verbs { Verbs }
+import ./access { Director, Member }
+import ./fields { Items }
+
+pub fn add_routes(edit router: http.Router<Text>) {
+  router.change("PUT /rounds/:number", set_round)
+  router.query("GET /rounds", list_rounds)
+}
+
+pub type RoundNumber = Int where 1 <= it <= 50
+
+data Round is Json, Row { number: Int, starts_at: Moment }
+data Start is Json { starts_at: Moment }
+
+fn set_round(director: Director, edit tx: Tx, number: RoundNumber, start: Start) -> Round {
+  tx.execute("""
+    insert into {access.editable_rounds(director)} (number, starts_at)
+    values ({number}, {start.starts_at})
+    on conflict (number) do update set starts_at = excluded.starts_at
+    """)
+  Round { number, starts_at: start.starts_at }
+}
+
+fn list_rounds(_: Member, edit tx: Tx) -> Items<Round> {
+  Items { items: tx.all<Round>("select * from {access.rounds()} order by number") }
+}
