@@ -1,6 +1,7 @@
 // Who is calling, and which rows they may reach. A statement can only take a table from one of
 // these functions, and each asks for the kind of caller that may use it.
 
+import error
 import json { Json }
 import keys
 import sql { Row }
@@ -50,9 +51,27 @@ data Seat is Row { school_id: Int? }
 
 pub Member is verbs.Caller<Text> {
   checks = ["account"]
-  fn admit(take by: SignedIn<Text>, _given: (), edit tx: Tx) -> Member {
-    seat = row.required(tx.one<Seat>("select school_id from {Accounts.readable(by.owner())}"))
-    Member { coached_school: seat.school_id }
+  fn admit(take by: SignedIn<Text>, _given: (), edit tx: Tx) -> Member { member_of(by, edit tx) }
+}
+
+fn member_of(by: SignedIn<Text>, edit tx: Tx) -> Member {
+  seat = row.required(tx.one<Seat>("select school_id from {Accounts.readable(by.owner())}"))
+  Member { coached_school: seat.school_id }
+}
+
+// Someone who may act for the school in the path: one of its coaches, or any of the staff. To
+// another school's coach, the school doesn't exist.
+pub check ForSchool { pub school_id: Int, pub is_staff: Bool }
+
+data SchoolPath { school_id: Int }
+
+pub ForSchool is verbs.Caller<Text> {
+  checks = ["school"]
+  fn admit(take by: SignedIn<Text>, given: SchoolPath, edit tx: Tx) -> ForSchool {
+    member = member_of(by, edit tx)
+    school_id = tx.one<Int>("select id from {visible_schools(member)} where id = {given.school_id}")
+      else fail error.not_found("There's no such school.")
+    ForSchool { school_id, is_staff: member.coached_school is none }
   }
 }
 
@@ -117,3 +136,21 @@ Schedule is tables.Shared { name = "division_round" }
 
 pub fn schedule() -> sql.Rows<Schedule> { Schedule.rows().read_only() }
 pub fn editable_schedule(_: Director) -> sql.Writable<Schedule, sql.Everyone> { Schedule.rows() }
+
+// ## Teams
+
+pub type Teams {}
+
+Teams is tables.Shared {
+  name = "team"
+  fixed = ["school_id"]
+}
+
+pub Teams is row_ids.Table {
+  Key = Int
+  fn column() -> row_ids.Column { Teams.whole().ids_in("id") }
+}
+
+pub fn teams_of(agent: ForSchool) -> sql.Writable<Teams, sql.Everyone> {
+  Teams.rows().restrict_to("school_id = {agent.school_id}")
+}

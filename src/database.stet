@@ -1,6 +1,11 @@
 // The tables, and the rules that the database keeps whichever route writes to it.
-import server/db
+import server/db { Tx }
+import server/db_rules
 import server/idempotency_sql
+import server/row
+
+// Deadlines go by the database's clock, so that every copy of the server agrees on them.
+pub fn now(edit tx: Tx) -> Moment { row.required(tx.one<Moment>("select now()")) }
 
 pub type Migrations {}
 
@@ -49,6 +54,29 @@ pub Migrations is db.Schema {
           division_id bigint not null references division,
           round bigint not null references round,
           primary key (division_id, round))
+        """,
+    ),
+    db.step(
+      "create_team",
+      """
+        create table team (
+          id bigserial primary key,
+          school_id bigint not null references school,
+          division_id bigint not null references division,
+          name text not null,
+          status text not null default 'entered',
+          dropped_at timestamptz,
+          constraint team_name_is_unique unique (school_id, division_id, name),
+          constraint drop_has_a_time check ((status = 'entered') = (dropped_at is null)))
+        """,
+    ),
+    db_rules.on_delete("team_is_never_deleted", "team", "false"),
+    db_rules.on_update(
+      "free_drop_is_on_time",
+      "team",
+      """
+        new.status <> 'dropped' or old.status = 'dropped' or (old.status = 'entered'
+          and new.dropped_at <= (select drop_deadline from division where id = old.division_id))
         """,
     ),
   ]

@@ -15,12 +15,14 @@ import ./database
 import ./divisions
 import ./rounds
 import ./schools
+import ./teams
 
 fn add_routes(edit router: http.Router<Text>) {
   schools.add_routes(edit router)
   accounts.add_routes(edit router)
   rounds.add_routes(edit router)
   divisions.add_routes(edit router)
+  teams.add_routes(edit router)
   router.health("/healthz", () => true)
 }
 

@@ -3,7 +3,7 @@
 import json
 import keys { FakeKeys }
 import server/db { Schema }
-import server/scenarios { Reply, TestClient, as_user }
+import server/scenarios { Reply, TestClient, as_user, wait }
 import server/test_db
 import ./database
 import ./main
@@ -81,4 +81,16 @@ pub fn with_tournament(scene: fn()) {
     expect new_id(director().post("/divisions", division_terms("Novice", "[1,2]"))) == novice
     scene()
   })
+}
+
+pub fn pass_deadline() { wait(24h) }
+
+pub fn TestSchool.enter(self, name: Str, division_id: Int = varsity) -> Reply {
+  body = json.object().put("name", name).put("division_id", division_id).finish()
+  @coach.post("{@path}/teams", body)
+}
+
+// Returns the team's status afterward.
+pub fn TestSchool.drop(self, team: Int) -> Text {
+  @coach.post("{@path}/teams/{team}/drop", "").text_at("status")
 }

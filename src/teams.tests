@@ -1,0 +1,75 @@
+import keys
+import tasks
+import server/scenarios
+import ./scene {
+  conflict, director, named, new_id, new_school, new_staff, novice, pass_deadline, with_tournament,
+}
+
+with scenarios
+with Keys, keys.KeyChecks = scene.fake_keys()
+
+test "a coach enters, renames and moves a team" {
+  with_tournament(() => {
+    ash = new_school("Ash")
+    path = "{ash.path}/teams/{new_id(ash.enter("AB"))}"
+    _ = new_id(ash.enter("CD"))
+    expect conflict(ash.enter("AB")) == "name_taken"
+    expect conflict(ash.coach.patch(path, named("CD"))) == "name_taken"
+    expect ash.enter("EF", 9).status() == 404
+    expect ash.coach.patch(path, named("AB")).status() == 200
+    expect ash.coach.patch(path, `{"name":"AE","division_id":2}`).status() == 200
+    expect ash.coach.get("{ash.path}/teams").json_at("items.0")
+      == `{"id":1,"name":"AE","division_id":2,"status":"entered"}`
+  })
+}
+
+test "staff act for any school, and a coach only for their own" {
+  with_tournament(() => {
+    (ash, birch) = (new_school("Ash"), new_school("Birch"))
+    team = new_id(ash.enter("AB"))
+    expect birch.coach.get("{ash.path}/teams").status() == 404
+    expect birch.coach.post("{birch.path}/teams/{team}/drop", "").status() == 404
+    expect new_staff().post("{ash.path}/teams/{team}/drop", "").text_at("status") == "dropped"
+  })
+}
+
+test "a drop is judged by its own division's deadline, at the time" {
+  with_tournament(() => {
+    ash = new_school("Ash")
+    (early, late) = (new_id(ash.enter("AB")), new_id(ash.enter("CD")))
+    other = new_id(ash.enter("EF", novice))
+    extension = `{"drop_deadline":"2027-03-03T00:00:00Z"}`
+    expect director().patch("/divisions/2", extension).status() == 200
+    expect ash.drop(early) == "dropped"
+
+    pass_deadline()
+    expect ash.drop(late) == "dropped_late" and ash.drop(other) == "dropped"
+    expect ash.drop(early) == "dropped"
+
+    expect director().patch("/divisions/1", extension).status() == 200
+    expect ash.drop(late) == "dropped_late"
+  })
+}
+
+test "a late team can't get out by moving, or by being reinstated and dropped again" {
+  with_tournament(() => {
+    ash = new_school("Ash")
+    team = new_id(ash.enter("AB"))
+    path = "{ash.path}/teams/{team}"
+    pass_deadline()
+    expect conflict(ash.coach.patch(path, `{"division_id":2}`)) == "past_deadline"
+    expect ash.coach.patch(path, named("AC")).status() == 200
+    expect ash.drop(team) == "dropped_late"
+    expect conflict(ash.coach.patch(path, `{"division_id":2}`)) == "team_dropped"
+    expect ash.coach.patch(path, `{"status":"dropped"}`).status() == 400
+    expect ash.coach.post("{path}/reinstate", "").text_at("status") == "entered"
+    expect ash.drop(team) == "dropped_late"
+  })
+}
+
+test "a team that's sent twice at once is entered once" {
+  with_tournament(() => {
+    ash = new_school("Ash")
+    expect tasks.map_index(2, _ => ash.enter("AB").status()).sorted() == [201, 409]
+  })
+}
