@@ -7,7 +7,7 @@ import keys
 import sql { Row }
 import server/auth
 import server/db { Tx }
-import server/http { SignedIn }
+import server/http { SignedIn, Staff }
 import server/row
 import server/row_ids
 import server/tables
@@ -153,4 +153,36 @@ pub Teams is row_ids.Table {
 
 pub fn teams_of(agent: ForSchool) -> sql.Writable<Teams, sql.Everyone> {
   Teams.rows().restrict_to("school_id = {agent.school_id}")
+}
+
+// ## Judges
+
+pub type Judges {}
+Judges is tables.Shared { name = "judge" }
+
+pub Judges is row_ids.Table {
+  Key = Int
+  fn column() -> row_ids.Column { Judges.whole().ids_in("id") }
+}
+
+pub fn judges_of(agent: ForSchool) -> sql.Writable<Judges, sql.Everyone> {
+  Judges.rows().restrict_to("school_id = {agent.school_id}")
+}
+
+pub fn all_judges(_: Staff<Text>) -> sql.Writable<Judges, sql.Everyone> { Judges.rows() }
+
+// This looks at every school's judges, since two schools mustn't both count on one person.
+pub fn is_email_taken(edit tx: Tx, email: Str) -> Bool {
+  tx.one<Int>("select id from {Judges.rows()} where email = {email}") is not none
+}
+
+// The divisions that each judge may judge.
+pub type Eligibility {}
+Eligibility is tables.Shared { name = "eligibility" }
+
+pub fn eligibility_of(
+  judges: sql.Writable<Judges, sql.Everyone>,
+) -> sql.Writable<Eligibility, sql.Everyone> {
+  Eligibility.rows()
+    .restrict_to("exists (select 1 from {judges} where judge.id = eligibility.judge_id)")
 }

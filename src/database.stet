@@ -79,5 +79,20 @@ pub Migrations is db.Schema {
           and new.dropped_at <= (select drop_deadline from division where id = old.division_id))
         """,
     ),
+    db.step(
+      "create_judge",
+      """
+        create table judge (
+          id bigserial primary key,
+          school_id bigint references school,
+          name text not null,
+          email text not null unique);
+        create index judge_by_school on judge (school_id, id);
+        create table eligibility (
+          judge_id bigint not null references judge,
+          division_id bigint not null references division,
+          primary key (judge_id, division_id))
+        """,
+    ),
   ]
 }

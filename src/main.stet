@@ -13,6 +13,7 @@ import ./access { Role }
 import ./accounts
 import ./database
 import ./divisions
+import ./judges
 import ./rounds
 import ./schools
 import ./teams
@@ -23,6 +24,7 @@ fn add_routes(edit router: http.Router<Text>) {
   rounds.add_routes(edit router)
   divisions.add_routes(edit router)
   teams.add_routes(edit router)
+  judges.add_routes(edit router)
   router.health("/healthz", () => true)
 }
 

@@ -94,3 +94,17 @@ pub fn TestSchool.enter(self, name: Str, division_id: Int = varsity) -> Reply {
 pub fn TestSchool.drop(self, team: Int) -> Text {
   @coach.post("{@path}/teams/{team}/drop", "").text_at("status")
 }
+
+pub fn judge_details(name: Str, divisions: List<Int> = [varsity, novice]) -> Text {
+  json.object()
+    .put("name", name)
+    .put("email", "{name}@example.org")
+    .put("divisions", divisions)
+    .finish()
+}
+
+pub fn TestSchool.new_judge(self, name: Str, divisions: List<Int> = [varsity, novice]) -> Int {
+  new_id(@coach.post("{@path}/judges", judge_details(name, divisions)))
+}
+
+pub fn new_pool_judge(name: Str) -> Int { new_id(director().post("/judges", judge_details(name))) }

@@ -1,0 +1,47 @@
+import keys
+import tasks
+import server/scenarios
+import ./scene {
+  conflict, judge_details, new_pool_judge, new_school, new_staff, novice, with_tournament,
+}
+
+with scenarios
+with Keys, keys.KeyChecks = scene.fake_keys()
+
+test "a coach sees their own judges, and staff see all" {
+  with_tournament(() => {
+    (ash, birch, staff) = (new_school("Ash"), new_school("Birch"), new_staff())
+    _ = (ash.new_judge("Pat", [novice]), birch.new_judge("Sam"), new_pool_judge("Hal"))
+    expect ash.coach.get("{ash.path}/judges").json_at("items")
+      == `[{"id":1,"school_id":1,"name":"Pat","email":"pat@example.org","divisions":[2]}]`
+    expect ash.coach.get("/judges").status() == 403
+    expect staff.get("/judges").int_at("items.size") == 3
+    expect staff.get("/judges?in_pool=true").json_at("items")
+      == `[{"id":3,"name":"Hal","email":"hal@example.org","divisions":[1,2]}]`
+  })
+}
+
+test "two schools can't register one person, even at once" {
+  with_tournament(() => {
+    (schools, names) = ([new_school("Ash"), new_school("Birch")], ["Pat", "PAT"])
+    statuses = tasks.map_index(2, i => {
+      schools[i].coach.post("{schools[i].path}/judges", judge_details(names[i])).status()
+    })
+
+    expect statuses.sorted() == [201, 409]
+  })
+}
+
+test "only staff change which divisions a judge may judge" {
+  with_tournament(() => {
+    (ash, staff) = (new_school("Ash"), new_staff())
+    path = "/judges/{ash.new_judge("Pat", [novice])}"
+    _ = ash.new_judge("Sam")
+    expect ash.coach.patch(path, `{"divisions":[1]}`).status() == 403
+    expect staff.patch(path, `{"divisions":[1]}`).json_at("divisions") == "[1]"
+    expect staff.patch(path, `{"divisions":[]}`).json_at("divisions") == "[]"
+    expect staff.patch(path, `{"divisions":[1,9]}`).status() == 404
+    expect staff.patch(path, `{"email":"pat"}`).status() == 400
+    expect conflict(staff.patch(path, `{"email":"Sam@example.org"}`)) == "email_taken"
+  })
+}
