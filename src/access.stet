@@ -171,6 +171,16 @@ pub fn judges_of(agent: ForSchool) -> sql.Writable<Judges, sql.Everyone> {
 
 pub fn all_judges(_: Staff<Text>) -> sql.Writable<Judges, sql.Everyone> { Judges.rows() }
 
+// Staff may pledge one school's judge for another, which is how schools share a judge.
+pub fn judges_to_pledge(agent: ForSchool) -> sql.Writable<Judges, sql.Everyone> {
+  if agent.is_staff { Judges.rows() } else { judges_of(agent) }
+}
+
+pub data JudgeName is Row { id: Int, name: Text }
+
+// To join to a school's assignments, which may name judges who aren't its own.
+pub fn judge_names() -> sql.Rows<JudgeName> { "select id, name from {Judges.rows()}" }
+
 // This looks at every school's judges, since two schools mustn't both count on one person.
 pub fn is_email_taken(edit tx: Tx, email: Str) -> Bool {
   tx.one<Int>("select id from {Judges.rows()} where email = {email}") is not none
@@ -185,4 +195,28 @@ pub fn eligibility_of(
 ) -> sql.Writable<Eligibility, sql.Everyone> {
   Eligibility.rows()
     .restrict_to("exists (select 1 from {judges} where judge.id = eligibility.judge_id)")
+}
+
+// ## Assignments
+
+pub type Assignments {}
+
+Assignments is tables.Shared {
+  name = "assignment"
+  fixed = ["school_id", "judge_id", "round", "is_hired"]
+}
+
+pub Assignments is row_ids.Table {
+  Key = Int
+  fn column() -> row_ids.Column { Assignments.whole().ids_in("id") }
+}
+
+pub fn assignments_of(agent: ForSchool) -> sql.Rows<Assignments> {
+  Assignments.rows().where("school_id = {agent.school_id}").read_only()
+}
+
+// A coach can only write plain pledges, so no route lets them give their school credit.
+pub fn editable_assignments(agent: ForSchool) -> sql.Writable<Assignments, sql.Everyone> {
+  rows = Assignments.rows().restrict_to("school_id = {agent.school_id}")
+  if agent.is_staff { rows } else { rows.restrict_to("not is_hired and attendance = 'pledged'") }
 }

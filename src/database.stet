@@ -94,5 +94,25 @@ pub Migrations is db.Schema {
           primary key (judge_id, division_id))
         """,
     ),
+    db.step(
+      "create_assignment",
+      """
+        create table assignment (
+          id bigserial primary key,
+          school_id bigint not null references school,
+          judge_id bigint not null,
+          division_id bigint not null,
+          round bigint not null,
+          is_hired boolean not null,
+          attendance text not null default 'pledged',
+          constraint round_counts_once unique (judge_id, round),
+          constraint judge_may_judge_division
+            foreign key (judge_id, division_id) references eligibility,
+          constraint division_debates_in_round
+            foreign key (division_id, round) references division_round);
+        create index assignment_by_school on assignment (school_id, id);
+        create index assignment_by_round on assignment (division_id, round)
+        """,
+    ),
   ]
 }

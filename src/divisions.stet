@@ -108,7 +108,12 @@ fn set_schedule(director: Director, edit tx: Tx, id: Int, numbers: [RoundNumber]
   }
 
   schedule = access.editable_schedule(director)
-  tx.execute("delete from {schedule} where division_id = {id} and round <> all({numbers})")
+  _ = tx.try_execute(
+    "delete from {schedule} where division_id = {id} and round <> all({numbers})"
+  ) catch error.Error { cause: :foreign_key(_), .. } {
+    fail error.conflict("A round can't be removed while it has judges.", code: "in_use")
+  }
+
   for number in numbers {
     tx.execute("""
       insert into {schedule} (division_id, round) values ({id}, {number}) on conflict do nothing

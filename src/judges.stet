@@ -121,9 +121,12 @@ fn set_eligibility(edit tx: Tx, roster: Roster, id: Int, division_ids: [Int]) {
   }
 
   eligibility = access.eligibility_of(roster)
-  tx.execute(
+  _ = tx.try_execute(
     "delete from {eligibility} where judge_id = {id} and division_id <> all({division_ids})"
-  )
+  ) catch error.Error { cause: :foreign_key(_), .. } {
+    fail error.conflict("A judge can't lose a division where they have rounds.", code: "in_use")
+  }
+
   for division_id in division_ids {
     tx.execute("""
       insert into {eligibility} (judge_id, division_id) values ({id}, {division_id})

@@ -11,6 +11,7 @@ import server/db { Db }
 import server/http
 import ./access { Role }
 import ./accounts
+import ./assignments
 import ./database
 import ./divisions
 import ./judges
@@ -25,6 +26,7 @@ fn add_routes(edit router: http.Router<Text>) {
   divisions.add_routes(edit router)
   teams.add_routes(edit router)
   judges.add_routes(edit router)
+  assignments.add_routes(edit router)
   router.health("/healthz", () => true)
 }
 

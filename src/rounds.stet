@@ -3,6 +3,7 @@ import json { Json }
 import sql { Row }
 import server/db { Tx }
 import server/http
+import server/row
 import server/verbs { Verbs }
 import ./access { Director, Member }
 import ./fields { Items }
@@ -28,4 +29,10 @@ fn set_round(director: Director, edit tx: Tx, number: RoundNumber, start: Start)
 
 fn list_rounds(_: Member, edit tx: Tx) -> Items<Round> {
   Items { items: tx.all<Round>("select * from {access.rounds()} order by number") }
+}
+
+pub fn has_started(edit tx: Tx, number: Int) -> Bool {
+  row.required(
+    tx.one<Bool>("select starts_at <= now() from {access.rounds()} where number = {number}")
+  )
 }

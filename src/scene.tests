@@ -108,3 +108,15 @@ pub fn TestSchool.new_judge(self, name: Str, divisions: List<Int> = [varsity, no
 }
 
 pub fn new_pool_judge(name: Str) -> Int { new_id(director().post("/judges", judge_details(name))) }
+
+pub fn slot(judge_id: Int, round: Int, division_id: Int = varsity) -> Text {
+  json.object()
+    .put("judge_id", judge_id)
+    .put("round", round)
+    .put("division_id", division_id)
+    .finish()
+}
+
+pub fn TestSchool.pledge(self, judge_id: Int, round: Int, division_id: Int = varsity) -> Reply {
+  @coach.post("{@path}/pledges", slot(judge_id, round, division_id))
+}
