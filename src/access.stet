@@ -68,11 +68,18 @@ data SchoolPath { school_id: Int }
 pub ForSchool is verbs.Caller<Text> {
   checks = ["school"]
   fn admit(take by: SignedIn<Text>, given: SchoolPath, edit tx: Tx) -> ForSchool {
-    member = member_of(by, edit tx)
-    school_id = tx.one<Int>("select id from {visible_schools(member)} where id = {given.school_id}")
-      else fail error.not_found("There's no such school.")
-    ForSchool { school_id, is_staff: member.coached_school is none }
+    act_for(member_of(by, edit tx), edit tx, given.school_id)
   }
+}
+
+pub fn staff_for_school(_: Staff<Text>, edit tx: Tx, school_id: Int) -> ForSchool {
+  act_for(Member { coached_school: none }, edit tx, school_id)
+}
+
+fn act_for(member: Member, edit tx: Tx, id: Int) -> ForSchool {
+  school_id = tx.one<Int>("select id from {visible_schools(member)} where id = {id}")
+    else fail error.not_found("There's no such school.")
+  ForSchool { school_id, is_staff: member.coached_school is none }
 }
 
 // ## Accounts
@@ -219,4 +226,8 @@ pub fn assignments_of(agent: ForSchool) -> sql.Rows<Assignments> {
 pub fn editable_assignments(agent: ForSchool) -> sql.Writable<Assignments, sql.Everyone> {
   rows = Assignments.rows().restrict_to("school_id = {agent.school_id}")
   if agent.is_staff { rows } else { rows.restrict_to("not is_hired and attendance = 'pledged'") }
+}
+
+pub fn all_assignments(_: Staff<Text>) -> sql.Writable<Assignments, sql.Everyone> {
+  Assignments.rows()
 }

@@ -4,20 +4,21 @@ import error
 import json { Json }
 import sql { Row }
 import server/db { Page, Tx }
-import server/http { Created }
+import server/http { Created, Staff }
 import server/row
 import server/row_ids { Id }
 import server/verbs { Verbs }
 import ./access { Assignments, ForSchool }
 import ./divisions
 import ./fields { Paging }
-import ./judges
+import ./judges { Judge }
 import ./judging { Attendance }
 import ./rounds { RoundNumber }
 
 pub fn add_routes(edit router: http.Router<Text>) {
   router.query("GET /schools/:school_id/assignments", list_assignments)
   router.change("POST /schools/:school_id/pledges", pledge)
+  router.change("POST /schools/:school_id/hires", hire)
   router.change("DELETE /schools/:school_id/assignments/:id", withdraw)
 }
 
@@ -41,7 +42,7 @@ pub fn with_judges(rows: sql.Rows<Assignments>) -> sql.Rows<Assignment> {
     """
 }
 
-fn find(edit tx: Tx, rows: sql.Rows<Assignments>, id: Int) -> Assignment {
+pub fn find(edit tx: Tx, rows: sql.Rows<Assignments>, id: Int) -> Assignment {
   tx.find<Assignment>(with_judges(rows), id)
     else fail error.not_found("There's no such assignment.")
 }
@@ -53,9 +54,26 @@ fn list_assignments(agent: ForSchool, edit tx: Tx, paging: Paging) -> Page<Assig
 data Slot is Json { judge_id: Int, division_id: Int, round: RoundNumber }
 
 fn pledge(agent: ForSchool, edit tx: Tx, slot: Slot) -> Created<Assignment> {
-  check_slot(agent, edit tx, slot)
+  judge = judges.find(edit tx, access.judges_to_pledge(agent), slot.judge_id)
+  if judge.school_id is none {
+    fail error.conflict("A judge from the pool has to be hired.", code: "pool_judge")
+  }
+
+  check_may_judge(edit tx, judge, slot.division_id, slot.round)
   check_in_time(agent, edit tx, slot.round)
-  Created(assign(agent, edit tx, slot))
+  Created(assign(agent, edit tx, slot, is_hired: false))
+}
+
+// The judge may be from the pool, or another school's who has that round free.
+fn hire(staff: Staff<Text>, edit tx: Tx, school_id: Int, slot: Slot) -> Created<Assignment> {
+  agent = access.staff_for_school(staff, edit tx, school_id)
+  judge = judges.find(edit tx, access.all_judges(staff), slot.judge_id)
+  if judge.school_id == school_id {
+    fail error.conflict("A school doesn't pay for its own judge. Pledge them.", code: "own_judge")
+  }
+
+  check_may_judge(edit tx, judge, slot.division_id, slot.round)
+  Created(assign(agent, edit tx, slot, is_hired: true))
 }
 
 fn withdraw(agent: ForSchool, edit tx: Tx, id: Int) {
@@ -75,26 +93,26 @@ fn check_in_time(agent: ForSchool, edit tx: Tx, round: Int) {
   }
 }
 
-fn check_slot(agent: ForSchool, edit tx: Tx, slot: Slot) {
-  judge = judges.find(edit tx, access.judges_to_pledge(agent), slot.judge_id)
-  if not divisions.find(edit tx, slot.division_id).rounds.has(slot.round) {
+pub fn check_may_judge(edit tx: Tx, judge: Judge, division_id: Int, round: RoundNumber) {
+  if not divisions.find(edit tx, division_id).rounds.has(round) {
     fail error.conflict("That division doesn't debate in that round.", code: "no_such_round")
   }
 
-  if not judge.divisions.has(slot.division_id) {
+  if not judge.divisions.has(division_id) {
     fail error.conflict("That judge may not judge that division.", code: "not_eligible")
   }
 }
 
-fn assign(agent: ForSchool, edit tx: Tx, slot: Slot) -> Assignment {
+fn assign(agent: ForSchool, edit tx: Tx, slot: Slot, is_hired: Bool) -> Assignment {
   assignments = access.assignments_of(agent)
   if row.required(tx.one<Int>("select count(*) from {assignments}")) >= max_assignments {
     fail error.conflict("A school can have {max_assignments} assignments.", code: "over_quota")
   }
 
   id = tx.execute_one<Int>("""
-    insert into {access.editable_assignments(agent)} (school_id, judge_id, division_id, round, is_hired)
-    values ({agent.school_id}, {slot.judge_id}, {slot.division_id}, {slot.round}, false)
+    insert into {access.editable_assignments(agent)}
+      (school_id, judge_id, division_id, round, is_hired)
+    values ({agent.school_id}, {slot.judge_id}, {slot.division_id}, {slot.round}, {is_hired})
     on conflict (judge_id, round) do nothing returning id
     """)
     else fail error.conflict("That judge already has that round.", code: "judge_booked")

@@ -1,7 +1,9 @@
 import keys
 import tasks
 import server/scenarios { wait }
-import ./scene { conflict, director, new_id, new_school, new_staff, novice, slot, with_tournament }
+import ./scene {
+  conflict, director, new_id, new_pool_judge, new_school, new_staff, novice, slot, with_tournament,
+}
 
 with scenarios
 with Keys, keys.KeyChecks = scene.fake_keys()
@@ -60,5 +62,22 @@ test "a pledge keeps its division open to the judge, and its round in the divisi
     expect conflict(director().patch("/divisions/1", `{"rounds":[1,2]}`)) == "in_use"
     expect director().patch("/judges/1", `{"divisions":[1]}`).status() == 200
     expect director().patch("/divisions/1", `{"rounds":[3]}`).status() == 200
+  })
+}
+
+test "staff hire a judge from outside the school" {
+  with_tournament(() => {
+    (ash, birch) = (new_school("Ash"), new_school("Birch"))
+    (pat, hal) = (ash.new_judge("Pat", [novice]), new_pool_judge("Hal"))
+    expect ash.coach.post("{ash.path}/hires", slot(hal, 1)).status() == 403
+    expect ash.pledge(hal, 1).status() == 404
+    expect conflict(director().post("{ash.path}/pledges", slot(hal, 1))) == "pool_judge"
+    expect conflict(ash.hire(pat, 1, novice)) == "own_judge"
+    expect conflict(birch.hire(pat, 1)) == "not_eligible"
+    expect birch.hire(pat, 1, novice).json_at("is_hired") == "true"
+
+    hired = new_id(ash.hire(hal, 1))
+    expect conflict(birch.hire(hal, 1)) == "judge_booked"
+    expect ash.coach.delete("{ash.path}/assignments/{hired}").status() == 403
   })
 }

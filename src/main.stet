@@ -15,6 +15,7 @@ import ./assignments
 import ./database
 import ./divisions
 import ./judges
+import ./roll_call
 import ./rounds
 import ./schools
 import ./teams
@@ -27,6 +28,7 @@ fn add_routes(edit router: http.Router<Text>) {
   teams.add_routes(edit router)
   judges.add_routes(edit router)
   assignments.add_routes(edit router)
+  roll_call.add_routes(edit router)
   router.health("/healthz", () => true)
 }
 

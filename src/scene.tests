@@ -120,3 +120,12 @@ pub fn slot(judge_id: Int, round: Int, division_id: Int = varsity) -> Text {
 pub fn TestSchool.pledge(self, judge_id: Int, round: Int, division_id: Int = varsity) -> Reply {
   @coach.post("{@path}/pledges", slot(judge_id, round, division_id))
 }
+
+pub fn TestSchool.hire(self, judge_id: Int, round: Int, division_id: Int = varsity) -> Reply {
+  director().post("{@path}/hires", slot(judge_id, round, division_id))
+}
+
+pub fn record(assignment: Int, attendance: Str) -> Reply {
+  body = json.object().put("attendance", attendance).finish()
+  director().put("/assignments/{assignment}/attendance", body)
+}
