@@ -112,6 +112,8 @@ pub Schools is row_ids.Table {
 
 pub fn editable_schools(_: Director) -> sql.Writable<Schools, sql.Everyone> { Schools.rows() }
 
+pub fn all_schools(_: Staff<Text>) -> sql.Rows<Schools> { Schools.rows().read_only() }
+
 pub fn visible_schools(member: Member) -> sql.Rows<Schools> {
   schools = Schools.rows().read_only()
   if member.coached_school is some(id) { schools.where("id = {id}") } else { schools }
@@ -161,6 +163,8 @@ pub Teams is row_ids.Table {
 pub fn teams_of(agent: ForSchool) -> sql.Writable<Teams, sql.Everyone> {
   Teams.rows().restrict_to("school_id = {agent.school_id}")
 }
+
+pub fn all_teams(_: Staff<Text>) -> sql.Rows<Teams> { Teams.rows().read_only() }
 
 // ## Judges
 

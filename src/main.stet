@@ -18,6 +18,7 @@ import ./judges
 import ./roll_call
 import ./rounds
 import ./schools
+import ./shortages
 import ./teams
 
 fn add_routes(edit router: http.Router<Text>) {
@@ -29,6 +30,7 @@ fn add_routes(edit router: http.Router<Text>) {
   judges.add_routes(edit router)
   assignments.add_routes(edit router)
   roll_call.add_routes(edit router)
+  shortages.add_routes(edit router)
   router.health("/healthz", () => true)
 }
 
