@@ -116,7 +116,7 @@ fn check_email_is_free(edit tx: Tx, email: Str) {
 
 fn set_eligibility(edit tx: Tx, roster: Roster, id: Int, division_ids: [Int]) {
   known = tx.all<Int>("select id from {access.divisions()}")
-  if division_ids.first_where(each_id => not known.has(each_id)) is some(unknown) {
+  if division_ids.first_where(wanted => not known.has(wanted)) is some(unknown) {
     fail error.not_found("There's no division {unknown}.")
   }
 

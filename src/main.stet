@@ -19,6 +19,7 @@ import ./roll_call
 import ./rounds
 import ./schools
 import ./shortages
+import ./statements
 import ./teams
 
 fn add_routes(edit router: http.Router<Text>) {
@@ -31,6 +32,7 @@ fn add_routes(edit router: http.Router<Text>) {
   assignments.add_routes(edit router)
   roll_call.add_routes(edit router)
   shortages.add_routes(edit router)
+  statements.add_routes(edit router)
   router.health("/healthz", () => true)
 }
 
