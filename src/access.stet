@@ -76,6 +76,10 @@ pub fn staff_for_school(_: Staff<Text>, edit tx: Tx, school_id: Int) -> ForSchoo
   act_for(Member { coached_school: none }, edit tx, school_id)
 }
 
+pub fn director_for_school(_: Director, edit tx: Tx, school_id: Int) -> ForSchool {
+  act_for(Member { coached_school: none }, edit tx, school_id)
+}
+
 fn act_for(member: Member, edit tx: Tx, id: Int) -> ForSchool {
   school_id = tx.one<Int>("select id from {visible_schools(member)} where id = {id}")
     else fail error.not_found("There's no such school.")
@@ -235,3 +239,19 @@ pub fn editable_assignments(agent: ForSchool) -> sql.Writable<Assignments, sql.E
 pub fn all_assignments(_: Staff<Text>) -> sql.Writable<Assignments, sql.Everyone> {
   Assignments.rows()
 }
+
+// ## Bills
+
+pub type Bills {}
+Bills is tables.Shared { name = "bill" }
+
+pub Bills is row_ids.Table {
+  Key = Int
+  fn column() -> row_ids.Column { Bills.whole().ids_in("id") }
+}
+
+pub fn bills_of(agent: ForSchool) -> sql.Rows<Bills> {
+  Bills.rows().where("school_id = {agent.school_id}").read_only()
+}
+
+pub fn editable_bills(_: Director) -> sql.Writable<Bills, sql.Everyone> { Bills.rows() }

@@ -38,7 +38,9 @@ pub data Section is Json {
   subtotal: Money,
 }
 
-pub data Statement is Json { sections: List<Section>, total: Money }
+// A final bill stores one of these.
+pub data Statement { sections: List<Section>, total: Money }
+pub Statement is Json { is_saved = true }
 
 // What a school has to pay for a division, in cents.
 spec fn cents_due(activity: Activity) -> Int {

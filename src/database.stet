@@ -7,6 +7,15 @@ import server/row
 // Deadlines go by the database's clock, so that every copy of the server agrees on them.
 pub fn now(edit tx: Tx) -> Moment { row.required(tx.one<Moment>("select now()")) }
 
+// These are part of the steps below, so they can't be edited either.
+const new_is_unbilled: Literal =
+  "not exists (select 1 from bill where school_id = new.school_id and voided_at is null)"
+
+const old_is_unbilled: Literal =
+  "not exists (select 1 from bill where school_id = old.school_id and voided_at is null)"
+
+const is_billed: Literal = "That school has its final bill. The director has to void it first."
+
 pub type Migrations {}
 
 // At startup the server runs any of these that it hasn't run before. To change a table, add a step
@@ -113,6 +122,42 @@ pub Migrations is db.Schema {
         create index assignment_by_school on assignment (school_id, id);
         create index assignment_by_round on assignment (division_id, round)
         """,
+    ),
+    db.step(
+      "create_bill",
+      """
+        create table bill (
+          id bigserial primary key,
+          school_id bigint not null references school,
+          school text not null,
+          statement jsonb not null,
+          total numeric not null,
+          sent_at timestamptz not null default now(),
+          voided_at timestamptz);
+        create unique index one_bill_stands on bill (school_id) where voided_at is null
+        """,
+    ),
+    db_rules.on_delete("bill_is_never_deleted", "bill", "false"),
+    db_rules.on_update(
+      "bill_is_only_voided",
+      "bill",
+      """
+        old.voided_at is null
+          and (new.school_id, new.school, new.statement, new.total, new.sent_at)
+            = (old.school_id, old.school, old.statement, old.total, old.sent_at)
+        """,
+    ),
+    // While a bill stands, so does everything that it was worked out from.
+    db_rules.on_insert("billed_team_added", "team", new_is_unbilled, message: is_billed),
+    db_rules.on_update("billed_team_changed", "team", new_is_unbilled, message: is_billed),
+    db_rules.on_insert("billed_round_added", "assignment", new_is_unbilled, message: is_billed),
+    db_rules.on_update("billed_round_changed", "assignment", new_is_unbilled, message: is_billed),
+    db_rules.on_delete("billed_round_removed", "assignment", old_is_unbilled, message: is_billed),
+    db_rules.on_update(
+      "billed_terms_changed",
+      "division",
+      "not exists (select 1 from bill where voided_at is null)",
+      message: "Terms can't change while any school has a final bill.",
     ),
   ]
 }

@@ -12,6 +12,7 @@ import server/http
 import ./access { Role }
 import ./accounts
 import ./assignments
+import ./bills
 import ./database
 import ./divisions
 import ./judges
@@ -33,6 +34,7 @@ fn add_routes(edit router: http.Router<Text>) {
   roll_call.add_routes(edit router)
   shortages.add_routes(edit router)
   statements.add_routes(edit router)
+  bills.add_routes(edit router)
   router.health("/healthz", () => true)
 }
 

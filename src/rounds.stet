@@ -36,3 +36,12 @@ pub fn has_started(edit tx: Tx, number: Int) -> Bool {
     tx.one<Bool>("select starts_at <= now() from {access.rounds()} where number = {number}")
   )
 }
+
+// A round that no division debates in doesn't count.
+pub fn have_all_started(edit tx: Tx) -> Bool {
+  not row.required(tx.one<Bool>("""
+    select exists (
+      select 1 from {access.rounds()} join {access.schedule()} on division_round.round = round.number
+      where starts_at > now())
+    """))
+}

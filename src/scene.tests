@@ -129,3 +129,7 @@ pub fn record(assignment: Int, attendance: Str) -> Reply {
   body = json.object().put("attendance", attendance).finish()
   director().put("/assignments/{assignment}/attendance", body)
 }
+
+pub fn pass_last_round() { wait(72h) }
+
+pub fn TestSchool.send_bill(self) -> Reply { director().post("{@path}/bill", "") }
