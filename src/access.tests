@@ -1,0 +1,113 @@
+import keys
+import server/access_test { Customer }
+import server/scenarios
+import server/test_db
+import ./scene {
+  director, new_id, new_pool_judge, new_school, new_staff, novice, record, with_tournament,
+}
+
+with scenarios
+with Keys, keys.KeyChecks = scene.fake_keys()
+
+fn set_up_school(name: Str) -> Customer {
+  school = new_school(name)
+  staff = new_staff("{name} staff")
+  team = new_id(school.enter("{name} first"))
+  _ = new_id(school.enter("{name} second", novice))
+  _ = school.drop(team)
+  _ = school.coach.post("{school.path}/teams/{team}/reinstate", "")
+  judge = school.new_judge(name)
+  _ = record(new_id(school.pledge(judge, 1)), "missed")
+  _ = new_id(school.pledge(judge, 2))
+  _ = new_id(school.hire(new_pool_judge("{name}-hired"), 1))
+  _ = school.new_judge("{name}-spare")
+  for list in ["{school.path}/assignments", "{school.path}/judges"] {
+    _ = school.coach.get("{list}?after={school.coach.get("{list}?limit=1").text_at("next")}")
+  }
+
+  coaches = [copy school.coach]
+  Customer {
+    people: copy coaches,
+    staff: [director(), copy staff],
+    staff_only: [
+      "/accounts/*",
+      "/assignments/*",
+      "/judges/*",
+      "/shortages",
+      "POST /schools",
+      "POST /schools/:school_id/hires",
+      "POST PATCH /divisions/*",
+      "PUT /rounds/*",
+    ],
+    refused: [
+      (copy staff, "/accounts/*"),
+      (copy staff, "POST /schools"),
+      (copy staff, "POST PATCH /divisions/*"),
+      (copy staff, "PUT /rounds/*"),
+    ],
+    never_changes: [
+      (coaches, "select * from assignment where (is_hired or attendance <> 'pledged')"),
+    ],
+  }
+}
+
+// This finds each route by itself, and fails if one school's coach can use it to see or change
+// another school's data.
+test "each route keeps schools apart" {
+  set_time_limit(5m)
+  access_test.run(
+    with_tournament,
+    set_up_school,
+    [
+      :shared("GET /rounds"),
+      :shared("GET /divisions"),
+      // The next test has these, since a bill would freeze the records that this one changes.
+      :untested("/schools/:school_id/bill"),
+      :untested("/bills/*"),
+    ],
+    read_rows: test_db.rows,
+  )
+}
+
+fn after_the_event(scene: fn()) {
+  with_tournament(() => {
+    for number in 1..=3 {
+      _ = director().put("/rounds/{number}", `{"starts_at":"2027-02-01T00:00:00Z"}`)
+    }
+
+    scene()
+  })
+}
+
+fn set_up_billed_school(name: Str) -> Customer {
+  (school, staff) = (new_school(name), new_staff("{name} staff"))
+  _ = new_id(school.enter(name))
+  _ = director().post("/bills/{new_id(school.send_bill())}/void", "")
+  _ = new_id(school.send_bill())
+  Customer {
+    people: [copy school.coach],
+    staff: [director(), copy staff],
+    staff_only: ["/bills/*", "POST /schools/:school_id/bill"],
+    refused: [(copy staff, "/bills/*"), (copy staff, "POST /schools/:school_id/bill")],
+  }
+}
+
+test "a bill is only for its own school" {
+  set_time_limit(5m)
+  access_test.run(after_the_event, set_up_billed_school, [
+    // The test above has these.
+    :untested("/accounts/*"),
+    :untested("/assignments/*"),
+    :untested("/divisions/*"),
+    :untested("/judges/*"),
+    :untested("/rounds/*"),
+    :untested("/schools"),
+    :untested("/schools/:school_id/assignments/*"),
+    :untested("/schools/:school_id/hires"),
+    :untested("/schools/:school_id/judges"),
+    :untested("/schools/:school_id/obligations"),
+    :untested("/schools/:school_id/pledges"),
+    :untested("/schools/:school_id/teams/*"),
+    :untested("/shortages"),
+  ])
+}
