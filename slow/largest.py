@@ -1,0 +1,77 @@
+#!/usr/bin/env python3
+"""Fills the quotas on rounds, divisions and schools, and all of one school's, at the highest fees.
+
+It needs PROGRAM, PORT and an empty database in DATABASE_URL, and writes a log in the current folder.
+"""
+import os
+import sys
+import time
+
+sys.dont_write_bytecode = True
+sys.path.insert(0, os.path.join(os.path.dirname(__file__), "..", "test"))
+from support.tournament import PAST, add_division, call, running, send
+
+FEE, ROUNDS = 1_000_000, list(range(1, 51))
+
+
+def longest(number):
+    return str(number).rjust(100, "\N{SCROLL}")
+
+
+def timed(method, path):
+    start = time.monotonic()
+    reply = call(method, path)
+    print(f"{method} {path}: {time.monotonic() - start:.2f} s", flush=True)
+    return reply
+
+
+def expect_full(path, body):
+    status, reply = send("POST", path, body)
+    assert (status, reply["code"]) == (409, "over_quota"), (path, status, reply)
+
+
+def judge_details(number):
+    return {"name": longest(number), "email": f"{number}@example.org", "divisions": divisions}
+
+
+with running():
+    for round in ROUNDS:
+        call("PUT", f"/rounds/{round}", {"starts_at": PAST})
+    divisions = [add_division(longest(n), ROUNDS, rounds_owed=100, fee=FEE) for n in range(50)]
+    terms = timed("GET", "/divisions")["items"][0]
+    del terms["id"]
+    expect_full("/divisions", dict(terms, fees=dict.fromkeys(terms["fees"], 0)))
+
+    schools = [call("POST", "/schools", {"name": longest(n)})["id"] for n in range(1000)]
+    expect_full("/schools", {"name": "One more"})
+
+    # Every school is short in every division, which makes the longest report.
+    for school in schools[1:]:
+        for division in divisions:
+            call("POST", f"/schools/{school}/teams", {"name": "A", "division_id": division})
+
+    path = f"/schools/{schools[0]}"
+    for n in range(1000):
+        call("POST", f"{path}/teams", {"name": longest(n), "division_id": divisions[n % 50]})
+    expect_full(f"{path}/teams", {"name": "One more", "division_id": divisions[0]})
+
+    judges = [call("POST", f"{path}/judges", judge_details(n))["id"] for n in range(1000)]
+    expect_full(f"{path}/judges", judge_details(1000))
+
+    for n, judge in enumerate(judges):
+        for round in ROUNDS[:10]:
+            slot = {"judge_id": judge, "division_id": divisions[n % 50], "round": round}
+            pledge = call("POST", f"{path}/pledges", slot)
+            call("PUT", f"/assignments/{pledge['id']}/attendance", {"attendance": "judged"})
+    expect_full(f"{path}/pledges", dict(slot, round=11))
+
+    for route in ["teams", "judges", "assignments", "obligations", "statement"]:
+        timed("GET", f"{path}/{route}")
+    for route in ["/schools", "/judges", "/assignments?round=10"]:
+        timed("GET", route)
+    assert len(timed("GET", "/shortages")["schools"]) == 50_000
+
+    # 1,000 entries, and 100,000 rounds owed, of which 10,000 were served.
+    bill = timed("POST", f"{path}/bill")
+    assert bill["statement"]["total"] == (1000 + 90_000) * FEE
+    assert timed("GET", f"{path}/bill") == bill

@@ -1,0 +1,60 @@
+#!/usr/bin/env python3
+"""Two copies of the server share a database, while many schools use it at once."""
+import sys
+from concurrent.futures import ThreadPoolExecutor
+
+sys.dont_write_bytecode = True
+from support.tournament import FUTURE, PAST, PORT, add_division, call, running, send
+
+SCHOOLS, ROUNDS = 12, [1, 2, 3, 4]
+
+
+def register(number):
+    """A coach enters three teams, drops one late, and pledges a judge for every round."""
+    port = PORT + number % 2
+    school = call("POST", "/schools", {"name": f"School {number}"}, port=port)["id"]
+    account = {"name": "Coach", "role": "coach", "school_id": school}
+    token = call("POST", f"/accounts/{call('POST', '/accounts', account)['id']}/token")["token"]
+
+    def post(path, body=None):
+        return call("POST", f"/schools/{school}/{path}", body, token=token, port=port)
+
+    teams = [post("teams", {"name": name, "division_id": division}) for name in "ABC"]
+    assert post(f"teams/{teams[0]['id']}/drop")["status"] == "dropped_late"
+    judge = post("judges", {"name": "Pat", "email": f"{number}@example.org", "divisions": [division]})
+    for round in ROUNDS:
+        post("pledges", {"judge_id": judge["id"], "division_id": division, "round": round})
+    return school
+
+
+def set_rounds(starts_at):
+    for round in ROUNDS:
+        call("PUT", f"/rounds/{round}", {"starts_at": starts_at})
+
+
+def post_at_once(paths, body=None):
+    replies = pool.map(lambda i: send("POST", paths[i], body, port=PORT + i % 2), range(len(paths)))
+    return sorted(status for status, _ in replies)
+
+
+with running(), running(PORT + 1), ThreadPoolExecutor(SCHOOLS) as pool:
+    set_rounds(FUTURE)
+    division = add_division("Open", ROUNDS, rounds_owed=2, fee=10)
+    schools = list(pool.map(register, range(SCHOOLS)))
+    assert [row["short"] for row in call("GET", "/shortages")["schools"]] == [2] * SCHOOLS
+
+    # Every school wants the pool's one judge, and only one gets each round.
+    judge = call("POST", "/judges", {"name": "Hal", "email": "hal@example.org", "divisions": [division]})
+    for round in ROUNDS[:2]:
+        slot = {"judge_id": judge["id"], "division_id": division, "round": round}
+        statuses = post_at_once([f"/schools/{school}/hires" for school in schools], slot)
+        assert statuses == [201] + [409] * (SCHOOLS - 1), statuses
+
+    set_rounds(PAST)
+    paths = [f"/assignments/{row['id']}/attendance" for row in call("GET", "/assignments")["items"]]
+    list(pool.map(lambda path: call("PUT", path, {"attendance": "unused"}), paths))
+
+    # Each bill is asked for twice. It has three entries, a late drop and two rounds to pay for.
+    statuses = post_at_once([f"/schools/{school}/bill" for school in schools for _ in range(2)])
+    assert statuses == [201] * SCHOOLS + [409] * SCHOOLS, statuses
+    assert [bill["total"] for bill in call("GET", "/bills")["items"]] == [60] * SCHOOLS
