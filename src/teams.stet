@@ -12,6 +12,7 @@ import ./database
 import ./divisions
 import ./fields { Items, Name }
 import ./judging { TeamStatus }
+import ./rounds
 
 pub fn add_routes(edit router: http.Router<Text>) {
   router.query("GET /schools/:school_id/teams", list_teams)
@@ -91,6 +92,17 @@ fn drop_team(agent: ForSchool, edit tx: Tx, id: Int) -> Team {
 
 fn reinstate_team(agent: ForSchool, edit tx: Tx, id: Int) -> Team {
   team = find(agent, edit tx, id)
+  if team.status is :entered { return team }
+
+  // Otherwise a coach could shed a late drop's fee for a team that never debated.
+  debated_in = divisions.find(edit tx, team.division_id).rounds
+  if not agent.is_staff and debated_in.any(round => rounds.has_started(edit tx, round)) {
+    fail error.conflict(
+      "Only staff can reinstate a team once debating starts.",
+      code: "round_started",
+    )
+  }
+
   entered = Team { ..copy team, status: :entered, dropped_at: none }
   tx.save(access.teams_of(agent), team, entered)
   entered

@@ -2,7 +2,8 @@ import keys
 import tasks
 import server/scenarios
 import ./scene {
-  conflict, director, named, new_id, new_school, new_staff, novice, pass_deadline, with_tournament,
+  conflict, director, named, new_id, new_school, new_staff, novice, pass_deadline, pass_last_round,
+  with_tournament,
 }
 
 with scenarios
@@ -71,5 +72,17 @@ test "a team that's sent twice at once is entered once" {
   with_tournament(() => {
     ash = new_school("Ash")
     expect tasks.map_index(2, _ => ash.enter("AB").status()).sorted() == [201, 409]
+  })
+}
+
+test "once its division has started, only staff reinstate a team" {
+  with_tournament(() => {
+    ash = new_school("Ash")
+    team = new_id(ash.enter("AB"))
+    pass_last_round()
+    expect ash.drop(team) == "dropped_late"
+    path = "{ash.path}/teams/{team}/reinstate"
+    expect conflict(ash.coach.post(path, "")) == "round_started"
+    expect new_staff().post(path, "").text_at("status") == "entered"
   })
 }
