@@ -23,3 +23,26 @@ The spec is silent on these. Each has the answer that the program gives today.
    round that it covered, or didn't owe.
 5. A bill's total is the sum of its lines, and a final bill never changes once it's sent.
 6. A coach sees and changes only their own school, and can't give it credit for a round.
+
+## Other rules
+- One database holds one tournament, in one currency. A fee is 0 to 1,000,000, with two places.
+- A round is a time slot that all divisions share, so a judge has one division at most in each.
+- Each division has its own drop deadline, and a drop at that very moment is on time.
+- A drop is judged once, by the deadline then in force. To forgive a late one, the director extends
+  the deadline, and the team is reinstated and dropped again.
+- A team that's dropped in time costs nothing. A team may be entered or renamed after the deadline,
+  but can't leave its division then, and a dropped team can't change its division at all.
+- A team's name is unique within its school and division, counting dropped teams.
+- Once a division's first round starts, only staff reinstate its teams.
+- Once a round starts, only staff pledge or withdraw judges for it. Only staff ever remove a hire or a
+  recorded round. For a judge who wasn't pledged, staff make the pledge and then record it.
+- A judge is known by their email address, whatever its case, and is registered once. Staff may pledge
+  one school's judge for another, or hire them out. A judge from the pool can only be hired.
+- A school pays only for hires that covered a round it owed. Spare service earns no refund.
+- A judge can't lose a division, nor a division a round, while an assignment uses it.
+- Shortages count each assignment that isn't missed. A round needs one judge for every two teams still
+  entered, so the figure is too high for an elimination round, and too low for a panel.
+- A bill can be sent once the last round has started, and all of that school's rounds are recorded.
+- The director may change a division's terms for all schools, until a bill stands.
+- Quotas: 50 rounds, 50 divisions and 1,000 schools. Each school may have 1,000 teams, 1,000 judges and
+  10,000 assignments, and the pool 1,000 judges. A name has up to 100 characters.
