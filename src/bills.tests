@@ -95,6 +95,7 @@ test "a correction that races with billing is either in the one bill or refused"
 }
 
 test "a retry gets the same bill, even if a reply is lost" {
+  set_time_limit(120s)
   with_tournament(() => {
     ash = school_after_the_event()
     sender = director().with_header("idempotency-key", "ash")
