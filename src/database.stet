@@ -159,5 +159,38 @@ pub Migrations is db.Schema {
       "not exists (select 1 from bill where voided_at is null)",
       message: "Terms can't change while any school has a final bill.",
     ),
+    // Along with `free_drop_is_on_time`, these close every way for a team to stop counting in its
+    // division after the deadline. `now()` is when the transaction began, as it is for the routes.
+    db_rules.on_update(
+      "drop_time_is_true",
+      "team",
+      "new.dropped_at is null or new.dropped_at = coalesce(old.dropped_at, now())",
+    ).ignorable(),
+    db_rules.on_update(
+      "team_moves_only_in_time",
+      "team",
+      """
+        new.division_id = old.division_id or (old.status = 'entered'
+          and now() <= (select drop_deadline from division where id = old.division_id))
+        """,
+    ).ignorable(),
+    db_rules.on_update("team_keeps_its_school", "team", "new.school_id = old.school_id")
+      .ignorable(),
+    db.step(
+      "check_team_status",
+      """
+        alter table team add constraint status_is_known
+          check (status in ('entered', 'dropped', 'dropped_late'))
+        """,
+    ).ignorable(),
+    // Nor is a school charged for a late drop that wasn't one.
+    db_rules.on_update(
+      "late_drop_is_late",
+      "team",
+      """
+        new.status <> 'dropped_late' or old.status = 'dropped_late' or (old.status = 'entered'
+          and new.dropped_at > (select drop_deadline from division where id = old.division_id))
+        """,
+    ).ignorable(),
   ]
 }

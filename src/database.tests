@@ -3,7 +3,9 @@ import keys
 import sql
 import server/scenarios
 import server/test_db
-import ./scene { new_id, new_school, pass_deadline, pass_last_round, varsity, with_tournament }
+import ./scene {
+  new_id, new_school, novice, pass_deadline, pass_last_round, varsity, with_tournament,
+}
 
 with scenarios
 with Keys, keys.KeyChecks = scene.fake_keys()
@@ -17,6 +19,10 @@ fn expect_refused(statement: sql.Statement, rule: Str) {
   }
 
   panic("the database accepted a write that breaks a rule")
+}
+
+fn expect_accepted(statement: sql.Statement) {
+  with db.Pool = db.new_pool(), db.Db = test_db.of_scene() { expect db.execute(statement) == 1 }
 }
 
 test "the database refuses a round that counts twice, or where the judge may not judge" {
@@ -48,6 +54,84 @@ test "the database refuses to make a late drop free" {
     }
 
     expect_refused("delete from team", "team_is_never_deleted")
+  })
+}
+
+test "the database refuses a drop whose time is made up" {
+  with_tournament(() => {
+    ash = new_school("Ash")
+    (early, _) = (new_id(ash.enter("AB")), ash.enter("CD"))
+    _ = ash.drop(early)
+    expect_refused(
+      "update team set status = 'dropped_late', dropped_at = now() + {48h} where id = 2",
+      "drop_time_is_true",
+    )
+    pass_deadline()
+    expect_refused(
+      "update team set status = 'dropped', dropped_at = now() - {24h} where id = 2",
+      "drop_time_is_true",
+    )
+    expect_refused("update team set dropped_at = now() where id = 1", "drop_time_is_true")
+  })
+}
+
+test "the database refuses to call a drop late that was on time" {
+  with_tournament(() => {
+    ash = new_school("Ash")
+    (early, _) = (new_id(ash.enter("AB")), ash.enter("CD"))
+    _ = ash.drop(early)
+    expect_refused(
+      "update team set status = 'dropped_late', dropped_at = now() where id = 2",
+      "late_drop_is_late",
+    )
+
+    // An earlier deadline doesn't reopen a drop that has been judged.
+    expect_accepted("update division set drop_deadline = '2027-01-01' where id = 1")
+    expect_refused("update team set status = 'dropped_late' where id = 1", "late_drop_is_late")
+  })
+}
+
+test "the database keeps a team in its division once it's dropped or the deadline has passed" {
+  with_tournament(() => {
+    (ash, _) = (new_school("Ash"), new_school("Birch"))
+    (early, _, _) = (new_id(ash.enter("AB")), ash.enter("CD"), ash.enter("EF", novice))
+    _ = ash.drop(early)
+    expect_refused("update team set division_id = 2 where id = 1", "team_moves_only_in_time")
+
+    // The deadline that counts is that of the division which the team leaves.
+    expect_accepted("update division set drop_deadline = '2099-01-01' where id = 2")
+    pass_deadline()
+    expect_refused("update team set division_id = 2 where id = 2", "team_moves_only_in_time")
+    expect_accepted("update team set division_id = 1 where id = 3")
+
+    expect_refused("update team set school_id = 2 where id = 2", "team_keeps_its_school")
+    expect_refused(
+      "update team set status = 'withdrawn', dropped_at = now() where id = 2",
+      "status_is_known",
+    )
+  })
+}
+
+type Change {}
+
+// Moves the deadline in the statement that changes the team, so that the gap is exact.
+fn after_deadline(gap: Duration, team: Int, change: sql.Fragment<Change>) -> sql.Statement {
+  """
+    with moved as (update division set drop_deadline = now() - {gap})
+    update team set {change} where id = {team}
+    """
+}
+
+test "the database takes a drop or a move at the deadline itself, and not a moment later" {
+  with_tournament(() => {
+    ash = new_school("Ash")
+    _ = (ash.enter("AB"), ash.enter("CD"))
+    drop: sql.Fragment<Change> = "status = 'dropped', dropped_at = now()"
+    move: sql.Fragment<Change> = "division_id = 2"
+    expect_refused(after_deadline(1us, 1, drop), "free_drop_is_on_time")
+    expect_refused(after_deadline(1us, 2, move), "team_moves_only_in_time")
+    expect_accepted(after_deadline(0us, 1, drop))
+    expect_accepted(after_deadline(0us, 2, move))
   })
 }
 
