@@ -2,8 +2,8 @@ import keys
 import tasks
 import server/scenarios { kill, start }
 import ./scene {
-  TestSchool, conflict, director, new_id, new_school, new_staff, pass_last_round, record, slot,
-  with_tournament,
+  TestSchool, conflict, director, division_terms, new_id, new_school, new_staff, pass_last_round,
+  record, slot, with_tournament,
 }
 
 with scenarios
@@ -62,6 +62,45 @@ test "a bill freezes all that it was worked out from, for that school alone" {
   })
 }
 
+test "no part of a division's terms changes until every bill is voided" {
+  with_tournament(() => {
+    (ash, birch) = (school_after_the_event(), new_school("Birch"))
+    bills = [new_id(ash.send_bill()), new_id(birch.send_bill())]
+    changes = [
+      `{"rounds":[1,2,3]}`,
+      `{"rounds":[1]}`,
+      `{"name":"Junior"}`,
+      `{"drop_deadline":"2027-04-01T00:00:00Z"}`,
+      `{"judging":{"per_teams":2}}`,
+      `{"fees":{"hire_fee":1}}`,
+    ]
+
+    terms = director().get("/divisions").body
+    for bill in bills {
+      for change in changes {
+        refused = director().patch("/divisions/2", change)
+        expect refused.status() == 409 and refused.contains("final bill")
+      }
+
+      expect director().patch("/divisions/2", `{"rounds":[2,1]}`).status() == 200
+      expect director().get("/divisions").body == terms
+      expect director().post("/bills/{bill}/void", "").status() == 200
+    }
+
+    for change in changes {
+      expect director().patch("/divisions/2", change).status() == 200
+    }
+  })
+}
+
+test "a division can be added while a bill stands, and is then frozen too" {
+  with_tournament(() => {
+    _ = new_id(school_after_the_event().send_bill())
+    added = new_id(director().post("/divisions", division_terms("Open", "[1,2]")))
+    expect director().patch("/divisions/{added}", `{"rounds":[1,2,3]}`).status() == 409
+  })
+}
+
 test "a wrong bill is voided, kept, and replaced" {
   with_tournament(() => {
     ash = school_after_the_event()
@@ -91,6 +130,22 @@ test "a correction that races with billing is either in the one bill or refused"
     expect [statuses[0], statuses[2]].sorted() == [201, 409]
     total = ash.coach.get("{ash.path}/bill").json_at("statement.total")
     expect (statuses[1], total) is (200, "100.00") | (409, "150.00")
+  })
+}
+
+test "a round that's added as a bill is sent either holds the bill back or is refused" {
+  with_tournament(() => {
+    ash = school_after_the_event()
+    expect director().put("/rounds/4", `{"starts_at":"2099-01-01T00:00:00Z"}`).status() == 200
+    statuses = simulate(only: [], () => tasks.map_index(2, i => {
+      if i == 0 {
+        ash.send_bill().status()
+      } else {
+        director().patch("/divisions/1", `{"rounds":[1,2,3,4]}`).status()
+      }
+    }))
+
+    expect statuses.sorted() is [200, 409] | [201, 409]
   })
 }
 

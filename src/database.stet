@@ -14,7 +14,10 @@ const new_is_unbilled: Literal =
 const old_is_unbilled: Literal =
   "not exists (select 1 from bill where school_id = old.school_id and voided_at is null)"
 
+const none_is_billed: Literal = "not exists (select 1 from bill where voided_at is null)"
+
 const is_billed: Literal = "That school has its final bill. The director has to void it first."
+const terms_are_frozen: Literal = "Terms can't change while any school has a final bill."
 
 pub type Migrations {}
 
@@ -156,8 +159,8 @@ pub Migrations is db.Schema {
     db_rules.on_update(
       "billed_terms_changed",
       "division",
-      "not exists (select 1 from bill where voided_at is null)",
-      message: "Terms can't change while any school has a final bill.",
+      none_is_billed,
+      message: terms_are_frozen,
     ),
     // Along with `free_drop_is_on_time`, these close every way for a team to stop counting in its
     // division after the deadline. `now()` is when the transaction began, as it is for the routes.
@@ -191,6 +194,33 @@ pub Migrations is db.Schema {
         new.status <> 'dropped_late' or old.status = 'dropped_late' or (old.status = 'entered'
           and new.dropped_at > (select drop_deadline from division where id = old.division_id))
         """,
+    ).ignorable(),
+    // A division's rounds are part of its terms. A new division is in no bill, so the transaction
+    // that adds it may give it rounds.
+    db.step(
+      "add_division_added_at",
+      "alter table division add column added_at timestamptz not null default now()",
+    ).ignorable(),
+    db_rules.on_insert(
+      "billed_schedule_added",
+      "division_round",
+      """
+        not exists (select 1 from bill where voided_at is null)
+          or (select added_at from division where id = new.division_id) = now()
+        """,
+      message: terms_are_frozen,
+    ).ignorable(),
+    db_rules.on_update(
+      "billed_schedule_changed",
+      "division_round",
+      none_is_billed,
+      message: terms_are_frozen,
+    ).ignorable(),
+    db_rules.on_delete(
+      "billed_schedule_removed",
+      "division_round",
+      none_is_billed,
+      message: terms_are_frozen,
     ).ignorable(),
   ]
 }

@@ -10,6 +10,7 @@ import ./scene {
 with scenarios
 with Keys, keys.KeyChecks = scene.fake_keys()
 
+// A refusal has the rule's message, or else its name.
 fn expect_refused(statement: sql.Statement, rule: Str) {
   with db.Pool = db.new_pool(), db.Db = test_db.of_scene() {
     _ = db.execute(statement) catch refusal {
@@ -145,5 +146,19 @@ test "the database refuses to edit, revive or delete a bill" {
     expect_refused("delete from bill", "bill_is_never_deleted")
     expect scene.director().post("/bills/1/void", "").status() == 200
     expect_refused("update bill set voided_at = null", "bill_is_only_voided")
+  })
+}
+
+test "the database keeps a division's rounds while a bill stands" {
+  with_tournament(() => {
+    ash = new_school("Ash")
+    pass_last_round()
+    _ = new_id(ash.send_bill())
+    expect_refused("insert into division_round values (2, 3)", terms_are_frozen)
+    expect_refused(
+      "update division_round set round = 3 where division_id = 2 and round = 2",
+      terms_are_frozen,
+    )
+    expect_refused("delete from division_round where round = 3", terms_are_frozen)
   })
 }
