@@ -222,5 +222,41 @@ pub Migrations is db.Schema {
       none_is_billed,
       message: terms_are_frozen,
     ).ignorable(),
+    // The list of bills shows the `total` column, and a coach reads the statement's own. These
+    // break if a total is missing, since that makes them null.
+    db_rules.always(
+      "bill_total_is_its_statements",
+      "bill",
+      "total = (statement ->> 'total')::numeric",
+    ).ignorable(),
+    db_rules.always(
+      "bill_adds_up",
+      "bill",
+      """
+        total = (
+          select coalesce(sum((part.value ->> 'subtotal')::numeric), 0)
+          from jsonb_array_elements(bill.statement -> 'sections') part)
+        and not exists (
+          select 1 from jsonb_array_elements(bill.statement -> 'sections') part
+          where (part.value ->> 'subtotal')::numeric is distinct from (
+            select coalesce(sum((line.value ->> 'amount')::numeric), 0)
+            from jsonb_array_elements(part.value -> 'lines') line))
+        """,
+    ).ignorable(),
+    db_rules.always(
+      "bill_lines_multiply",
+      "bill",
+      """
+        not exists (
+          select 1 from jsonb_path_query(bill.statement, '$.sections[*].lines[*]') line
+          where ((line ->> 'amount')::numeric
+            = (line ->> 'quantity')::numeric * (line ->> 'unit_price')::numeric) is not true)
+        """,
+    ).ignorable(),
+    // `bill_is_only_voided` leaves out the id, and the rules that freeze a billed school's rounds
+    // don't look at the school that one is taken from.
+    db_rules.on_update("bill_keeps_its_id", "bill", "new.id = old.id").ignorable(),
+    db_rules.on_update("round_keeps_its_school", "assignment", "new.school_id = old.school_id")
+      .ignorable(),
   ]
 }

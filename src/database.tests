@@ -3,8 +3,9 @@ import keys
 import sql
 import server/scenarios
 import server/test_db
+import ./charges { Money }
 import ./scene {
-  new_id, new_school, novice, pass_deadline, pass_last_round, varsity, with_tournament,
+  new_id, new_school, novice, pass_deadline, pass_last_round, record, varsity, with_tournament,
 }
 
 with scenarios
@@ -142,6 +143,7 @@ test "the database refuses to edit, revive or delete a bill" {
     pass_last_round()
     _ = new_id(ash.send_bill())
     expect_refused("update bill set total = 1", "bill_is_only_voided")
+    expect_refused("update bill set id = 2", "bill_keeps_its_id")
     expect_refused("update bill set statement = '\{}', voided_at = now()", "bill_is_only_voided")
     expect_refused("delete from bill", "bill_is_never_deleted")
     expect scene.director().post("/bills/1/void", "").status() == 200
@@ -160,5 +162,51 @@ test "the database keeps a division's rounds while a bill stands" {
       terms_are_frozen,
     )
     expect_refused("delete from division_round where round = 3", terms_are_frozen)
+  })
+}
+
+// Two divisions, whose lines come to 175 and 25.50.
+const sound_statement: Str = """
+  \{"total":200.50,"sections":[
+    \{"subtotal":175,"lines":[
+      \{"quantity":2,"unit_price":60,"amount":120},\{"quantity":1,"unit_price":55,"amount":55}]},
+    \{"subtotal":25.50,"lines":[\{"quantity":3,"unit_price":8.50,"amount":25.5}]}]}
+  """
+
+fn insert_bill(total: Money, statement: Str) -> sql.Statement {
+  """
+    insert into bill (school_id, school, total, statement)
+    values (1, 'Ash', {total}, {statement}::text::jsonb)
+    """
+}
+
+test "the database refuses a bill that doesn't add up" {
+  with_tournament(() => {
+    _ = new_school("Ash")
+    for (right, wrong, rule) in [
+      (`"total":200.50`, `"total":200.51`, "bill_total_is_its_statements"),
+      (`"total":200.50,`, "", "bill_total_is_its_statements"),
+      (`"sections"`, `"parts"`, "bill_adds_up"),
+      (`"subtotal":175`, `"subtotal":174`, "bill_adds_up"),
+      (`"unit_price":55,"amount":55`, `"unit_price":56,"amount":56`, "bill_adds_up"),
+      (`"quantity":3`, `"quantity":4`, "bill_lines_multiply"),
+      (`"quantity":3,`, "", "bill_lines_multiply"),
+    ] {
+      expect_refused(insert_bill(200.50, sound_statement.replace(right, wrong)), rule)
+    }
+
+    // The two totals agree with each other, but not with the sections.
+    expect_refused(insert_bill(1, sound_statement.replace("200.50", "1")), "bill_adds_up")
+    expect_accepted(insert_bill(200.50, sound_statement))
+  })
+}
+
+test "the database refuses to take a round from a billed school" {
+  with_tournament(() => {
+    (ash, _) = (new_school("Ash"), new_school("Birch"))
+    _ = record(new_id(ash.pledge(ash.new_judge("Pat"), 1)), "judged")
+    pass_last_round()
+    _ = new_id(ash.send_bill())
+    expect_refused("update assignment set school_id = 2", "round_keeps_its_school")
   })
 }
