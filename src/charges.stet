@@ -42,6 +42,28 @@ pub data Section is Json {
 pub data Statement { sections: List<Section>, total: Money }
 pub Statement is Json { is_saved = true }
 
+// How many times a school has incurred a charge in a division.
+spec fn times_charged(activity: Activity, charge: Charge) -> Int {
+  Activity { ratio, teams, duties, .. } = activity
+  match charge {
+    :entry => teams.count(team => team.status is not :dropped)
+    :late_drop => teams.count(team => team.status is :dropped_late)
+    :missed_round => duties.count(duty => duty.attendance is :missed and not duty.is_hired)
+    :hired_round => judging.settle(ratio, teams, duties).hired
+    :uncovered_round => judging.settle(ratio, teams, duties).uncovered
+  }
+}
+
+spec fn fee_for(fees: Fees, charge: Charge) -> Fee {
+  match charge {
+    :entry => fees.entry_fee
+    :late_drop => fees.late_drop_fee
+    :missed_round => fees.missed_round_fee
+    :hired_round => fees.hire_fee
+    :uncovered_round => fees.uncovered_round_fee
+  }
+}
+
 // What a school has to pay for a division, in cents.
 spec fn cents_due(activity: Activity) -> Int {
   Activity { ratio, fees, teams, duties, .. } = activity
@@ -59,6 +81,8 @@ fn line(charge: Charge, quantity: Int, unit_price: Fee) -> Line {
 }
 
 pub fn section(activity: Activity) -> Section {
+  claim result.division == activity.division
+  claim result.teams == activity.teams and result.rounds == activity.duties
   claim result.judging == judging.settle(activity.ratio, activity.teams, activity.duties)
   claim result.subtotal.units == cents_due(activity)
   claim result.subtotal == result.lines.sum(item => item.amount)
@@ -66,6 +90,16 @@ pub fn section(activity: Activity) -> Section {
     item.quantity > 0
       and item.amount >= 0
       and item.amount.units == item.unit_price.units * item.quantity
+  }
+
+  // Each line has the count and the fee that its label names, and each charge that's due has one.
+  claim every item in result.lines {
+    item.quantity == times_charged(activity, item.charge)
+      and item.unit_price == fee_for(activity.fees, item.charge)
+  }
+
+  claim every charge: Charge {
+    result.lines.count(item => item.charge == charge) == min(times_charged(activity, charge), 1)
   }
 
   Activity { division, ratio, fees, teams, duties } = activity
