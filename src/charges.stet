@@ -26,8 +26,6 @@ pub data Activity {
   duties: List<Duty>,
 }
 
-pub fn Activity.is_empty(self) -> Bool { @teams.is_empty() and @duties.is_empty() }
-
 // One division's part of a statement. It lists the teams and rounds that its lines count.
 pub data Section is Json {
   division: Text,
