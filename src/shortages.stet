@@ -1,5 +1,5 @@
 // Looks ahead: what each school owes against what it has pledged, and which rounds lack judges.
-// Every assignment that hasn't been missed is expected to be served.
+// The database does the counting, and outlook.stet says what the counts come to.
 import format
 import json { Json }
 import sql { Row }
@@ -7,93 +7,65 @@ import server/db { Tx }
 import server/http { Staff }
 import server/verbs { Verbs }
 import ./access { Assignments, ForSchool, Teams }
-import ./divisions { Division }
+import ./divisions
 import ./fields { Items }
-import ./judging { Attendance, TeamStatus }
+import ./judging { Ratio }
+import ./outlook { Outlook, RoundOutlook, Tally, Turnout }
 
 pub fn add_routes(edit router: http.Router<Text>) {
   router.query("GET /schools/:school_id/obligations", list_obligations)
   router.query("GET /shortages", show_shortages)
 }
 
-fn expected(assignments: sql.Rows<Assignments>) -> sql.Rows<Assignments> {
-  assignments.where("attendance <> {Attendance.missed}")
-}
+const team_counts: Sql = """
+  count(*) filter (where status = 'entered') as entered,
+  count(*) filter (where status = 'dropped') as dropped,
+  count(*) filter (where status = 'dropped_late') as dropped_late
+  """
 
-fn divisions_by_id(edit tx: Tx) -> Map<Int, Division> {
-  Map.of(divisions.all(edit tx), division => (division.id.value, copy division))
-}
+const duty_counts: Sql = """
+  count(*) filter (where attendance = 'pledged') as pledged,
+  count(*) filter (where attendance = 'judged') as judged,
+  count(*) filter (where attendance = 'unused') as unused,
+  count(*) filter (where attendance = 'missed') as missed
+  """
 
 // ## Schools
 
-data Tally is Row { school_id: Int, division_id: Int, teams: Size, pledged: Size }
-
-// `pledged` includes hires.
-data Outlook is Json {
-  school_id: Int,
-  division_id: Int,
-  teams: Int,
-  owed: Int,
-  pledged: Int,
-  short: Int,
-}
-
-fn outlooks(
-  edit tx: Tx,
-  teams: sql.Rows<Teams>,
-  assignments: sql.Rows<Assignments>,
-) -> List<Outlook> {
-  liable = TeamStatus.all.filter(status => status.is_liable())
-  tallies = tx.all<Tally>("""
-    select school_id, division_id,
-      count(*) filter (where is_team) as teams, count(*) filter (where not is_team) as pledged
+fn tallies(edit tx: Tx, teams: sql.Rows<Teams>, assignments: sql.Rows<Assignments>) -> List<Tally> {
+  tx.all<Tally>("""
+    select school_id, division_id, {team_counts}, {duty_counts}
     from (
-      select school_id, division_id, true as is_team from {teams} where status = any({liable})
+      select school_id, division_id, status, null as attendance from {teams}
       union all
-      select school_id, division_id, false from {expected(assignments)}) counted
+      select school_id, division_id, null, attendance from {assignments}) counted
     group by school_id, division_id order by school_id, division_id
     """)
+}
 
-  terms = divisions_by_id(edit tx)
-  tallies.map(tally => {
-    Tally { school_id, division_id, teams: count, pledged } = tally
-    owed = terms[division_id].judging.owed_for(count)
-    Outlook { school_id, division_id, teams: count, owed, pledged, short: max(owed - pledged, 0) }
-  })
+fn ratios(edit tx: Tx) -> Map<Int, Ratio> {
+  Map.of(divisions.all(edit tx), division => (division.id.value, division.judging))
 }
 
 fn list_obligations(agent: ForSchool, edit tx: Tx) -> Items<Outlook> {
-  Items {
-    items: outlooks(edit tx, access.teams_of(agent).read_only(), access.assignments_of(agent)),
-  }
+  counted = tallies(edit tx, access.teams_of(agent).read_only(), access.assignments_of(agent))
+  Items { items: outlook.obligations(counted, ratios(edit tx)) }
 }
 
 // ## Rounds
 
-data Turnout is Row { division_id: Int, round: Int, teams: Size, judges: Size }
-data RoundOutlook is Json { division_id: Int, round: Int, debates: Int, judges: Int, short: Int }
-
-// Each debate needs one judge, and an odd team out has a bye. A team that dropped late still owes
-// judging, but it doesn't debate.
-fn round_outlooks(staff: Staff<Text>, edit tx: Tx) -> List<RoundOutlook> {
-  turnouts = tx.all<Turnout>("""
-    select division_id, round, coalesce(teams, 0) as teams, coalesce(judges, 0) as judges
-    from {access.schedule()}
-    left join (
-      select division_id, count(*) as teams from {access.all_teams(staff)}
-      where status = {TeamStatus.entered} group by division_id) entries using (division_id)
-    left join (
-      select division_id, round, count(*) as judges
-      from {expected(access.all_assignments(staff).read_only())}
-      group by division_id, round) panels using (division_id, round)
+fn turnouts(staff: Staff<Text>, edit tx: Tx) -> List<Turnout> {
+  tx.all<Turnout>("""
+    select * from (
+      select division_id, round, {duty_counts}
+      from {access.schedule()} left join {access.all_assignments(staff)} using (division_id, round)
+      group by division_id, round) panels
+    join (
+      select division.id as division_id, {team_counts}
+      from {access.divisions()} left join {access.all_teams(staff)} on team.division_id = division.id
+      group by division.id) entries using (division_id)
     order by round, division_id
     """)
-
-  turnouts.map(turnout => {
-    Turnout { division_id, round, teams, judges } = turnout
-    debates = teams / 2
-    RoundOutlook { division_id, round, debates, judges, short: max(debates - judges, 0) }
-  })
 }
 
 // ## The director's report
@@ -108,10 +80,10 @@ fn show_shortages(staff: Staff<Text>, edit tx: Tx) -> Shortages {
     school => (school.id, copy school.name),
   )
 
-  everyone = outlooks(edit tx, access.all_teams(staff), access.all_assignments(staff).read_only())
-  schools = everyone.filter(outlook => outlook.short > 0).map(outlook => {
-    SchoolShortage { school: names[outlook.school_id], outlook: format.Flat(outlook) }
+  everyone = tallies(edit tx, access.all_teams(staff), access.all_assignments(staff).read_only())
+  schools = outlook.short_schools(everyone, ratios(edit tx)).map(short => {
+    SchoolShortage { school: names[short.school_id], outlook: format.Flat(short) }
   })
 
-  Shortages { rounds: round_outlooks(staff, edit tx).filter(round => round.short > 0), schools }
+  Shortages { rounds: outlook.short_rounds(turnouts(staff, edit tx)), schools }
 }
