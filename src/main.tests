@@ -1,8 +1,8 @@
-// Runs generated tournaments on the server and on a plain model, which shares no code with it.
+// Runs generated tournaments on the server and on the plain model in model.tests.
 import json
 import keys
 import server/scenarios
-import ./charges
+import ./model { Model, Outcome, Round, Team, Terms }
 import ./scene {
   TestSchool, director, new_id, new_pool_judge, new_school, pass_deadline, pass_last_round, record,
   slot, with_tournament,
@@ -11,152 +11,257 @@ import ./scene {
 with scenarios
 with Keys, keys.KeyChecks = scene.fake_keys()
 
-type SchoolIndex = Int where 0 <= it <= 1
+type SchoolId = Int where 1 <= it <= 2
 type DivisionId = Int where 1 <= it <= 2
-type Round = Int where 1 <= it <= 3
-type Outcome = judged | unused | missed
+type RoundNumber = Int where 1 <= it <= 3
+type RoundsOwed = Int where 0 <= it <= 5
+type PerTeams = Int where 1 <= it <= 4
 
-// Judge 1 is school 0's. Judge 2 is school 1's, and may only judge division 2. Judge 3 is the
+// Judge 1 is school 1's. Judge 2 is school 2's, and may only judge division 2. Judge 3 is the
 // pool's.
 type JudgeId = Int where 1 <= it <= 3
+const judge_names: List<Text> = ["Pat", "Sam", "Hal"]
+
+// The usual deadline passes at the first `drop_late`.
+type Deadline = usual | passed | extended
+
+// How a school gets another school's judge.
+type Loan = lent | hired
 
 // A u8 picks one of the teams or the rounds so far.
 type Step =
-  | enter(SchoolIndex, DivisionId)
+  | enter(SchoolId, DivisionId)
   | drop(u8)
   | drop_late(u8)
   | reinstate(u8)
   | switch_division(u8)
-  | assign(SchoolIndex, JudgeId, DivisionId, Round, Outcome)
+  | assign(SchoolId, JudgeId, DivisionId, RoundNumber, Loan, Outcome)
   | correct(u8, Outcome)
+  | record_elsewhere(u8, Outcome)
   | remove(u8)
+  | move_deadline(DivisionId, Deadline)
+  | set_ratio(DivisionId, RoundsOwed, PerTeams)
 
 type Steps = List<Step> where it.size <= 20
 
-data ModelTeam {
-  id: Int,
-  school: Int,
-  division: Int,
-  is_dropped: Bool = false,
-  was_late: Bool = false,
+// A tournament that's being played on both.
+data Game {
+  schools: List<TestSchool>,
+  model: Model,
+  deadlines: [Deadline; 2] = [:usual, :usual],
+  has_day_passed: Bool = false,
 }
 
-data ModelRound { id: Int, school: Int, judge: Int, division: Int, round: Int, outcome: Outcome }
-data Model { teams: List<ModelTeam> = [], rounds: List<ModelRound> = [], is_late: Bool = false }
+// No two fees are alike, so a charge at the wrong one shows. Varsity's are those in scene.tests.
+fn new_game() -> Game {
+  schools: List<TestSchool> = [new_school("Ash"), new_school("Birch")]
+  _ = (schools[0].new_judge("Pat"), schools[1].new_judge("Sam", [2]), new_pool_judge("Hal"))
+  novice_terms = `{"judging":{"rounds_owed":3,"per_teams":2},"fees":{"entry_fee":45.01,`
+    + `"late_drop_fee":7,"missed_round_fee":3,"hire_fee":19.99,"uncovered_round_fee":31}}`
+  expect director().patch("/divisions/2", novice_terms).status() == 200
 
-// Hands each round that's owed to a judge who came, one at a time. The prices are scene.tests's.
-fn Model.cents_due(self, school: Int) -> Int {
-  var cents = 0
-  for division in 1..=2 {
-    var owed = 0
-    for team in @teams {
-      if team.school != school or team.division != division { continue }
-      if not team.is_dropped or team.was_late {
-        owed += 2
-        cents += 6000
-      }
+  divisions: List<Terms> = [
+    Terms {
+      id: 1,
+      name: "Varsity",
+      rounds: [1, 2, 3],
+      rounds_owed: 2,
+      per_teams: 1,
+      fees: [60, 15, 10, 25.50, 40],
+    },
+    Terms {
+      id: 2,
+      name: "Novice",
+      rounds: [1, 2],
+      rounds_owed: 3,
+      per_teams: 2,
+      fees: [45.01, 7, 3, 19.99, 31],
+    },
+  ]
 
-      if team.was_late { cents += 1500 }
-    }
-
-    rounds = @rounds.filter(round => round.school == school and round.division == division)
-    for round in rounds.filter(round => round.judge != 3) {
-      if round.outcome == :missed { cents += 1000 } else if owed > 0 { owed -= 1 }
-    }
-
-    for round in rounds.filter(round => round.judge == 3) {
-      if round.outcome != :missed and owed > 0 {
-        owed -= 1
-        cents += 2550
-      }
-    }
-
-    cents += owed * 4000
-  }
-
-  cents
+  Game { schools, model: Model { schools: ["Ash", "Birch"], divisions } }
 }
 
-fn Model.drop(edit self, schools: [TestSchool], pick: u8) {
-  if @teams.is_empty() { return }
-  edit team = @teams[Int(pick) % @teams.size]
-  _ = schools[team.school].drop(team.id)
-  if not team.is_dropped {
-    team = ModelTeam { ..team, is_dropped: true, was_late: @is_late }
+fn Game.is_late(self, division: Int) -> Bool {
+  match @deadlines[division - 1] {
+    :usual => @has_day_passed
+    :passed => true
+    :extended => false
   }
 }
 
-fn Model.run(edit self, schools: [TestSchool], step: Step) {
+fn may_judge(judge: Str, division: Int, round: Int) -> Bool {
+  if division == 1 { judge != "Sam" } else { round != 3 }
+}
+
+fn Game.drop(edit self, pick: u8) {
+  at = Int(pick) % @model.teams.size
+  is_late = @is_late(@model.teams[at].division)
+  edit team = @model.teams[at]
+  if team.status == :entered {
+    team.status = if is_late { :dropped_late } else { :dropped }
+  }
+
+  expect @schools[team.school - 1].drop(team.id) == team.status.name
+}
+
+fn Game.run(edit self, step: Step) {
   match step {
     :enter(school, division) => {
-      id = new_id(schools[school].enter("Team {@teams.size}", division))
-      @teams.push(ModelTeam { id, school, division })
+      name = "Team {@model.teams.size}"
+      id = new_id(@schools[school - 1].enter(name, division))
+      @model.teams.push(Team { id, school, division, name })
     }
-    :drop(pick) => @drop(schools, pick)
+    :drop(pick) => @drop(pick)
     :drop_late(pick) => {
-      if not @is_late { pass_deadline() }
-      @is_late = true
-      @drop(schools, pick)
+      if not @has_day_passed { pass_deadline() }
+      @has_day_passed = true
+      @drop(pick)
     }
-    :reinstate(pick) => if not @teams.is_empty() {
-      edit team = @teams[Int(pick) % @teams.size]
-      school = schools[team.school]
+    :reinstate(pick) => {
+      edit team = @model.teams[Int(pick) % @model.teams.size]
+      school = @schools[team.school - 1]
       expect school.coach.post("{school.path}/teams/{team.id}/reinstate", "").status() == 200
-      team = ModelTeam { ..team, is_dropped: false, was_late: false }
+      team.status = :entered
     }
-    :switch_division(pick) => if not @teams.is_empty() {
-      edit team = @teams[Int(pick) % @teams.size]
-      school = schools[team.school]
+    :switch_division(pick) => {
+      at = Int(pick) % @model.teams.size
+      is_late = @is_late(@model.teams[at].division)
+      edit team = @model.teams[at]
+      school = @schools[team.school - 1]
       body = json.object().put("division_id", 3 - team.division).finish()
       status = school.coach.patch("{school.path}/teams/{team.id}", body).status()
-      expect status == if team.is_dropped or @is_late { 409 } else { 200 }
+      expect status == if team.status != :entered or is_late { 409 } else { 200 }
       if status == 200 { team.division = 3 - team.division }
     }
-    :assign(school, judge, division, round, outcome) => {
-      kind = if judge == 3 { "hires" } else { "pledges" }
-      reply = director().post("{schools[school].path}/{kind}", slot(judge, round, division))
-      is_refused = (judge == 2 and division == 1)
-        or (division == 2 and round == 3)
-        or @rounds.any(other => other.judge == judge and other.round == round)
+    :assign(school, judge_id, division, round, loan, outcome) => {
+      judge = judge_names[judge_id - 1]
+      is_hired = judge_id == 3 or (judge_id != school and loan == :hired)
+      kind = if is_hired { "hires" } else { "pledges" }
+      reply = director().post("/schools/{school}/{kind}", slot(judge_id, round, division))
+      is_refused = not may_judge(judge, division, round)
+        or @model.rounds.any(other => other.judge == judge and other.round == round)
       expect reply.status() == if is_refused { 409 } else { 201 }
       if is_refused { return }
-      expect record(new_id(reply), outcome.name).status() == 200
-      @rounds.push(ModelRound { id: new_id(reply), school, judge, division, round, outcome })
+      id = new_id(reply)
+      if outcome != :pledged { expect record(id, outcome.name).status() == 200 }
+      @model.rounds.push(Round { id, school, division, round, judge, is_hired, outcome })
     }
-    :correct(pick, outcome) => if not @rounds.is_empty() {
-      edit round = @rounds[Int(pick) % @rounds.size]
+    :correct(pick, outcome) => if not @model.rounds.is_empty() {
+      edit round = @model.rounds[Int(pick) % @model.rounds.size]
       expect record(round.id, outcome.name).status() == 200
       round.outcome = outcome
     }
-    :remove(pick) => if not @rounds.is_empty() {
-      round = @rounds.remove(Int(pick) % @rounds.size)
-      expect director().delete("{schools[round.school].path}/assignments/{round.id}").status()
-        == 204
+    :record_elsewhere(pick, outcome) => if not @model.rounds.is_empty() {
+      edit round = @model.rounds[Int(pick) % @model.rounds.size]
+      division = 3 - round.division
+      body = json.object().put("attendance", outcome.name).put("division_id", division).finish()
+      status = director().put("/assignments/{round.id}/attendance", body).status()
+      expect status == if may_judge(round.judge, division, round.round) { 200 } else { 409 }
+      if status == 200 { round = Round { ..copy round, division, outcome } }
+    }
+    :remove(pick) => if not @model.rounds.is_empty() {
+      round = @model.rounds.remove(Int(pick) % @model.rounds.size)
+      expect director().delete("/schools/{round.school}/assignments/{round.id}").status() == 204
+    }
+    :move_deadline(division, deadline) => {
+      day = match deadline {
+        :usual => "03-02"
+        :passed => "02-01"
+        :extended => "04-01"
+      }
+
+      body = json.object().put("drop_deadline", "2027-{day}T00:00:00Z").finish()
+      expect director().patch("/divisions/{division}", body).status() == 200
+      @deadlines[division - 1] = deadline
+    }
+    :set_ratio(division, rounds_owed, per_teams) => {
+      ratio = json.object().put("rounds_owed", rounds_owed).put("per_teams", per_teams)
+      body = json.object().object("judging", ratio).finish()
+      expect director().patch("/divisions/{division}", body).status() == 200
+      edit terms = @model.divisions[division - 1]
+      terms.rounds_owed = rounds_owed
+      terms.per_teams = per_teams
     }
   }
 }
 
-test "bills and shortages agree with a plain model" (steps: Steps) {
-  set_time_limit(120s)
+// Starting with these means that even a short run has debates to staff, and judging to match.
+const opening: List<Step> = [
+  :enter(1, 1),
+  :enter(2, 2),
+  :enter(2, 1),
+  :enter(1, 2),
+  :assign(1, 1, 1, 1, :lent, :pledged),
+]
+
+fn play(steps: [Step]) {
   with_tournament(() => {
-    schools = [new_school("Ash"), new_school("Birch")]
-    _ = (schools[0].new_judge("Pat"), schools[1].new_judge("Sam", [2]), new_pool_judge("Hal"))
+    var game = new_game()
+    for step in opening + steps { game.run(step) }
 
-    // Starting with some teams means that even a short run has judging to match.
-    var model = Model {}
-    for step in [Step.enter(0, 1), :enter(1, 2)] { model.run(schools, step) }
-    for step in steps { model.run(schools, step) }
+    shortages = director().get("/shortages").body
+    expect shortages == game.model.shortages()
+    for school in game.schools {
+      expect school.coach.get("{school.path}/obligations").json_at("items")
+        == game.model.obligations(school.id)
+      expect school.coach.get("{school.path}/statement").body == game.model.statement(school.id)
+    }
 
+    // Every judge who is still pledged comes.
     pass_last_round()
-    shortages = json.parse(director().get("/shortages").body).at("schools").items().list()
-    for index, school in schools {
-      bill = json.parse(school.send_bill().body).at("statement")
-      expect bill.at("total").decode<charges.Money>().units == model.cents_due(index)
+    for at in 0..game.model.rounds.size {
+      if game.model.rounds[at].outcome == :pledged { game.run(:correct(u8(at), :judged)) }
+    }
 
-      // Once every round is recorded, what a school is short of is what it's charged for.
-      short = shortages.filter(row => row.at("school_id").int() == school.id)
+    short_schools = json.parse(shortages).at("schools").items().list()
+    for school in game.schools {
+      bill = school.send_bill().json_at("statement")
+      expect bill == game.model.statement(school.id)
+
+      // What a school was told it was short of is what it's charged for.
+      short = short_schools.filter(row => row.at("school_id").int() == school.id)
+      sections = json.parse(bill).at("sections").items().list()
       expect short.sum(row => row.at("short").int())
-        == bill.at("sections").items().list().sum(part => part.at("judging").at("uncovered").int())
+        == sections.sum(part => part.at("judging").at("uncovered").int())
     }
   })
+}
+
+test "statements, bills and shortages agree with a plain model" (steps: Steps) {
+  set_time_limit(120s)
+  play(steps)
+}
+
+// A quick run draws only a few lists, so this one takes every kind of step.
+test "a busy tournament agrees with the model" {
+  play([
+    :set_ratio(1, 5, 4),
+    :enter(1, 1),
+    :enter(1, 1),
+    :enter(1, 2),
+    :enter(2, 2),
+    :enter(2, 1),
+    :switch_division(8),
+    :drop(1),
+    :move_deadline(2, :extended),
+    :drop_late(4),
+    :switch_division(5),
+    :drop(3),
+    :reinstate(3),
+    :assign(1, 2, 2, 1, :hired, :unused),
+    :assign(1, 2, 2, 2, :lent, :missed),
+    :assign(2, 1, 1, 2, :hired, :judged),
+    :record_elsewhere(3, :unused),
+    :record_elsewhere(1, :judged),
+    :assign(1, 3, 1, 3, :hired, :judged),
+    :assign(1, 3, 1, 2, :hired, :judged),
+    :correct(4, :missed),
+    :assign(2, 3, 1, 1, :hired, :pledged),
+    :remove(6),
+  ])
+}
+
+test "a division in which a school has only free drops and missed rounds agrees with the model" {
+  play([:drop(0), :drop(1), :correct(0, :missed), :switch_division(2), :set_ratio(2, 0, 1)])
 }

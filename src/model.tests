@@ -1,0 +1,186 @@
+// A plain model of a tournament, and of the replies that it should get. It shares no code with the
+// server, so keep it that way, however alike they look.
+import json { Json }
+
+pub type Cash = Decimal(2)
+pub type Status = entered | dropped | dropped_late
+pub type Outcome = pledged | judged | unused | missed
+
+pub data Terms {
+  id: Int,
+  name: Text,
+  rounds: List<Int>,
+  rounds_owed: Int,
+  per_teams: Int,
+  // For an entry, a late drop, a missed round, a hired round and an uncovered round.
+  fees: [Cash; 5],
+}
+
+pub data Team { id: Int, school: Int, division: Int, name: Text, status: Status = :entered }
+
+pub data Round {
+  id: Int,
+  school: Int,
+  division: Int,
+  round: Int,
+  judge: Text,
+  is_hired: Bool,
+  outcome: Outcome = :pledged,
+}
+
+// A school's id is one more than its place in `schools`.
+pub data Model {
+  schools: List<Text>,
+  divisions: List<Terms>,
+  teams: List<Team> = [],
+  rounds: List<Round> = [],
+}
+
+fn Model.teams_of(self, school: Int, terms: Terms) -> List<Team> {
+  @teams.filter(team => team.school == school and team.division == terms.id)
+}
+
+fn Model.rounds_of(self, school: Int, terms: Terms) -> List<Round> {
+  @rounds.filter(round => round.school == school and round.division == terms.id)
+}
+
+// Adds rounds until they pay for all of the teams.
+fn Terms.owed_by(self, teams: Int) -> Int {
+  var owed = 0
+  while owed * @per_teams < teams * @rounds_owed { owed += 1 }
+  owed
+}
+
+// ## Statements
+
+data ListedTeam { name: Text, status: Status }
+data ListedRound { round: Int, judge: Text, is_hired: Bool, attendance: Outcome }
+data Judging { owed: Int, served: Int = 0, hired: Int = 0, uncovered: Int }
+data Line { charge: Text, quantity: Int, unit_price: Cash, amount: Cash }
+
+data Section {
+  division: Text,
+  teams: List<ListedTeam>,
+  rounds: List<ListedRound>,
+  judging: Judging,
+  lines: List<Line>,
+  subtotal: Cash,
+}
+
+data Statement is Json { sections: List<Section>, total: Cash }
+
+// Hands each round that's owed to a judge who came, one at a time, and to a hired one last.
+fn match_judges(owed: Int, rounds: [Round]) -> Judging {
+  var judging = Judging { owed, uncovered: owed }
+  for round in rounds.sorted_by(round => round.is_hired) {
+    if round.outcome is :pledged | :missed or judging.uncovered == 0 { continue }
+    judging.uncovered -= 1
+    if round.is_hired { judging.hired += 1 } else { judging.served += 1 }
+  }
+
+  judging
+}
+
+fn section(terms: Terms, teams: [Team], rounds: [Round]) -> Section {
+  entries = teams.count(team => team.status != :dropped)
+  judging = match_judges(terms.owed_by(entries), rounds)
+  var lines = List<Line>()
+  for i, (charge, quantity) in [
+    ("entry", entries),
+    ("late_drop", teams.count(team => team.status == :dropped_late)),
+    ("missed_round", rounds.count(round => round.outcome == :missed and not round.is_hired)),
+    ("hired_round", judging.hired),
+    ("uncovered_round", judging.uncovered),
+  ] {
+    if quantity == 0 { continue }
+    lines.push(Line {
+      charge,
+      quantity,
+      unit_price: terms.fees[i],
+      amount: terms.fees[i] * quantity,
+    })
+  }
+
+  Section {
+    division: terms.name,
+    teams: teams.map(team => ListedTeam { name: team.name, status: team.status }),
+    rounds: rounds.sorted_by(round => round.round).map(round => ListedRound {
+      round: round.round,
+      judge: round.judge,
+      is_hired: round.is_hired,
+      attendance: round.outcome,
+    }),
+    judging,
+    subtotal: lines.sum(line => line.amount),
+    lines,
+  }
+}
+
+pub fn Model.statement(self, school: Int) -> Text {
+  var statement = Statement { sections: [], total: 0 }
+  for terms in @divisions {
+    part = section(terms, @teams_of(school, terms), @rounds_of(school, terms))
+    if part.teams.is_empty() and part.rounds.is_empty() { continue }
+    statement.total += part.subtotal
+    statement.sections.push(part)
+  }
+
+  json.encode(statement)
+}
+
+// ## Obligations and shortages
+
+// Only the director's report names the school.
+data Obligation is Json {
+  school: Text? = none,
+  school_id: Int,
+  division_id: Int,
+  teams: Int,
+  owed: Int,
+  pledged: Int,
+  short: Int,
+}
+
+data ShortRound { division_id: Int, round: Int, debates: Int, judges: Int, short: Int }
+data Shortages is Json { rounds: List<ShortRound> = [], schools: List<Obligation> = [] }
+
+fn Model.owed_by(self, school_id: Int) -> List<Obligation> {
+  var rows = List<Obligation>()
+  for terms in @divisions {
+    teams = @teams_of(school_id, terms).count(team => team.status != :dropped)
+    pledged = @rounds_of(school_id, terms).count(round => round.outcome != :missed)
+    if teams == 0 and pledged == 0 { continue }
+    owed = terms.owed_by(teams)
+    short = if owed > pledged { owed - pledged } else { 0 }
+    rows.push(Obligation { school_id, division_id: terms.id, teams, owed, pledged, short })
+  }
+
+  rows
+}
+
+pub fn Model.obligations(self, school: Int) -> Text { json.encode(@owed_by(school)) }
+
+pub fn Model.shortages(self) -> Text {
+  var report = Shortages {}
+  for round in 1..=3 {
+    for terms in @divisions.filter(terms => terms.rounds.has(round)) {
+      debaters = @teams.filter(team => team.division == terms.id and team.status == :entered)
+      debates = debaters.chunks(2).list().count(pair => pair.size == 2)
+      judges = @rounds.count(each => {
+        each.division == terms.id and each.round == round and each.outcome != :missed
+      })
+
+      if judges >= debates { continue }
+      short = debates - judges
+      report.rounds.push(ShortRound { division_id: terms.id, round, debates, judges, short })
+    }
+  }
+
+  for i, name in @schools {
+    for row in @owed_by(i + 1) {
+      if row.short > 0 { report.schools.push(Obligation { ..row, school: name }) }
+    }
+  }
+
+  json.encode(report)
+}
