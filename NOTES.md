@@ -14,6 +14,8 @@ The spec is silent on these. Each has the answer that the program gives today.
 - **Who says which divisions a judge may judge?** The coach who registers them. After that, only staff.
 - **How is a bill sent?** It's stored, and the school's coaches read it from the API. No mail goes
   out, and payments aren't tracked.
+- **Is the size of the field a secret from coaches?** No. Ids are counted across all schools, so gaps
+  show how much others have entered. A coach can also try addresses to see who is registered (rule 6).
 
 ## Rules that must always hold
 1. A judge's round counts for one school, and only in a division that they may judge.
@@ -22,7 +24,13 @@ The spec is silent on these. Each has the answer that the program gives today.
 4. Each round that a school owes is settled once: served, hired or uncovered. It never pays for a
    round that it covered, or didn't owe.
 5. A bill's total is the sum of its lines, and a final bill never changes once it's sent.
-6. A coach sees and changes only their own school, and can't give it credit for a round.
+6. A coach sees and changes only their own school, and can't give it credit for a round. Their replies
+   tell them just these things about other schools and the pool:
+   - That an email address is registered, when they try to register it. Not who has it.
+   - That one of their own judges is taken for a round, when they try to pledge them. Not by whom.
+   - The name and id of a judge whom staff have pledged or hired for their school.
+   - How many schools, teams, judges, assignments and bills others have added, and roughly when, from
+     the gaps in their own ids.
 
 ## Other rules
 - One database holds one tournament, in one currency. A fee is 0 to 1,000,000, with two places.

@@ -8,3 +8,7 @@ limits src/main.stet
   // One file says which rows a statement can reach. Plain SQL can reach any.
   only src/access may use server/tables
   nobody may use db.unchecked
+
+  // These two read other schools' judges for a coach. NOTES.md says what that gives away.
+  only src/judges may use src/access.is_email_taken
+  only src/assignments may use src/access.judge_names
