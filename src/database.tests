@@ -4,6 +4,7 @@ import sql
 import server/scenarios
 import server/test_db
 import ./charges { Money }
+import ./main
 import ./scene {
   new_id, new_school, novice, pass_deadline, pass_last_round, record, varsity, with_tournament,
 }
@@ -208,5 +209,44 @@ test "the database refuses to take a round from a billed school" {
     pass_last_round()
     _ = new_id(ash.send_bill())
     expect_refused("update assignment set school_id = 2", "round_keeps_its_school")
+  })
+}
+
+test "the database refuses a second standing bill, and a coach who has no school" {
+  with_tournament(() => {
+    _ = new_school("Ash")
+    expect_accepted(insert_bill(200.50, sound_statement))
+    expect_refused(insert_bill(200.50, sound_statement), "one_bill_stands")
+
+    // access.stet takes an account that has no school to be staff.
+    expect_refused("update account set school_id = null", "only_coaches_have_a_school")
+  })
+}
+
+// A tournament as the first release left it, with a late drop and a standing bill.
+const first_release_steps = 20
+const first_release_rows: Sql = """
+  insert into school (name) values ('Ash');
+  insert into round values (1, '2027-02-01'), (2, '2027-02-02');
+  insert into division values (1, 'Open', '2027-01-01', 0, 1, 60, 15, 0, 0, 0);
+  insert into division_round values (1, 1);
+  insert into team values (1, 1, 1, 'AB', 'dropped_late', '2027-01-05');
+  insert into bill (school_id, school, total, statement) values (1, 'Ash', 75, '\{"total":75.00,
+    "sections":[\{"division":"Open","teams":[\{"name":"AB","status":"dropped_late"}],"rounds":[],
+    "judging":\{"owed":0,"served":0,"hired":0,"uncovered":0},"subtotal":75.00,"lines":[
+    \{"charge":"entry","quantity":1,"unit_price":60.00,"amount":60.00},
+    \{"charge":"late_drop","quantity":1,"unit_price":15.00,"amount":15.00}]}]}')
+  """
+
+test "the newer rules take over a tournament that's under way" {
+  steps = Migrations.steps[..first_release_steps]
+  test_db.run(main.main, steps, inserts: [first_release_rows], scene: () => {
+    director = scene.director()
+    expect director.get("/schools/1/bill").json_at("statement")
+      == director.get("/schools/1/statement").body
+    expect director.patch("/divisions/1", `{"rounds":[1,2]}`).status() == 409
+    expect director.post("/bills/1/void", "").status() == 200
+    expect director.patch("/schools/1/teams/1", `{"name":"AC"}`).status() == 200
+    expect director.post("/schools/1/bill", "").json_at("statement.total") == "75.00"
   })
 }
