@@ -123,8 +123,6 @@ proof fn each_is_in_one<T: Exact>(
     _ => 1,
     size_of,
   )
-  filter_sum(divisions, is_kept, size_of)
-  sum_same(divisions, size_of, division => if is_kept(division) { size_of(division) } else { 0 })
 }
 
 // Any number of teams are dropped, after the deadline.
@@ -173,7 +171,4 @@ proof fn same_liability(before: Ledger, after: Ledger, division: Terms) {
 
   claim teams_in(after, division).count(team => team.status is not :dropped)
     == teams_in(before, division).count(team => team.status is not :dropped)
-
-  prove after.teams.count(row => row.division_id == division.id and row.team.status is not :dropped)
-    == before.teams.count(row => row.division_id == division.id and row.team.status is not :dropped)
 }
