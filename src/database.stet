@@ -222,35 +222,26 @@ pub Migrations is db.Schema {
       none_is_billed,
       message: terms_are_frozen,
     ).ignorable(),
-    // The list of bills shows the `total` column, and a coach reads the statement's own. These
-    // break if a total is missing, since that makes them null.
-    db_rules.always(
-      "bill_total_is_its_statements",
-      "bill",
-      "total = (statement ->> 'total')::numeric",
-    ).ignorable(),
-    db_rules.always(
-      "bill_adds_up",
-      "bill",
+    // These are constraints, since db_rules would copy the whole statement for each rule. They say
+    // `is true` because a missing number makes a null, which a constraint lets through.
+    db.step(
+      "check_bill_totals",
       """
-        total = (
-          select coalesce(sum((part.value ->> 'subtotal')::numeric), 0)
-          from jsonb_array_elements(bill.statement -> 'sections') part)
-        and not exists (
-          select 1 from jsonb_array_elements(bill.statement -> 'sections') part
-          where (part.value ->> 'subtotal')::numeric is distinct from (
-            select coalesce(sum((line.value ->> 'amount')::numeric), 0)
-            from jsonb_array_elements(part.value -> 'lines') line))
-        """,
-    ).ignorable(),
-    db_rules.always(
-      "bill_lines_multiply",
-      "bill",
-      """
-        not exists (
-          select 1 from jsonb_path_query(bill.statement, '$.sections[*].lines[*]') line
-          where ((line ->> 'amount')::numeric
-            = (line ->> 'quantity')::numeric * (line ->> 'unit_price')::numeric) is not true)
+        create function section_adds_up(section jsonb) returns boolean language sql immutable
+          return (
+            select (section ->> 'subtotal')::numeric = coalesce(sum(amount), 0)
+              and count(*) = count(*) filter (where amount = quantity * unit_price)
+            from jsonb_to_recordset(section -> 'lines')
+              as line (quantity numeric, unit_price numeric, amount numeric));
+        create function statement_adds_up(statement jsonb) returns boolean language sql immutable
+          return (
+            select (statement ->> 'total')::numeric = coalesce(sum((section ->> 'subtotal')::numeric), 0)
+              and count(*) = count(*) filter (where section_adds_up(section))
+            from jsonb_array_elements(statement -> 'sections') as sections (section));
+        alter table bill
+          add constraint bill_has_its_statements_total
+            check ((total = (statement ->> 'total')::numeric) is true),
+          add constraint statement_adds_up check (statement_adds_up(statement) is true)
         """,
     ).ignorable(),
     // `bill_is_only_voided` leaves out the id, and the rules that freeze a billed school's rounds

@@ -143,9 +143,18 @@ test "the database refuses to edit, revive or delete a bill" {
     ash = new_school("Ash")
     pass_last_round()
     _ = new_id(ash.send_bill())
-    expect_refused("update bill set total = 1", "bill_is_only_voided")
+    expect_refused("update bill set total = 1", "bill_has_its_statements_total")
     expect_refused("update bill set id = 2", "bill_keeps_its_id")
-    expect_refused("update bill set statement = '\{}', voided_at = now()", "bill_is_only_voided")
+
+    // These add up, so only the rule on changes stands in their way.
+    expect_refused(
+      "update bill set total = 200.50, statement = {sound_statement}::text::jsonb",
+      "bill_is_only_voided",
+    )
+    expect_refused(
+      "update bill set statement = '\{\"total\":0}', voided_at = now()",
+      "bill_is_only_voided",
+    )
     expect_refused("delete from bill", "bill_is_never_deleted")
     expect scene.director().post("/bills/1/void", "").status() == 200
     expect_refused("update bill set voided_at = null", "bill_is_only_voided")
@@ -185,19 +194,19 @@ test "the database refuses a bill that doesn't add up" {
   with_tournament(() => {
     _ = new_school("Ash")
     for (right, wrong, rule) in [
-      (`"total":200.50`, `"total":200.51`, "bill_total_is_its_statements"),
-      (`"total":200.50,`, "", "bill_total_is_its_statements"),
-      (`"sections"`, `"parts"`, "bill_adds_up"),
-      (`"subtotal":175`, `"subtotal":174`, "bill_adds_up"),
-      (`"unit_price":55,"amount":55`, `"unit_price":56,"amount":56`, "bill_adds_up"),
-      (`"quantity":3`, `"quantity":4`, "bill_lines_multiply"),
-      (`"quantity":3,`, "", "bill_lines_multiply"),
+      (`"total":200.50`, `"total":200.51`, "bill_has_its_statements_total"),
+      (`"total":200.50,`, "", "bill_has_its_statements_total"),
+      (`"sections"`, `"parts"`, "statement_adds_up"),
+      (`"subtotal":175`, `"subtotal":174`, "statement_adds_up"),
+      (`"unit_price":55,"amount":55`, `"unit_price":56,"amount":56`, "statement_adds_up"),
+      (`"quantity":3`, `"quantity":4`, "statement_adds_up"),
+      (`"quantity":3,`, "", "statement_adds_up"),
     ] {
       expect_refused(insert_bill(200.50, sound_statement.replace(right, wrong)), rule)
     }
 
     // The two totals agree with each other, but not with the sections.
-    expect_refused(insert_bill(1, sound_statement.replace("200.50", "1")), "bill_adds_up")
+    expect_refused(insert_bill(1, sound_statement.replace("200.50", "1")), "statement_adds_up")
     expect_accepted(insert_bill(200.50, sound_statement))
   })
 }
