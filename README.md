@@ -78,25 +78,57 @@ with the same `idempotency-key` header is done once, apart from issuing a token.
 
 ## What's checked, and how
 
-**Proved,** for the arithmetic in src/judging.stet and src/charges.stet:
+### Proved
+The proofs are of the arithmetic, in src/judging.stet, charges.stet, ledger.stet and outlook.stet. They
+cover every call that returns, so they don't rule out a panic.
+
+What's owed:
 - A school owes judging in proportion to its teams, rounded up to a whole round.
-- Dropping teams after the deadline leaves what it owes unchanged.
+- Dropping teams after the deadline leaves the judging on its statement unchanged, in every division.
 - A judge who was unused gets the same credit as one who judged.
 - Each round that's owed is settled once: by the school's own judges, then by hires, or else as
   uncovered. None is uncovered if enough judges came.
-- A division's subtotal is exactly its fees times those counts and the counts of teams, late drops and
-  missed rounds, and it's the sum of its lines. The total is the sum of the subtotals.
+
+Statements:
+- There's one section for each division in which the school has a team or a round. It has that
+  division's name, ratio and fees, and just the teams and rounds that name that division.
+- No team or round is left out or counted twice, given that each names one of the divisions.
+- Each charge that's due has one line, with the count and the fee that its label names. A line's amount
+  is their product, a subtotal is the sum of its lines, and the total is the sum of the subtotals.
 - One more round served by a school's own judge never raises what it pays for that division.
 
-Giving that arithmetic the right rows, deadline and time is only tested, as is each line's label.
+Obligations and shortages, given true counts of the teams and rounds in each status:
+- The rounds that a school is told it owes are those that its bill counts. The rounds that it's short
+  are those that its bill leaves uncovered, if every judge who is still pledged comes.
+- A round is short by just enough judges to give one to each pair of teams that are still entered.
+- The report has each school and round that's short, and no other.
 
-**Checked by the database** on every write, and tested:
-- A judge's round counts for one school, in a division that they may judge.
-- A team can't be deleted, or marked as a free drop with a time that's after its deadline.
+**The proofs stop at the database.** Fetching a school's rows, counting them, finding each division's
+terms, the deadline and the time, and sending or storing the answer are only tested.
+
+### Checked by the database
+These are checked at run time, on every write, whichever route makes it. They're tested, and not proved.
+- A judge's round counts for one school, in a division that they may judge, and stays with that school.
+- When a team is dropped, the time has to be the database's own. The drop is free if that's by its
+  division's deadline, and late if not. The deadline is trusted, since the director may move it.
+- A team can't be deleted or change its school. It can't leave its division after the deadline, or
+  while it's dropped.
+- A stored bill's total is its statement's, and that statement's lines, subtotals and total add up.
+  Whether it matches the school's records is only tested.
 - A school has one standing bill at most. It can only be voided, and while it stands, the school's
-  teams and rounds and the divisions' fees can't change.
+  teams and rounds can't change, and nor can any division's terms, including its rounds.
 
-**Only tested:** who may see and do what, the limits on moving and reinstating a team, the shortage
-report, retries and races. Generated tournaments compare the bills with a plain model.
-test/two_copies.py races two built servers, and slow/largest.py, which takes a few minutes, fills the
-quotas. There the largest bill and the longest shortage report each took about 0.15 s.
+### Only tested
+- **Whole replies.** Generated tournaments compare each statement, bill, list of obligations and
+  shortage report with a plain model, in src/model.tests. They have two schools and two divisions, and
+  vary the ratios and deadlines.
+- **Who may see and do what,** including that a coach can't give their school credit.
+- **What a coach can learn.** Rule 6 in NOTES.md lists it: that an address is registered, that their
+  own judge's round is taken, the name and id of a judge who serves for them, and what gaps in ids
+  show. src/privacy.tests plays two scenes with other schools' data changed, and finds no other
+  difference in a coach's replies. It evens out the ids first, and doesn't compare how long replies take.
+- **The routes' own checks:** when a team may be reinstated, a pledge changed or a bill sent, and who
+  may be hired.
+- **Retries, races and size.** test/two_copies.py races two built servers, and slow/largest.py, which
+  takes a few minutes, fills the quotas. There the largest bill took about 0.15 s, and the longest
+  shortage report about 0.25 s.
