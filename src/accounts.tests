@@ -1,6 +1,6 @@
 import keys
 import server/scenarios
-import ./scene { new_school, new_staff, director, with_server, with_token }
+import ./scene { conflict, new_school, new_staff, director, with_server, with_token }
 
 with scenarios
 with Keys, keys.KeyChecks = scene.fake_keys()
@@ -36,5 +36,12 @@ test "a coach belongs to a school that exists, and nobody else belongs to one" {
       == 400
     expect director().post("/accounts", `{"name":"Al","role":"coach","school_id":9}`).status()
       == 404
+  })
+}
+
+test "the director is told that DIRECTOR_TOKEN can't be revoked or replaced" {
+  with_server(() => {
+    expect conflict(director().delete("/accounts/1/token")) == "token_is_a_setting"
+    expect conflict(director().post("/accounts/1/token", "")) == "token_is_a_setting"
   })
 }
