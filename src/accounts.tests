@@ -1,6 +1,6 @@
 import keys
 import server/scenarios
-import ./scene { conflict, new_school, new_staff, director, with_server, with_token }
+import ./scene { conflict, new_director, new_school, new_staff, director, with_server, with_token }
 
 with scenarios
 with Keys, keys.KeyChecks = scene.fake_keys()
@@ -43,5 +43,30 @@ test "the director is told that DIRECTOR_TOKEN can't be revoked or replaced" {
   with_server(() => {
     expect conflict(director().delete("/accounts/1/token")) == "token_is_a_setting"
     expect conflict(director().post("/accounts/1/token", "")) == "token_is_a_setting"
+  })
+}
+
+type Ending = revoke | replace
+
+// Returns whether the server said that it had ended the account's token.
+fn end_token(account: Int, ending: Ending) -> Bool {
+  path = "/accounts/{account}/token"
+  match ending {
+    :revoke => director().delete(path).status() == 204
+    :replace => director().post(path, "").status() == 201
+  }
+}
+
+test "any account's token stops working just if the director is told that it has" {
+  (at, ending) = (each(0..4), each(Ending.all))
+  with_server(() => {
+    holders = [director(), new_school("Ash").coach, new_staff(), new_director()]
+    accounts = director().get("/accounts")
+    expect accounts.int_at("items.size") == holders.size
+
+    has_ended = end_token(accounts.int_at("items.{at}.id"), ending)
+    for i, holder in holders {
+      expect holder.get("/schools").status() == if i == at and has_ended { 401 } else { 200 }
+    }
   })
 }

@@ -44,6 +44,7 @@ fn new_account(name: Str, role: Str, school_id: Int?) -> TestClient {
 }
 
 pub fn new_staff(name: Str = "staff") -> TestClient { new_account(name, "staff", none) }
+pub fn new_director() -> TestClient { new_account("second director", "director", none) }
 
 pub data TestSchool { id: Int, path: Text, coach: TestClient }
 
