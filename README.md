@@ -13,6 +13,7 @@ Postgres 14 or later has to be installed.
     stet release    # builds out/, which runs on the Postgres that DATABASE_URL names
 
 `HOST` and `PORT` say where it listens, and `HOSTS` lists the names that it answers to.
+`DIRECTOR_TOKEN` is the only token of account 1. To replace it, change it and restart every server.
 
 ## A small tournament
 
@@ -68,7 +69,7 @@ reaches only their own school. `…` stands for `/schools/:school_id`.
 | director | `POST /divisions`, `PATCH /divisions/:id` | As in the example |
 | director | `POST /schools` | `name` |
 | director | `GET`, `POST /accounts` | `name`, `role`, and a coach's `school_id` |
-| director | `POST`, `DELETE /accounts/:id/token` | Issues or revokes the account's token |
+| director | `POST`, `DELETE /accounts/:id/token` | Issues or revokes the token of any account but the first |
 | director | `POST …/bill`, `GET /bills`, `POST /bills/:id/void` | Sends, lists and voids final bills |
 | anyone | `GET /healthz` | Readiness |
 

@@ -24,7 +24,7 @@ pub type Director = verbs.HasRole<Text, 2>
 expect Int(Role.director) == 2
 
 // A migration adds this account.
-const first_director_id: Str = "1"
+pub const first_director_id = 1
 
 data TokenOwner is Row { id: Int, role: Role }
 
@@ -35,7 +35,7 @@ pub fn sign_in(request: http.SignInRequest, director_token: keys.Key) -> auth.Si
   }
 
   if proof is not none {
-    return auth.by_proof_lookup(proof, _ => :found(copy first_director_id, Int(Role.director)))
+    return auth.by_proof_lookup(proof, _ => :found("{first_director_id}", Int(Role.director)))
   }
 
   auth.by_hash(request.bearer(), hash => {

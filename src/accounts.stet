@@ -47,14 +47,21 @@ fn list_accounts(director: Director, edit tx: Tx, paging: Paging) -> Page<Accoun
 // The account's last token stops working.
 fn replace_token(director: Director, edit tx: Tx, id: Int) -> http.Response {
   token = auth.new_token()
-  tx.must_change(
-    "update {access.editable_accounts(director)} set token_hash = {token.hash} where id = {id}"
-  )
+  set_token(director, edit tx, id, token.hash)
   http.json_with_token(201, "token", token)
 }
 
-fn revoke_token(director: Director, edit tx: Tx, id: Int) {
+fn revoke_token(director: Director, edit tx: Tx, id: Int) { set_token(director, edit tx, id, none) }
+
+fn set_token(director: Director, edit tx: Tx, id: Int, hash: [u8; 32]?) {
+  if id == access.first_director_id {
+    fail error.conflict(
+      "That account's token is DIRECTOR_TOKEN. Change the setting, and restart every server.",
+      code: "token_is_a_setting",
+    )
+  }
+
   tx.must_change(
-    "update {access.editable_accounts(director)} set token_hash = null where id = {id}"
+    "update {access.editable_accounts(director)} set token_hash = {hash} where id = {id}"
   )
 }

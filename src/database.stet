@@ -249,5 +249,14 @@ pub Migrations is db.Schema {
     db_rules.on_update("bill_keeps_its_id", "bill", "new.id = old.id").ignorable(),
     db_rules.on_update("round_keeps_its_school", "assignment", "new.school_id = old.school_id")
       .ignorable(),
+    // The first director's only token is DIRECTOR_TOKEN, so changing that setting is enough.
+    db.step(
+      "check_first_director_token",
+      """
+        update account set token_hash = null where id = 1;
+        alter table account add constraint first_director_has_no_stored_token
+          check (id <> 1 or token_hash is null)
+        """,
+    ).ignorable(),
   ]
 }

@@ -259,3 +259,20 @@ test "the newer rules take over a tournament that's under way" {
     expect director.post("/schools/1/bill", "").json_at("statement.total") == "75.00"
   })
 }
+
+const stored_tokens: Sql = """
+  insert into account (name, role) values ('Second', 'director');
+  update account set token_hash = sha256(convert_to(repeat(id::text, 32), 'utf8'))
+  """
+
+test "an upgrade ends a token that was stored for the first director, and no other" {
+  steps = Migrations.steps[..first_release_steps]
+  test_db.run(main.main, steps, inserts: [stored_tokens], scene: () => {
+    expect scene.with_token("first", "1".repeat(32)).get("/accounts").status() == 401
+    expect scene.with_token("second", "2".repeat(32)).get("/accounts").status() == 200
+    expect_refused(
+      "update account set token_hash = 'x' where id = 1",
+      "first_director_has_no_stored_token",
+    )
+  })
+}
