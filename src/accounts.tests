@@ -1,5 +1,6 @@
 import keys
-import server/scenarios
+import tasks
+import server/scenarios { Reply, TestClient, wait }
 import ./scene { conflict, new_director, new_school, new_staff, director, with_server, with_token }
 
 with scenarios
@@ -68,5 +69,24 @@ test "any account's token stops working just if the director is told that it has
     for i, holder in holders {
       expect holder.get("/schools").status() == if i == at and has_ended { 401 } else { 200 }
     }
+  })
+}
+
+// The request's headers arrive while the token is good, and the end of its body after it isn't.
+fn send_across(ending: Ending, account: Int, holder: TestClient, method: Str, path: Str) -> Reply {
+  (reply, _) = tasks.all(
+    () => holder.with_slow_body(2s).call(method, path, "\{        }"),
+    () => {
+      wait(1s)
+      expect end_token(account, ending)
+    },
+  )
+
+  reply
+}
+
+test "a director can't undo a revocation with a request that they began before it" {
+  with_server(() => {
+    expect send_across(:revoke, 2, new_director(), "POST", "/accounts/2/token").status() == 401
   })
 }
