@@ -1,7 +1,9 @@
 import keys
 import tasks
 import server/scenarios { Reply, TestClient, wait }
-import ./scene { conflict, new_director, new_school, new_staff, director, with_server, with_token }
+import ./scene {
+  conflict, new_director, new_school, new_staff, director, with_server, with_token, with_tournament,
+}
 
 with scenarios
 with Keys, keys.KeyChecks = scene.fake_keys()
@@ -88,5 +90,19 @@ fn send_across(ending: Ending, account: Int, holder: TestClient, method: Str, pa
 test "a director can't undo a revocation with a request that they began before it" {
   with_server(() => {
     expect send_across(:revoke, 2, new_director(), "POST", "/accounts/2/token").status() == 401
+  })
+}
+
+test "no route serves a request whose token ended while it was being sent" {
+  ending = each(Ending.all)
+  with_tournament(() => {
+    _ = (new_director(), new_school("Ash"))
+    served = scenarios.served_routes().filter(((method, pattern)) => {
+      holder = with_token("holder", director().post("/accounts/2/token", "").text_at("token"))
+      path = scenarios.fill_in_path(pattern, ["1"])[0]
+      send_across(ending, 2, holder, method, path).status() != 401
+    })
+
+    expect served.map(((method, pattern)) => "{method} {pattern}") == ["GET /healthz"]
   })
 }
