@@ -31,6 +31,8 @@ The spec is silent on these. Each has the answer that the program gives today.
    - The name and id of a judge whom staff have pledged or hired for their school.
    - How many schools, teams, judges, assignments and bills others have added, and roughly when, from
      the gaps in their own ids.
+7. Once a token is revoked or replaced, it gets nothing more, even by a request that's half sent. Only a
+   request that the database is already working on may finish.
 
 ## Other rules
 - One database holds one tournament, in one currency. A fee is 0 to 1,000,000, with two places.

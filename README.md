@@ -123,7 +123,8 @@ These are checked at run time, on every write, whichever route makes it. They're
 - **Whole replies.** Generated tournaments compare each statement, bill, list of obligations and
   shortage report with a plain model, in src/model.tests. They have two schools and two divisions, and
   vary the ratios and deadlines.
-- **Who may see and do what,** including that a coach can't give their school credit.
+- **Who may see and do what,** including that a coach can't give their school credit, and that no
+  route serves a token that has been revoked or replaced.
 - **What a coach can learn.** Rule 6 in NOTES.md lists it: that an address is registered, that their
   own judge's round is taken, the name and id of a judge who serves for them, and what gaps in ids
   show. src/privacy.tests plays two scenes with other schools' data changed, and finds no other

@@ -7,8 +7,7 @@ import keys
 import sql { Row }
 import server/auth
 import server/db { Tx }
-import server/http { SignedIn, Staff }
-import server/row
+import server/http { SignedIn }
 import server/row_ids
 import server/tables
 import server/verbs
@@ -20,43 +19,74 @@ pub type Role = coach | staff | director
 pub Role is Json
 pub Role is Row
 
-pub type Director = verbs.HasRole<Text, 2>
-expect Int(Role.director) == 2
-
 // A migration adds this account.
 pub const first_director_id = 1
+
+// Whose token a request came with. The first director's has no hash, since it isn't stored.
+pub type Bearer { account_id: Int, token_hash: [u8; 32]? }
 
 data TokenOwner is Row { id: Int, role: Role }
 
 // The first director's token is a setting. Every other is stored, as its hash.
-pub fn sign_in(request: http.SignInRequest, director_token: keys.Key) -> auth.SignIn<Text> {
+pub fn sign_in(request: http.SignInRequest, director_token: keys.Key) -> auth.SignIn<Bearer> {
   proof = auth.verify_key("DIRECTOR_TOKEN", request.bearer(), director_token) catch e {
     return auth.key_unavailable(e)
   }
 
   if proof is not none {
-    return auth.by_proof_lookup(proof, _ => :found("{first_director_id}", Int(Role.director)))
+    first = Bearer { account_id: first_director_id, token_hash: none }
+    return auth.by_proof_lookup_with_id(proof, _ => :found(first, Int(Role.director)), id_of)
   }
 
-  auth.by_hash(request.bearer(), hash => {
+  auth.by_hash_with_id(request.bearer(), hash => {
     owner = Accounts.whole().find_by_token<TokenOwner>("token_hash", hash) else return :unknown
-    :found("{owner.id}", Int(owner.role))
-  })
+    :found(Bearer { account_id: owner.id, token_hash: hash }, Int(owner.role))
+  }, id_of)
 }
+
+fn id_of(bearer: Bearer) -> Text { "{bearer.account_id}" }
 
 // Anyone with an account. `coached_school` is none for staff and directors, who see every school.
 pub check Member { coached_school: Int? }
 
 data Seat is Row { school_id: Int? }
 
-pub Member is verbs.Caller<Text> {
+pub Member is verbs.Caller<Bearer> {
   checks = ["account"]
-  fn admit(take by: SignedIn<Text>, _given: (), edit tx: Tx) -> Member { member_of(by, edit tx) }
+  fn admit(take by: SignedIn<Bearer>, _given: (), edit tx: Tx) -> Member { member_of(by, edit tx) }
 }
 
-fn member_of(by: SignedIn<Text>, edit tx: Tx) -> Member {
-  seat = row.required(tx.one<Seat>("select school_id from {Accounts.readable(by.owner())}"))
+// Every kind of caller goes through this. `sign_in` ran when the headers arrived, and the token may
+// have ended since, so it's checked again in the request's own transaction.
+fn member_of(by: SignedIn<Bearer>, edit tx: Tx) -> Member {
+  seat = tx.one<Seat>("""
+    select school_id from {Accounts.readable(by.owner())}
+    where token_hash is not distinct from {by.id.token_hash}
+    """)
+    else fail error.new(401, "That token has been revoked or replaced.")
   Member { coached_school: seat.school_id }
+}
+
+// One of the staff, or a director.
+pub check Staff {}
+
+pub Staff is verbs.Caller<Bearer> {
+  checks = ["account"]
+  fn admit(take by: http.Staff<Bearer>, _given: (), edit tx: Tx) -> Staff {
+    _ = member_of(http.caller_of_staff(by), edit tx)
+    Staff {}
+  }
+}
+
+pub check Director {}
+
+pub Director is verbs.Caller<Bearer> {
+  checks = ["account"]
+  role = Int(Role.director)
+  fn admit(take by: SignedIn<Bearer>, _given: (), edit tx: Tx) -> Director {
+    _ = member_of(by, edit tx)
+    Director {}
+  }
 }
 
 // Someone who may act for the school in the path: one of its coaches, or any of the staff. To
@@ -65,14 +95,14 @@ pub check ForSchool { pub school_id: Int, pub is_staff: Bool }
 
 data SchoolPath { school_id: Int }
 
-pub ForSchool is verbs.Caller<Text> {
+pub ForSchool is verbs.Caller<Bearer> {
   checks = ["school"]
-  fn admit(take by: SignedIn<Text>, given: SchoolPath, edit tx: Tx) -> ForSchool {
+  fn admit(take by: SignedIn<Bearer>, given: SchoolPath, edit tx: Tx) -> ForSchool {
     act_for(member_of(by, edit tx), edit tx, given.school_id)
   }
 }
 
-pub fn staff_for_school(_: Staff<Text>, edit tx: Tx, school_id: Int) -> ForSchool {
+pub fn staff_for_school(_: Staff, edit tx: Tx, school_id: Int) -> ForSchool {
   act_for(Member { coached_school: none }, edit tx, school_id)
 }
 
@@ -116,7 +146,7 @@ pub Schools is row_ids.Table {
 
 pub fn editable_schools(_: Director) -> sql.Writable<Schools, sql.Everyone> { Schools.rows() }
 
-pub fn all_schools(_: Staff<Text>) -> sql.Rows<Schools> { Schools.rows().read_only() }
+pub fn all_schools(_: Staff) -> sql.Rows<Schools> { Schools.rows().read_only() }
 
 pub fn visible_schools(member: Member) -> sql.Rows<Schools> {
   schools = Schools.rows().read_only()
@@ -168,7 +198,7 @@ pub fn teams_of(agent: ForSchool) -> sql.Writable<Teams, sql.Everyone> {
   Teams.rows().restrict_to("school_id = {agent.school_id}")
 }
 
-pub fn all_teams(_: Staff<Text>) -> sql.Rows<Teams> { Teams.rows().read_only() }
+pub fn all_teams(_: Staff) -> sql.Rows<Teams> { Teams.rows().read_only() }
 
 // ## Judges
 
@@ -184,7 +214,7 @@ pub fn judges_of(agent: ForSchool) -> sql.Writable<Judges, sql.Everyone> {
   Judges.rows().restrict_to("school_id = {agent.school_id}")
 }
 
-pub fn all_judges(_: Staff<Text>) -> sql.Writable<Judges, sql.Everyone> { Judges.rows() }
+pub fn all_judges(_: Staff) -> sql.Writable<Judges, sql.Everyone> { Judges.rows() }
 
 // Staff may pledge one school's judge for another, which is how schools share a judge.
 pub fn judges_to_pledge(agent: ForSchool) -> sql.Writable<Judges, sql.Everyone> {
@@ -236,9 +266,7 @@ pub fn editable_assignments(agent: ForSchool) -> sql.Writable<Assignments, sql.E
   if agent.is_staff { rows } else { rows.restrict_to("not is_hired and attendance = 'pledged'") }
 }
 
-pub fn all_assignments(_: Staff<Text>) -> sql.Writable<Assignments, sql.Everyone> {
-  Assignments.rows()
-}
+pub fn all_assignments(_: Staff) -> sql.Writable<Assignments, sql.Everyone> { Assignments.rows() }
 
 // ## Bills
 

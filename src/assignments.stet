@@ -4,18 +4,18 @@ import error
 import json { Json }
 import sql { Row }
 import server/db { Page, Tx }
-import server/http { Created, Staff }
+import server/http { Created }
 import server/row
 import server/row_ids { Id }
 import server/verbs { Verbs }
-import ./access { Assignments, ForSchool }
+import ./access { Assignments, Bearer, ForSchool, Staff }
 import ./divisions
 import ./fields { Paging }
 import ./judges { Judge }
 import ./judging { Attendance }
 import ./rounds { RoundNumber }
 
-pub fn add_routes(edit router: http.Router<Text>) {
+pub fn add_routes(edit router: http.Router<Bearer>) {
   router.query("GET /schools/:school_id/assignments", list_assignments)
   router.change("POST /schools/:school_id/pledges", pledge)
   router.change("POST /schools/:school_id/hires", hire)
@@ -65,7 +65,7 @@ fn pledge(agent: ForSchool, edit tx: Tx, slot: Slot) -> Created<Assignment> {
 }
 
 // The judge may be from the pool, or another school's who has that round free.
-fn hire(staff: Staff<Text>, edit tx: Tx, school_id: Int, slot: Slot) -> Created<Assignment> {
+fn hire(staff: Staff, edit tx: Tx, school_id: Int, slot: Slot) -> Created<Assignment> {
   agent = access.staff_for_school(staff, edit tx, school_id)
   judge = judges.find(edit tx, access.all_judges(staff), slot.judge_id)
   if judge.school_id == school_id {

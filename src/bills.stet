@@ -8,14 +8,14 @@ import server/http { Created }
 import server/row
 import server/row_ids { Id }
 import server/verbs { Verbs }
-import ./access { Bills, Director, ForSchool }
+import ./access { Bearer, Bills, Director, ForSchool }
 import ./charges { Money, Statement }
 import ./fields { Paging }
 import ./judging { Attendance }
 import ./rounds
 import ./statements
 
-pub fn add_routes(edit router: http.Router<Text>) {
+pub fn add_routes(edit router: http.Router<Bearer>) {
   router.change("POST /schools/:school_id/bill", send_bill)
   router.query("GET /schools/:school_id/bill", show_bill)
   router.change("POST /bills/:id/void", void_bill)

@@ -7,13 +7,13 @@ import server/http { Created }
 import server/row
 import server/row_ids { Id }
 import server/verbs { Verbs }
-import ./access { Director, Divisions, Member }
+import ./access { Bearer, Director, Divisions, Member }
 import ./charges { Fees }
 import ./fields { Items, Name }
 import ./judging { Ratio }
 import ./rounds { RoundNumber }
 
-pub fn add_routes(edit router: http.Router<Text>) {
+pub fn add_routes(edit router: http.Router<Bearer>) {
   router.change("POST /divisions", add_division)
   router.change("PATCH /divisions/:id", change_division)
   router.query("GET /divisions", list_divisions)

@@ -6,14 +6,14 @@ import sql { Row }
 import unicode
 import server/account
 import server/db { Page, Tx }
-import server/http { Created, Staff }
+import server/http { Created }
 import server/row
 import server/row_ids { Id }
 import server/verbs { Verbs }
-import ./access { ForSchool, Judges }
+import ./access { Bearer, ForSchool, Judges, Staff }
 import ./fields { Name, Paging }
 
-pub fn add_routes(edit router: http.Router<Text>) {
+pub fn add_routes(edit router: http.Router<Bearer>) {
   router.query("GET /schools/:school_id/judges", list_school_judges)
   router.change("POST /schools/:school_id/judges", add_school_judge)
   router.query("GET /judges", list_judges)
@@ -63,7 +63,7 @@ fn list_school_judges(agent: ForSchool, edit tx: Tx, paging: Paging) -> Page<Jud
 
 data Filter is http.Query { in_pool: Bool? = none }
 
-fn list_judges(staff: Staff<Text>, edit tx: Tx, filter: Filter, paging: Paging) -> Page<Judge> {
+fn list_judges(staff: Staff, edit tx: Tx, filter: Filter, paging: Paging) -> Page<Judge> {
   var rows = with_divisions(access.all_judges(staff))
   if filter.in_pool is some(in_pool) { rows = rows.where("(school_id is null) = {in_pool}") }
   tx.page<Judge>(rows, "id", paging.page())
@@ -73,7 +73,7 @@ fn add_school_judge(agent: ForSchool, edit tx: Tx, new: Details) -> Created<Judg
   Created(register(edit tx, access.judges_of(agent), agent.school_id, new))
 }
 
-fn add_pool_judge(staff: Staff<Text>, edit tx: Tx, new: Details) -> Created<Judge> {
+fn add_pool_judge(staff: Staff, edit tx: Tx, new: Details) -> Created<Judge> {
   Created(register(edit tx, access.all_judges(staff).where("school_id is null"), none, new))
 }
 
@@ -93,7 +93,7 @@ fn register(edit tx: Tx, roster: Roster, school_id: Int?, new: Details) -> Judge
   find(edit tx, roster, id)
 }
 
-fn change_judge(staff: Staff<Text>, edit tx: Tx, id: Int, patch: http.Patch<Details>) -> Judge {
+fn change_judge(staff: Staff, edit tx: Tx, id: Int, patch: http.Patch<Details>) -> Judge {
   roster = access.all_judges(staff)
   Judge { name, email: old_email, divisions, .. } = find(edit tx, roster, id)
   after = patch.applied_to(Details { name, email: old_email, divisions })

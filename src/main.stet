@@ -9,7 +9,7 @@ import system
 import server/config
 import server/db { Db }
 import server/http
-import ./access { Role }
+import ./access { Bearer, Role }
 import ./accounts
 import ./assignments
 import ./bills
@@ -23,7 +23,7 @@ import ./shortages
 import ./statements
 import ./teams
 
-fn add_routes(edit router: http.Router<Text>) {
+fn add_routes(edit router: http.Router<Bearer>) {
   schools.add_routes(edit router)
   accounts.add_routes(edit router)
   rounds.add_routes(edit router)

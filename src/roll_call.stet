@@ -1,15 +1,15 @@
 // Staff see who is expected in each round, and record who really served.
 import json { Json }
 import server/db { Page, Tx }
-import server/http { Staff }
+import server/http
 import server/verbs { Verbs }
-import ./access
+import ./access { Bearer, Staff }
 import ./assignments { Assignment }
 import ./fields { Paging }
 import ./judges
 import ./judging { Attendance }
 
-pub fn add_routes(edit router: http.Router<Text>) {
+pub fn add_routes(edit router: http.Router<Bearer>) {
   router.query("GET /assignments", list_expected)
   router.change("PUT /assignments/:id/attendance", record_attendance)
 }
@@ -20,12 +20,7 @@ data Filter is http.Query {
   attendance: Attendance? = none,
 }
 
-fn list_expected(
-  staff: Staff<Text>,
-  edit tx: Tx,
-  filter: Filter,
-  paging: Paging,
-) -> Page<Assignment> {
+fn list_expected(staff: Staff, edit tx: Tx, filter: Filter, paging: Paging) -> Page<Assignment> {
   var rows = access.all_assignments(staff).read_only()
   if filter.round is some(round) { rows = rows.where("round = {round}") }
   if filter.division_id is some(id) { rows = rows.where("division_id = {id}") }
@@ -37,7 +32,7 @@ fn list_expected(
 data Report is Json { attendance: Attendance, division_id: Int? }
 
 // A later report replaces an earlier one, so that staff can correct a mistake.
-fn record_attendance(staff: Staff<Text>, edit tx: Tx, id: Int, report: Report) -> Assignment {
+fn record_attendance(staff: Staff, edit tx: Tx, id: Int, report: Report) -> Assignment {
   rows = access.all_assignments(staff)
   before = assignments.find(edit tx, rows.read_only(), id)
   division_id = report.division_id else before.division_id

@@ -5,10 +5,10 @@ import server/db { Tx }
 import server/http
 import server/row
 import server/verbs { Verbs }
-import ./access { Director, Member }
+import ./access { Bearer, Director, Member }
 import ./fields { Items }
 
-pub fn add_routes(edit router: http.Router<Text>) {
+pub fn add_routes(edit router: http.Router<Bearer>) {
   router.change("PUT /rounds/:number", set_round)
   router.query("GET /rounds", list_rounds)
 }

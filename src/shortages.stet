@@ -4,15 +4,15 @@ import format
 import json { Json }
 import sql { Row }
 import server/db { Tx }
-import server/http { Staff }
+import server/http
 import server/verbs { Verbs }
-import ./access { Assignments, ForSchool, Teams }
+import ./access { Assignments, Bearer, ForSchool, Staff, Teams }
 import ./divisions
 import ./fields { Items }
 import ./judging { Ratio }
 import ./outlook { Outlook, RoundOutlook, Tally, Turnout }
 
-pub fn add_routes(edit router: http.Router<Text>) {
+pub fn add_routes(edit router: http.Router<Bearer>) {
   router.query("GET /schools/:school_id/obligations", list_obligations)
   router.query("GET /shortages", show_shortages)
 }
@@ -54,7 +54,7 @@ fn list_obligations(agent: ForSchool, edit tx: Tx) -> Items<Outlook> {
 
 // ## Rounds
 
-fn turnouts(staff: Staff<Text>, edit tx: Tx) -> List<Turnout> {
+fn turnouts(staff: Staff, edit tx: Tx) -> List<Turnout> {
   tx.all<Turnout>("""
     select * from (
       select division_id, round, {duty_counts}
@@ -74,7 +74,7 @@ data SchoolShortage is Json { school: Text, outlook: format.Flat<Outlook> }
 data Shortages is Json { rounds: List<RoundOutlook>, schools: List<SchoolShortage> }
 data SchoolName is Row { id: Int, name: Text }
 
-fn show_shortages(staff: Staff<Text>, edit tx: Tx) -> Shortages {
+fn show_shortages(staff: Staff, edit tx: Tx) -> Shortages {
   names = Map.of(
     tx.all<SchoolName>("select id, name from {access.all_schools(staff)}"),
     school => (school.id, copy school.name),

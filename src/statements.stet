@@ -2,13 +2,13 @@
 import server/db { Tx }
 import server/http
 import server/verbs { Verbs }
-import ./access { ForSchool }
+import ./access { Bearer, ForSchool }
 import ./assignments
 import ./charges { Statement }
 import ./divisions
 import ./ledger { DutyRow, Ledger, TeamRow, Terms }
 
-pub fn add_routes(edit router: http.Router<Text>) {
+pub fn add_routes(edit router: http.Router<Bearer>) {
   router.query("GET /schools/:school_id/statement", current)
 }
 

@@ -7,14 +7,14 @@ import server/http { Created }
 import server/row
 import server/row_ids { Id }
 import server/verbs { Verbs }
-import ./access { ForSchool, Teams }
+import ./access { Bearer, ForSchool, Teams }
 import ./database
 import ./divisions
 import ./fields { Items, Name }
 import ./judging { TeamStatus }
 import ./rounds
 
-pub fn add_routes(edit router: http.Router<Text>) {
+pub fn add_routes(edit router: http.Router<Bearer>) {
   router.query("GET /schools/:school_id/teams", list_teams)
   router.change("POST /schools/:school_id/teams", enter_team)
   router.change("PATCH /schools/:school_id/teams/:id", amend_team)
