@@ -1,3 +1,4 @@
+import json
 import keys
 import tasks
 import server/scenarios
@@ -43,5 +44,22 @@ test "only staff change which divisions a judge may judge" {
     expect staff.patch(path, `{"divisions":[1,9]}`).status() == 404
     expect staff.patch(path, `{"email":"pat"}`).status() == 400
     expect conflict(staff.patch(path, `{"email":"Sam@example.org"}`)) == "email_taken"
+  })
+}
+
+fn with_email(email: Str) -> Text {
+  json.object().put("name", "Pat").put("email", email).put("divisions", [novice]).finish()
+}
+
+test "a second school can't register a judge by spelling their address another way" {
+  (first, second) = each(
+    ("νικος.παπας@example.gr", "ΝΙΚΟΣ.ΠΑΠΑΣ@example.gr"),
+    ("jos\u{e9}@example.org", "jose\u{301}@example.org"),
+  )
+
+  with_tournament(() => {
+    (ash, birch) = (new_school("Ash"), new_school("Birch"))
+    expect ash.coach.post("{ash.path}/judges", with_email(first)).text_at("email") == first
+    expect conflict(birch.coach.post("{birch.path}/judges", with_email(second))) == "email_taken"
   })
 }
