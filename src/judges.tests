@@ -1,9 +1,11 @@
 import json
 import keys
 import tasks
+import unicode
 import server/scenarios
 import ./scene {
-  conflict, judge_details, new_pool_judge, new_school, new_staff, novice, with_tournament,
+  conflict, director, judge_details, new_id, new_pool_judge, new_school, new_staff, novice,
+  with_tournament,
 }
 
 with scenarios
@@ -61,5 +63,46 @@ test "a second school can't register a judge by spelling their address another w
     (ash, birch) = (new_school("Ash"), new_school("Birch"))
     expect ash.coach.post("{ash.path}/judges", with_email(first)).text_at("email") == first
     expect conflict(birch.coach.post("{birch.path}/judges", with_email(second))) == "email_taken"
+  })
+}
+
+type Spelling = upper | lower | composed | decomposed
+
+fn Spelling.of(self, text: Str) -> Text {
+  match self {
+    :upper => unicode.upper(text)
+    :lower => unicode.lower(text)
+    :composed => unicode.nfc(text)
+    :decomposed => unicode.nfd(text)
+  }
+}
+
+// No two are the same letter. Several have more than one small form, or no capital of their own.
+const letters: List<Text> = ["e", "é", "E\u{300}", "ệ", "ς", "ß", "ſ", "µ", "İ", "ǅ", "я", "한"]
+
+test "every route takes an address as one person's, in any case and however it's typed" {
+  spelling = each(Spelling.all)
+  with_tournament(() => {
+    (ash, birch) = (new_school("Ash"), new_school("Birch"))
+    other = new_pool_judge("Hal")
+    for letter in letters {
+      email = "a{letter}.b{letter}@example.org"
+      id = new_id(ash.coach.post("{ash.path}/judges", with_email(email)))
+      again = with_email(spelling.of(email))
+      expect conflict(birch.coach.post("{birch.path}/judges", again)) == "email_taken"
+      expect conflict(director().post("/judges", again)) == "email_taken"
+      expect conflict(director().patch("/judges/{other}", again)) == "email_taken"
+      expect director().patch("/judges/{id}", again).status() == 200
+    }
+  })
+}
+
+test "a judge's address is free once it's changed, and the new one is taken" {
+  with_tournament(() => {
+    id = new_id(director().post("/judges", with_email("zoë@example.org")))
+    expect director().patch("/judges/{id}", with_email("rené@example.org")).status() == 200
+    expect conflict(director().post("/judges", with_email("rene\u{301}@example.org")))
+      == "email_taken"
+    expect director().post("/judges", with_email("zoë@example.org")).status() == 201
   })
 }
