@@ -46,8 +46,9 @@ The spec is silent on these. Each has the answer that the program gives today.
 - Once a division's first round starts, only staff reinstate its teams.
 - Once a round starts, only staff pledge or withdraw judges for it. Only staff ever remove a hire or a
   recorded round. For a judge who wasn't pledged, staff make the pledge and then record it.
-- A judge is known by their email address, whatever its case, and is registered once. Staff may pledge
-  one school's judge for another, or hire them out. A judge from the pool can only be hired.
+- A judge is known by their email address, whatever its case and however its accents were typed, and is
+  registered once. Staff may pledge one school's judge for another, or hire them out. A judge from the
+  pool can only be hired.
 - A school pays only for hires that covered a round it owed. Spare service earns no refund.
 - A judge can't lose a division, nor a division a round, while an assignment uses it.
 - Shortages count each assignment that isn't missed. A round needs one judge for every two teams still

@@ -226,9 +226,14 @@ pub data JudgeName is Row { id: Int, name: Text }
 // To join to a school's assignments, which may name judges who aren't its own.
 pub fn judge_names() -> sql.Rows<JudgeName> { "select id, name from {Judges.rows()}" }
 
-// This looks at every school's judges, since two schools mustn't both count on one person.
-pub fn is_email_taken(edit tx: Tx, email: Str) -> Bool {
-  tx.one<Int>("select id from {Judges.rows()} where email = {email}") is not none
+// This looks at every school's judges, since two schools mustn't both count on one person. The
+// address is compared too, since a judge from before the keys were added may lack theirs.
+pub fn is_email_taken(edit tx: Tx, email: Str, key: Str, other_than: Int?) -> Bool {
+  tx.one<Int>("""
+    select id from {Judges.rows()}
+    where (email = {email} or email_key = {key}) and id is distinct from {other_than} limit 1
+    """)
+    is not none
 }
 
 // The divisions that each judge may judge.

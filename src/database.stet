@@ -258,5 +258,18 @@ pub Migrations is db.Schema {
           check (id <> 1 or token_hash is null)
         """,
     ).ignorable(),
+    // SQL has no `unicode.name_key`, so this gives the judges so far its answer for the usual
+    // letters. If one person was registered twice, only the first row gets the key.
+    db.step(
+      "add_judge_email_key",
+      """
+        alter table judge add column email_key text unique;
+        update judge set email_key = firsts.key
+        from (
+          select min(id) as id, normalize(replace(replace(email, 'ς', 'σ'), 'ß', 'ss')) as key
+          from judge group by key) firsts
+        where judge.id = firsts.id
+        """,
+    ).ignorable(),
   ]
 }

@@ -276,3 +276,32 @@ test "an upgrade ends a token that was stored for the first director, and no oth
     )
   })
 }
+
+// Judges 1 and 2 are one person.
+const stored_judges: Sql = """
+  insert into judge (name, email) values
+    ('Nikos', 'νικος.παπας@example.gr'), ('Nikos', 'νικοσ.παπας@example.gr'),
+    ('José', 'jose\u{301}@example.org'), ('Strauß', 'strauß@example.org'), ('Mu', 'µ@example.org')
+  """
+
+test "an upgrade keeps the judges so far, and their addresses stay taken" {
+  steps = Migrations.steps[..first_release_steps]
+  test_db.run(main.main, steps, inserts: [stored_judges], scene: () => {
+    director = scene.director()
+    for email in [
+      "ΝΙΚΟΣ.ΠΑΠΑΣ@example.gr",
+      "jos\u{e9}@example.org",
+      "STRAUSS@example.org",
+      "µ@example.org",
+    ] {
+      body = `{"name":"Pat","divisions":[],"email":"` + email + `"}`
+      expect scene.conflict(director.post("/judges", body)) == "email_taken"
+    }
+
+    for id in 1..=5 {
+      expect director.patch("/judges/{id}", scene.named("Pat")).status() == 200
+    }
+
+    expect_refused("update judge set email_key = 'one key'", "judge_email_key_key")
+  })
+}

@@ -83,10 +83,10 @@ fn register(edit tx: Tx, roster: Roster, school_id: Int?, new: Details) -> Judge
   }
 
   email = unicode.lower(new.email)
-  check_email_is_free(edit tx, email)
+  key = free_email_key(edit tx, email, judge_id: none)
   id = row.required(tx.execute_one<Int>("""
-    insert into {roster} (school_id, name, email) values ({school_id}, {new.name}, {email})
-    returning id
+    insert into {roster} (school_id, name, email, email_key)
+    values ({school_id}, {new.name}, {email}, {key}) returning id
     """))
 
   set_eligibility(edit tx, roster, id, new.divisions.keys())
@@ -98,20 +98,27 @@ fn change_judge(staff: Staff, edit tx: Tx, id: Int, patch: http.Patch<Details>) 
   Judge { name, email: old_email, divisions, .. } = find(edit tx, roster, id)
   after = patch.applied_to(Details { name, email: old_email, divisions })
   email = unicode.lower(after.email)
-  if email != old_email { check_email_is_free(edit tx, email) }
+  if email != old_email {
+    key = free_email_key(edit tx, email, judge_id: id)
+    tx.must_change("update {roster} set email = {email}, email_key = {key} where id = {id}")
+  }
 
-  tx.must_change("update {roster} set name = {after.name}, email = {email} where id = {id}")
+  tx.must_change("update {roster} set name = {after.name} where id = {id}")
   set_eligibility(edit tx, roster, id, after.divisions.keys())
   find(edit tx, roster, id)
 }
 
-fn check_email_is_free(edit tx: Tx, email: Str) {
-  if access.is_email_taken(edit tx, email) {
+// Every spelling of an address has the same key. This fails if another judge has it.
+fn free_email_key(edit tx: Tx, email: Str, judge_id: Int?) -> Text {
+  key = unicode.name_key(email)
+  if access.is_email_taken(edit tx, email, key, other_than: judge_id) {
     fail error.conflict(
       "That judge is already registered. Staff can pledge them for another school.",
       code: "email_taken",
     )
   }
+
+  key
 }
 
 fn set_eligibility(edit tx: Tx, roster: Roster, id: Int, division_ids: [Int]) {
