@@ -3,7 +3,7 @@ import tasks
 import server/scenarios { kill, start }
 import ./scene {
   TestSchool, conflict, director, division_terms, new_id, new_school, new_staff, pass_last_round,
-  record, slot, with_tournament,
+  record, set_rounds, slot, with_server, with_tournament,
 }
 
 with scenarios
@@ -157,5 +157,12 @@ test "a retry gets the same bill, even if a reply is lost" {
     _ = simulate(only: [:lost_reply], () => sender.post("{ash.path}/bill", ""))
     expect sender.post("{ash.path}/bill", "").status() == 201
     expect director().get("/bills").int_at("items.size") == 1
+  })
+}
+
+test "a bill can't be sent before there's a division" {
+  with_server(() => {
+    set_rounds()
+    expect conflict(new_school("Ash").send_bill()) == "rounds_remain"
   })
 }
