@@ -1,3 +1,4 @@
+import json
 import keys
 import tasks
 import server/scenarios { kill, start }
@@ -164,5 +165,29 @@ test "a bill can't be sent before there's a division" {
   with_server(() => {
     set_rounds()
     expect conflict(new_school("Ash").send_bill()) == "rounds_remain"
+  })
+}
+
+data PlannedRound { has_started: Bool, has_debates: Bool }
+
+fn any_planned_round() -> PlannedRound {
+  PlannedRound { has_started: each(false, true), has_debates: each(false, true) }
+}
+
+test "whatever the schedule, a bill is sent just once its last debates have started" {
+  plan = List.filled_by(each(0..=2), _ => any_planned_round())
+  with_server(() => {
+    for i, round in plan {
+      year = if round.has_started { 2020 } else { 2099 }
+      body = json.object().put("starts_at", "{year}-01-01T00:00:00Z").finish()
+      expect director().put("/rounds/{i + 1}", body).status() == 200
+      if round.has_debates {
+        _ = new_id(director().post("/divisions", division_terms("Open {i}", "[{i + 1}]")))
+      }
+    }
+
+    debates = plan.filter(round => round.has_debates)
+    is_over = debates.any(round => round.has_started) and debates.all(round => round.has_started)
+    expect new_school("Ash").send_bill().status() == if is_over { 201 } else { 409 }
   })
 }
