@@ -53,7 +53,8 @@ The spec is silent on these. Each has the answer that the program gives today.
 - A judge can't lose a division, nor a division a round, while an assignment uses it.
 - Shortages count each assignment that isn't missed. A round needs one judge for every two teams still
   entered, so the figure is too high for an elimination round, and too low for a panel.
-- A bill can be sent once the last round has started, and all of that school's rounds are recorded.
+- A bill can be sent once the last round in which any division debates has started, and all of that
+  school's rounds are recorded.
 - The director may change a division's terms, including its rounds, only while no school's bill stands.
   A new division may still be added then, and a round's starting time may still change.
 - Quotas: 50 rounds, 50 divisions and 1,000 schools. Each school may have 1,000 teams, 1,000 judges and

@@ -69,7 +69,7 @@ fn check_ready(agent: ForSchool, edit tx: Tx) {
     fail error.conflict("That school already has its final bill.", code: "already_billed")
   }
 
-  if not rounds.have_all_started(edit tx) {
+  if not rounds.has_last_started(edit tx) {
     fail error.conflict("Bills can't be sent before the last round.", code: "rounds_remain")
   }
 

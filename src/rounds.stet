@@ -37,11 +37,10 @@ pub fn has_started(edit tx: Tx, number: Int) -> Bool {
   )
 }
 
-// A round that no division debates in doesn't count.
-pub fn have_all_started(edit tx: Tx) -> Bool {
-  not row.required(tx.one<Bool>("""
-    select exists (
-      select 1 from {access.rounds()} join {access.schedule()} on division_round.round = round.number
-      where starts_at > now())
+// A round that no division debates in doesn't count, so this is false until there's a division.
+pub fn has_last_started(edit tx: Tx) -> Bool {
+  row.required(tx.one<Bool>("""
+    select coalesce(max(starts_at) <= now(), false)
+    from {access.rounds()} join {access.schedule()} on division_round.round = round.number
     """))
 }
