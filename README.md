@@ -102,7 +102,7 @@ Obligations and shortages, given true counts of the teams and rounds in each sta
 - The rounds that a school is told it owes are those that its bill counts. The rounds that it's short
   are those that its bill leaves uncovered, if every judge who is still pledged comes.
 - A round is short by just enough judges to give one to each pair of teams that are still entered.
-- The report has each school and round that's short, and no other.
+- The report has each shortage of a school or a round once, and nothing else.
 
 **The proofs stop at the database.** Fetching a school's rows, counting them, finding each division's
 terms, the deadline and the time, and sending or storing the answer are only tested.

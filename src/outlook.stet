@@ -74,6 +74,9 @@ pub fn short_schools(tallies: [Tally], ratios: Map<Int, Ratio>) -> List<Outlook>
     if outlook.short > 0 { result.has(outlook) }
   }
 
+  // Nor is a shortage listed twice.
+  claim result.size == tallies.count(tally => tally.outlook(ratios[tally.division_id]).short > 0)
+
   obligations(tallies, ratios).filter(outlook => outlook.short > 0)
 }
 
@@ -119,6 +122,8 @@ pub fn short_rounds(turnouts: [Turnout]) -> List<RoundOutlook> {
   claim every turnout in turnouts {
     if turnout.outlook().short > 0 { result.has(turnout.outlook()) }
   }
+
+  claim result.size == turnouts.count(turnout => turnout.outlook().short > 0)
 
   turnouts.map(turnout => turnout.outlook()).filter(round => round.short > 0)
 }
