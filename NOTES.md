@@ -3,17 +3,32 @@
 ## Open questions
 The spec is silent on these. Each has the answer that the program gives today.
 
+- **Can one late drop be forgiven, without letting others off?** No. The only way is to extend the
+  division's deadline, and until it's moved back, any coach can drop any team there for free, even one
+  that has debated. The alternative is a waiver for one team, or no free drops once debating starts.
 - **Does spare judging in one division pay for another?** No. A round counts in the one division that
   its record names. That's the pledged division, unless staff name another when they record it.
+  So if staff move a judge to a division where the school owes nothing, it pays for an uncovered round,
+  though its judge came. The alternative is to credit the division that was pledged.
 - **What does a late drop cost?** The entry fee stays, and the division's `late_drop_fee` is added.
-  That goes for a team that was entered after the deadline too.
+  That goes for a team that was entered after the deadline too. A team that just doesn't come pays no
+  such fee unless staff drop it, so a coach who keeps quiet pays less than one who owns up.
 - **Is a missed round fined if the school covers what it owes anyway?** Yes, since the tournament
   planned on that judge. A division that doesn't want this sets `missed_round_fee` to 0.
 - **Who pays when a hired judge doesn't come?** The school pays no hire fee and no fine. But nobody
   served, so the round stays uncovered unless someone else covers it.
 - **Who says which divisions a judge may judge?** The coach who registers them. After that, only staff.
+- **Who checks that a judge is who the coach says?** Nobody. One person with two addresses is two
+  judges, so only the staff's roll call keeps their round from counting twice. A coach can also take
+  the address of another school's judge, until staff change it. The alternative is for staff to approve
+  each judge.
+- **May staff record a round before it starts?** Yes, even as `judged`, and it earns credit at once.
+  The alternative is to allow only `missed` until then.
 - **How is a bill sent?** It's stored, and the school's coaches read it from the API. No mail goes
-  out, and payments aren't tracked.
+  out, and payments aren't tracked. Once it's voided, the API shows only its total, to the director.
+- **How many requests may a coach send?** Any number. Each write with a new `idempotency-key` keeps
+  about 1 KB for a day, so a script could fill the disk before its token is revoked. The alternative is
+  a rate limit for each account.
 - **Is the size of the field a secret from coaches?** No. Ids are counted across all schools, so gaps
   show how much others have entered. A coach can also try addresses to see who is registered (rule 6).
 
@@ -37,12 +52,14 @@ The spec is silent on these. Each has the answer that the program gives today.
 ## Other rules
 - One database holds one tournament, in one currency. A fee is 0 to 1,000,000, with two places.
 - A round is a time slot that all divisions share, so a judge has one division at most in each.
+  Rounds are told apart by number, so two that start together count as two.
 - Each division has its own drop deadline, and a drop at that very moment is on time.
 - A drop is judged once, by the deadline then in force. To forgive a late one, the director extends
   the deadline, and the team is reinstated and dropped again.
 - A team that's dropped in time costs nothing. A team may be entered or renamed after the deadline,
   but can't leave its division then, and a dropped team can't change its division at all.
-- A team's name is unique within its school and division, counting dropped teams.
+- A team's name is unique within its school and division, counting dropped teams. Names are compared
+  exactly, so "AB" and "ab" are two teams, and the same goes for schools and divisions.
 - Once a division's first round starts, only staff reinstate its teams.
 - Once a round starts, only staff pledge or withdraw judges for it. Only staff ever remove a hire or a
   recorded round. For a judge who wasn't pledged, staff make the pledge and then record it.

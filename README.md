@@ -71,7 +71,7 @@ reaches only their own school. `…` stands for `/schools/:school_id`.
 | director | `GET`, `POST /accounts` | `name`, `role`, and a coach's `school_id` |
 | director | `POST`, `DELETE /accounts/:id/token` | Issues or revokes the token of any account but the first |
 | director | `POST …/bill`, `GET /bills`, `POST /bills/:id/void` | Sends, lists and voids final bills |
-| anyone | `GET /healthz` | Readiness |
+| anyone | `GET /healthz` | Whether the server is up. It doesn't try the database |
 
 A list comes as `items`. If it has a `next`, pass that as `?after=` for more. A write that's repeated
 with the same `idempotency-key` header is done once, apart from issuing a token. A refusal has an
@@ -110,6 +110,7 @@ terms, the deadline and the time, and sending or storing the answer are only tes
 ### Checked by the database
 These are checked at run time, on every write, whichever route makes it. They're tested, and not proved.
 - A judge's round counts for one school, in a division that they may judge, and stays with that school.
+  That each spelling of an email address is the same judge is only tested.
 - When a team is dropped, the time has to be the database's own. The drop is free if that's by its
   division's deadline, and late if not. The deadline is trusted, since the director may move it.
 - A team can't be deleted or change its school. It can't leave its division after the deadline, or
