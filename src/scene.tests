@@ -84,6 +84,31 @@ pub fn with_tournament(scene: fn()) {
   })
 }
 
+// Starts a server with rounds 1 to 7, of which Varsity and Novice both debate in the first six. The
+// rounds and the deadlines are far ahead. Two teams owe six rounds, and a hire costs 25.
+pub fn with_long_tournament(scene: fn()) {
+  with_server(() => {
+    for number in 1..=7 { schedule_round(number, "2099-03-01T00:00:00Z") }
+    for name in ["Varsity", "Novice"] {
+      _ = new_id(director().post("/divisions", """
+        \{"name":"{name}","rounds":[1,2,3,4,5,6],"drop_deadline":"2099-01-01T00:00:00Z",
+        "judging":\{"rounds_owed":6,"per_teams":2},
+        "fees":\{"entry_fee":60,"late_drop_fee":15,"missed_round_fee":10,"hire_fee":25,
+        "uncovered_round_fee":40}}
+        """))
+    }
+
+    scene()
+  })
+}
+
+pub fn schedule_round(number: Int, starts_at: Str) {
+  body = json.object().put("starts_at", starts_at).finish()
+  expect director().put("/rounds/{number}", body).status() == 200
+}
+
+pub fn start_round(number: Int) { schedule_round(number, "2027-03-01T08:00:00Z") }
+
 pub fn pass_deadline() { wait(24h) }
 
 pub fn TestSchool.enter(self, name: Str, division_id: Int = varsity) -> Reply {
@@ -95,6 +120,8 @@ pub fn TestSchool.enter(self, name: Str, division_id: Int = varsity) -> Reply {
 pub fn TestSchool.drop(self, team: Int) -> Text {
   @coach.post("{@path}/teams/{team}/drop", "").text_at("status")
 }
+
+pub fn TestSchool.statement(self) -> Reply { @coach.get("{@path}/statement") }
 
 pub fn judge_details(name: Str, divisions: List<Int> = [varsity, novice]) -> Text {
   json.object()

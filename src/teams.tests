@@ -3,7 +3,7 @@ import tasks
 import server/scenarios
 import ./scene {
   conflict, director, named, new_id, new_school, new_staff, novice, pass_deadline, pass_last_round,
-  with_tournament,
+  start_round, with_long_tournament, with_tournament,
 }
 
 with scenarios
@@ -101,5 +101,33 @@ test "a drop and a move that race with a change of deadline are each judged by o
     listed = ash.coach.get("{ash.path}/teams")
     expect listed.json_at("items.0") == replies[0].body
     expect (replies[1].status(), listed.int_at("items.1.division_id")) is (200, 2) | (409, 1)
+  })
+}
+
+test "a team that has debated can't move or drop for free, though its deadline is ahead" {
+  with_long_tournament(() => {
+    ash = new_school("Ash")
+    team = new_id(ash.enter("AB"))
+    start_round(1)
+    for client in [copy ash.coach, director()] {
+      move = client.patch("{ash.path}/teams/{team}", `{"division_id":2}`)
+      expect conflict(move) == "past_deadline"
+    }
+
+    expect ash.drop(team) == "dropped_late"
+    shown = ash.statement()
+    expect shown.int_at("sections.0.judging.owed") == 3 and shown.json_at("total") == "195.00"
+  })
+}
+
+test "a drop that was made before its own division started stays free" {
+  with_long_tournament(() => {
+    ash = new_school("Ash")
+    team = new_id(ash.enter("AB"))
+    start_round(7)
+    expect ash.drop(team) == "dropped"
+    start_round(1)
+    expect ash.drop(team) == "dropped"
+    expect ash.statement().json_at("total") == "0.00"
   })
 }
