@@ -5,7 +5,7 @@ import server/scenarios
 import ./model { Model, Outcome, Round, Team, Terms }
 import ./scene {
   TestSchool, director, new_id, new_pool_judge, new_school, pass_deadline, pass_last_round, record,
-  slot, with_tournament,
+  slot, start_round, with_tournament,
 }
 
 with scenarios
@@ -41,6 +41,7 @@ type Step =
   | remove(u8)
   | move_deadline(DivisionId, Deadline)
   | set_ratio(DivisionId, RoundsOwed, PerTeams)
+  | start(RoundNumber)
 
 type Steps = List<Step> where it.size <= 20
 
@@ -50,6 +51,7 @@ data Game {
   model: Model,
   deadlines: [Deadline; 2] = [:usual, :usual],
   has_day_passed: Bool = false,
+  started_rounds: List<Int> = [],
 }
 
 // No two fees are alike, so a charge at the wrong one shows. Varsity's are those in scene.tests.
@@ -82,7 +84,12 @@ fn new_game() -> Game {
   Game { schools, model: Model { schools: ["Ash", "Birch"], divisions } }
 }
 
+fn Game.has_debated(self, division: Int) -> Bool {
+  @model.divisions[division - 1].rounds.any(round => @started_rounds.has(round))
+}
+
 fn Game.is_late(self, division: Int) -> Bool {
+  if @has_debated(division) { return true }
   match @deadlines[division - 1] {
     :usual => @has_day_passed
     :passed => true
@@ -119,9 +126,12 @@ fn Game.run(edit self, step: Step) {
       @drop(pick)
     }
     :reinstate(pick) => {
-      edit team = @model.teams[Int(pick) % @model.teams.size]
+      at = Int(pick) % @model.teams.size
+      needs_staff = @has_debated(@model.teams[at].division)
+      edit team = @model.teams[at]
       school = @schools[team.school - 1]
-      expect school.coach.post("{school.path}/teams/{team.id}/reinstate", "").status() == 200
+      client = if needs_staff { director() } else { copy school.coach }
+      expect client.post("{school.path}/teams/{team.id}/reinstate", "").status() == 200
       team.status = :entered
     }
     :switch_division(pick) => {
@@ -182,6 +192,10 @@ fn Game.run(edit self, step: Step) {
       edit terms = @model.divisions[division - 1]
       terms.rounds_owed = rounds_owed
       terms.per_teams = per_teams
+    }
+    :start(round) => {
+      start_round(round)
+      @started_rounds.push(round)
     }
   }
 }
@@ -259,6 +273,13 @@ test "a busy tournament agrees with the model" {
     :correct(4, :missed),
     :assign(2, 3, 1, 1, :hired, :pledged),
     :remove(6),
+    :move_deadline(1, :extended),
+    :start(3),
+    :drop(2),
+    :switch_division(0),
+    :switch_division(6),
+    :reinstate(2),
+    :drop(2),
   ])
 }
 

@@ -1,9 +1,10 @@
+import json
 import keys
 import tasks
 import server/scenarios
 import ./scene {
   conflict, director, named, new_id, new_school, new_staff, novice, pass_deadline, pass_last_round,
-  start_round, with_long_tournament, with_tournament,
+  start_round, varsity, with_long_tournament, with_tournament,
 }
 
 with scenarios
@@ -129,5 +130,35 @@ test "a drop that was made before its own division started stays free" {
     start_round(1)
     expect ash.drop(team) == "dropped"
     expect ash.statement().json_at("total") == "0.00"
+  })
+}
+
+// Varsity debates in rounds 1 to 3, Novice in 1 and 2, and nobody in 4. Each team owes two rounds.
+test "whoever asks, a drop or a move sheds judging only before both the deadline and the debates" {
+  (started, is_past_deadline) = (each(1..=4), each(false, true))
+  with_tournament(() => {
+    ash = new_school("Ash")
+    clients = [copy ash.coach, new_staff(), director()]
+    start_round(started)
+    if is_past_deadline { pass_deadline() }
+
+    for (division, last_round) in [(varsity, 3), (novice, 2)] {
+      is_held = is_past_deadline or started <= last_round
+      owed = "items.{division - 1}.owed"
+      _ = new_id(ash.enter("Stays", division))
+      for i, client in clients {
+        paths = ["Drops", "Moves"].map(name => {
+          "{ash.path}/teams/{new_id(ash.enter("{name} {division} {i}", division))}"
+        })
+
+        before = client.get("{ash.path}/obligations").int_at(owed)
+        expect client.post("{paths[0]}/drop", "").text_at("status")
+          == if is_held { "dropped_late" } else { "dropped" }
+        move = client.patch(paths[1], json.object().put("division_id", 3 - division).finish())
+        if is_held { expect conflict(move) == "past_deadline" } else { expect move.status() == 200 }
+        expect client.get("{ash.path}/obligations").int_at(owed)
+          == if is_held { before } else { before - 4 }
+      }
+    }
   })
 }
