@@ -3,9 +3,10 @@
 ## Open questions
 The spec is silent on these. Each has the answer that the program gives today.
 
-- **Can one late drop be forgiven, without letting others off?** No. The only way is to extend the
-  division's deadline, and until it's moved back, any coach can drop any team there for free, even one
-  that has debated. The alternative is a waiver for one team, or no free drops once debating starts.
+- **Has a division still started, if the director then changes its schedule?** It goes by the schedule
+  as it stands, so that a delay or a mistyped time can be corrected. If every round that had started is
+  put off or taken from the division, the deadline decides again until the next one starts, and any
+  coach can use that gap. The alternative is to refuse such a change once a round has started.
 - **Does spare judging in one division pay for another?** No. A round counts in the one division that
   its record names. That's the pledged division, unless staff name another when they record it.
   So if staff move a judge to a division where the school owes nothing, it pays for an uncovered round,
@@ -35,7 +36,8 @@ The spec is silent on these. Each has the answer that the program gives today.
 ## Rules that must always hold
 1. A judge's round counts for one school, and only in a division that they may judge.
 2. A judge who was present but unused gets the same credit as one who judged.
-3. Dropping a team after the deadline never reduces the judging that its school owes.
+3. Dropping a team after the deadline never reduces the judging that its school owes. Nor does any drop
+   or move, by anyone, once its division has started debating.
 4. Each round that a school owes is settled once: served, hired or uncovered. It never pays for a
    round that it covered, or didn't owe.
 5. A bill's total is the sum of its lines, and a final bill never changes once it's sent.
@@ -54,10 +56,13 @@ The spec is silent on these. Each has the answer that the program gives today.
 - A round is a time slot that all divisions share, so a judge has one division at most in each.
   Rounds are told apart by number, so two that start together count as two.
 - Each division has its own drop deadline, and a drop at that very moment is on time.
-- A drop is judged once, by the deadline then in force. To forgive a late one, the director extends
-  the deadline, and the team is reinstated and dropped again.
-- A team that's dropped in time costs nothing. A team may be entered or renamed after the deadline,
-  but can't leave its division then, and a dropped team can't change its division at all.
+- A division starts debating at the moment that any of its rounds starts. From then on, every drop
+  there is late, whatever the deadline says.
+- A drop is judged once, by the deadline and the schedule then in force. To forgive a late one, the
+  director extends the deadline, which lets off any other drop too, and the team is reinstated and
+  dropped again. It can't be forgiven once debating starts.
+- A team that's dropped in time costs nothing. Once a drop would be late, a team may still be entered
+  or renamed, but can't leave its division. A dropped team can't change its division at all.
 - A team's name is unique within its school and division, counting dropped teams. Names are compared
   exactly, so "AB" and "ab" are two teams, and the same goes for schools and divisions.
 - Once a division's first round starts, only staff reinstate its teams.

@@ -85,7 +85,8 @@ cover every call that returns, so they don't rule out a panic.
 
 What's owed:
 - A school owes judging in proportion to its teams, rounded up to a whole round.
-- Dropping teams after the deadline leaves the judging on its statement unchanged, in every division.
+- Dropping teams after the deadline, or once debating has started, leaves the judging on its statement
+  unchanged, in every division.
 - A judge who was unused gets the same credit as one who judged.
 - Each round that's owed is settled once: by the school's own judges, then by hires, or else as
   uncovered. None is uncovered if enough judges came.
@@ -105,16 +106,17 @@ Obligations and shortages, given true counts of the teams and rounds in each sta
 - The report has each shortage of a school or a round once, and nothing else.
 
 **The proofs stop at the database.** Fetching a school's rows, counting them, finding each division's
-terms, the deadline and the time, and sending or storing the answer are only tested.
+terms, its deadline, its first round and the time, and sending or storing the answer are only tested.
 
 ### Checked by the database
 These are checked at run time, on every write, whichever route makes it. They're tested, and not proved.
 - A judge's round counts for one school, in a division that they may judge, and stays with that school.
   That each spelling of an email address is the same judge is only tested.
 - When a team is dropped, the time has to be the database's own. The drop is free if that's by its
-  division's deadline, and late if not. The deadline is trusted, since the director may move it.
-- A team can't be deleted or change its school. It can't leave its division after the deadline, or
-  while it's dropped.
+  division's deadline and before any of its rounds starts, and late if not. The deadline and the
+  schedule are trusted, since the director may change them.
+- A team can't be deleted or change its school. It can't leave its division after the deadline, once
+  that has started debating, or while it's dropped.
 - A stored bill's total is its statement's, and that statement's lines, subtotals and total add up.
   Whether it matches the school's records is only tested.
 - A school has one standing bill at most. It can only be voided, and while it stands, the school's
@@ -123,7 +125,7 @@ These are checked at run time, on every write, whichever route makes it. They're
 ### Only tested
 - **Whole replies.** Generated tournaments compare each statement, bill, list of obligations and
   shortage report with a plain model, in src/model.tests. They have two schools and two divisions, and
-  vary the ratios and deadlines.
+  vary the ratios, the deadlines and which rounds have started.
 - **Who may see and do what,** including that a coach can't give their school credit, and that no
   route serves a token that has been revoked or replaced.
 - **What a coach can learn.** Rule 6 in NOTES.md lists it: that an address is registered, that their

@@ -271,5 +271,28 @@ pub Migrations is db.Schema {
         where judge.id = firsts.id
         """,
     ).ignorable(),
+    // Once a division has started debating, its teams go on counting there whatever the deadline.
+    db_rules.on_update(
+      "team_counts_once_debating_starts",
+      "team",
+      """
+        (new.division_id = old.division_id and (new.status <> 'dropped' or old.status = 'dropped'))
+          or not exists (
+            select 1 from division_round join round on round.number = division_round.round
+            where division_round.division_id = old.division_id and round.starts_at <= now())
+        """,
+    ),
+    db_rules.on_update(
+      "late_drop_is_past_cutoff",
+      "team",
+      """
+        new.status <> 'dropped_late' or old.status = 'dropped_late' or (old.status = 'entered'
+          and (new.dropped_at > (select drop_deadline from division where id = old.division_id)
+            or exists (
+              select 1 from division_round join round on round.number = division_round.round
+              where division_round.division_id = old.division_id and round.starts_at <= new.dropped_at)))
+        """,
+    ),
+    db_rules.drop("late_drop_is_late"),
   ]
 }

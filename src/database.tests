@@ -85,12 +85,15 @@ test "the database refuses to call a drop late that was on time" {
     _ = ash.drop(early)
     expect_refused(
       "update team set status = 'dropped_late', dropped_at = now() where id = 2",
-      "late_drop_is_late",
+      "late_drop_is_past_cutoff",
     )
 
     // An earlier deadline doesn't reopen a drop that has been judged.
     expect_accepted("update division set drop_deadline = '2027-01-01' where id = 1")
-    expect_refused("update team set status = 'dropped_late' where id = 1", "late_drop_is_late")
+    expect_refused(
+      "update team set status = 'dropped_late' where id = 1",
+      "late_drop_is_past_cutoff",
+    )
   })
 }
 
@@ -135,6 +138,35 @@ test "the database takes a drop or a move at the deadline itself, and not a mome
     expect_refused(after_deadline(1us, 2, move), "team_moves_only_in_time")
     expect_accepted(after_deadline(0us, 1, drop))
     expect_accepted(after_deadline(0us, 2, move))
+  })
+}
+
+// Likewise, for the start of round 3, in which only Varsity debates.
+fn before_round(gap: Duration, team: Int, change: sql.Fragment<Change>) -> sql.Statement {
+  """
+    with moved as (update round set starts_at = now() + {gap} where number = 3)
+    update team set {change} where id = {team}
+    """
+}
+
+test "the database keeps a team counting from the moment that its division starts debating" {
+  with_tournament(() => {
+    ash = new_school("Ash")
+    _ = (ash.enter("AB"), ash.enter("CD"), ash.enter("EF"), ash.enter("GH", novice))
+    drop: sql.Fragment<Change> = "status = 'dropped', dropped_at = now()"
+    drop_late: sql.Fragment<Change> = "status = 'dropped_late', dropped_at = now()"
+    move: sql.Fragment<Change> = "division_id = 2"
+    expect_refused(before_round(0us, 1, drop), "team_counts_once_debating_starts")
+    expect_refused(before_round(0us, 2, move), "team_counts_once_debating_starts")
+    expect_refused(before_round(1us, 3, drop_late), "late_drop_is_past_cutoff")
+    expect_accepted(before_round(1us, 1, drop))
+    expect_accepted(before_round(1us, 2, move))
+    expect_accepted(before_round(0us, 3, drop_late))
+
+    // Novice hasn't started, and Varsity's free drop stays one.
+    expect_refused(before_round(0us, 4, drop_late), "late_drop_is_past_cutoff")
+    expect_accepted(before_round(0us, 4, drop))
+    expect_accepted("update team set name = 'AC' where id = 1")
   })
 }
 

@@ -14,18 +14,24 @@ pub table TeamStatus.is_liable(self) -> Bool {
   :dropped                  => false
 }
 
-pub fn is_late(now: Moment, deadline: Moment) -> Bool { now > deadline }
+// A team can leave its division for free until the first of these.
+pub data Cutoff { deadline: Moment, debating_starts: Moment }
 
-// A drop is judged once, by the deadline in force at the time. Repeating it changes nothing.
-pub fn TeamStatus.after_drop(self, now: Moment, deadline: Moment) -> TeamStatus {
+pub fn is_late(now: Moment, cutoff: Cutoff) -> Bool {
+  now > cutoff.deadline or now >= cutoff.debating_starts
+}
+
+// A drop is judged once, by the cutoff in force at the time. Repeating it changes nothing.
+pub fn TeamStatus.after_drop(self, now: Moment, cutoff: Cutoff) -> TeamStatus {
+  spec is_in_time = now <= cutoff.deadline and now < cutoff.debating_starts
   claim if self is :entered {
-    result == if now <= deadline { TeamStatus.dropped } else { TeamStatus.dropped_late }
+    result == if is_in_time { TeamStatus.dropped } else { TeamStatus.dropped_late }
   }
 
   claim if self is not :entered { result == self }
 
   match self {
-    :entered => if is_late(now, deadline) { :dropped_late } else { :dropped }
+    :entered => if is_late(now, cutoff) { :dropped_late } else { :dropped }
     :dropped | :dropped_late => self
   }
 }
@@ -94,13 +100,14 @@ pub proof fn late_drop_keeps_what_is_owed(
   after: [Team],
   duties: [Duty],
   now: Moment,
-  deadline: Moment,
+  cutoff: Cutoff,
 ) {
-  // Any number of the teams are dropped, after the deadline.
-  require now > deadline and after.size == before.size
+  // Any number of the teams are dropped, after the deadline or once debating has started.
+  require now > cutoff.deadline or now >= cutoff.debating_starts
+  require after.size == before.size
   require every i in 0..before.size {
     after[i].status == before[i].status
-      or after[i].status == before[i].status.after_drop(now, deadline)
+      or after[i].status == before[i].status.after_drop(now, cutoff)
   }
 
   claim settle(ratio, after, duties).owed == settle(ratio, before, duties).owed

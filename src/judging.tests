@@ -1,4 +1,5 @@
 const deadline = Moment.from_seconds(1_800_000_000)
+const cutoff = Cutoff { deadline, debating_starts: deadline + 24h }
 const five_per_two = Ratio { rounds_owed: 5, per_teams: 2 }
 
 fn teams(statuses: [TeamStatus]) -> List<Team> { statuses.map(status => Team { name: "", status }) }
@@ -8,13 +9,20 @@ fn duties(count: Size, attendance: Attendance, is_hired: Bool = false) -> List<D
 }
 
 test "a drop at the deadline itself is on time" {
-  expect TeamStatus.entered.after_drop(deadline, deadline) == :dropped
-  expect TeamStatus.entered.after_drop(deadline + 1us, deadline) == :dropped_late
+  expect TeamStatus.entered.after_drop(deadline, cutoff) == :dropped
+  expect TeamStatus.entered.after_drop(deadline + 1us, cutoff) == :dropped_late
+}
+
+test "a drop is late from the moment that debating starts, even at the deadline itself" {
+  starts = each(deadline - 1h, deadline)
+  early = Cutoff { deadline, debating_starts: starts }
+  expect TeamStatus.entered.after_drop(starts - 1us, early) == :dropped
+  expect TeamStatus.entered.after_drop(starts, early) == :dropped_late
 }
 
 test "a repeated drop keeps its first verdict" {
-  expect TeamStatus.dropped.after_drop(deadline + 1h, deadline) == :dropped
-  expect TeamStatus.dropped_late.after_drop(deadline - 1h, deadline) == :dropped_late
+  expect TeamStatus.dropped.after_drop(deadline + 1h, cutoff) == :dropped
+  expect TeamStatus.dropped_late.after_drop(deadline - 1h, cutoff) == :dropped_late
 }
 
 test "part of a round is rounded up" {

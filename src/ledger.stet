@@ -2,7 +2,7 @@
 // the database or the clock.
 import sql { Row }
 import ./charges { Activity, Fees, Section, Statement }
-import ./judging { Duty, Ratio, Team }
+import ./judging { Cutoff, Duty, Ratio, Team }
 
 pub data Terms { id: Int, name: Text, ratio: Ratio, fees: Fees }
 pub data TeamRow is Row { division_id: Int, team: Team }
@@ -125,19 +125,20 @@ proof fn each_is_in_one<T: Exact>(
   )
 }
 
-// Any number of teams are dropped, after the deadline.
+// Any number of teams are dropped, after the deadline or once debating has started.
 pub proof fn late_drops_keep_what_is_owed(
   before: Ledger,
   after: Ledger,
   now: Moment,
-  deadline: Moment,
+  cutoff: Cutoff,
 ) {
   require after.divisions == before.divisions and after.duties == before.duties
-  require now > deadline and after.teams.size == before.teams.size
+  require now > cutoff.deadline or now >= cutoff.debating_starts
+  require after.teams.size == before.teams.size
   require every i, row in before.teams {
     after.teams[i].division_id == row.division_id
       and (after.teams[i].team.status == row.team.status
-        or after.teams[i].team.status == row.team.status.after_drop(now, deadline))
+        or after.teams[i].team.status == row.team.status.after_drop(now, cutoff))
   }
 
   claim after.statement().sections.size == before.statement().sections.size

@@ -37,6 +37,15 @@ pub fn has_started(edit tx: Tx, number: Int) -> Bool {
   )
 }
 
+// When a division's earliest round starts, whatever its number. Every division has a round.
+pub fn first_start(edit tx: Tx, division_id: Int) -> Moment {
+  row.required(tx.one<Moment>("""
+    select starts_at
+    from {access.rounds()} join {access.schedule()} on division_round.round = round.number
+    where division_id = {division_id} order by starts_at limit 1
+    """))
+}
+
 // A round that no division debates in doesn't count, so this is false until there's a division.
 pub fn has_last_started(edit tx: Tx) -> Bool {
   row.required(tx.one<Bool>("""

@@ -90,12 +90,13 @@ pub fn with_long_tournament(scene: fn()) {
   with_server(() => {
     for number in 1..=7 { schedule_round(number, "2099-03-01T00:00:00Z") }
     for name in ["Varsity", "Novice"] {
-      _ = new_id(director().post("/divisions", """
+      terms = """
         \{"name":"{name}","rounds":[1,2,3,4,5,6],"drop_deadline":"2099-01-01T00:00:00Z",
         "judging":\{"rounds_owed":6,"per_teams":2},
         "fees":\{"entry_fee":60,"late_drop_fee":15,"missed_round_fee":10,"hire_fee":25,
         "uncovered_round_fee":40}}
-        """))
+        """
+      _ = new_id(director().post("/divisions", terms))
     }
 
     scene()

@@ -11,7 +11,7 @@ import ./access { Bearer, ForSchool, Teams }
 import ./database
 import ./divisions
 import ./fields { Items, Name }
-import ./judging { TeamStatus }
+import ./judging { Cutoff, TeamStatus }
 import ./rounds
 
 pub fn add_routes(edit router: http.Router<Bearer>) {
@@ -70,12 +70,9 @@ fn check_may_move(edit tx: Tx, team: Team) {
     fail error.conflict("A dropped team can't change its division.", code: "team_dropped")
   }
 
-  if judging.is_late(
-    database.now(edit tx),
-    divisions.find(edit tx, team.division_id).drop_deadline,
-  ) {
+  if judging.is_late(database.now(edit tx), cutoff_for(edit tx, team)) {
     fail error.conflict(
-      "A team can't leave its division after the deadline.",
+      "A team can't leave its division after the deadline, or once debating starts.",
       code: "past_deadline",
     )
   }
@@ -84,10 +81,17 @@ fn check_may_move(edit tx: Tx, team: Team) {
 fn drop_team(agent: ForSchool, edit tx: Tx, id: Int) -> Team {
   team = find(agent, edit tx, id)
   now = database.now(edit tx)
-  status = team.status.after_drop(now, divisions.find(edit tx, team.division_id).drop_deadline)
+  status = team.status.after_drop(now, cutoff_for(edit tx, team))
   dropped = Team { ..copy team, status, dropped_at: team.dropped_at else now }
   tx.save(access.teams_of(agent), team, dropped)
   dropped
+}
+
+fn cutoff_for(edit tx: Tx, team: Team) -> Cutoff {
+  Cutoff {
+    deadline: divisions.find(edit tx, team.division_id).drop_deadline,
+    debating_starts: rounds.first_start(edit tx, team.division_id),
+  }
 }
 
 fn reinstate_team(agent: ForSchool, edit tx: Tx, id: Int) -> Team {
@@ -95,8 +99,7 @@ fn reinstate_team(agent: ForSchool, edit tx: Tx, id: Int) -> Team {
   if team.status is :entered { return team }
 
   // Otherwise a coach could shed a late drop's fee for a team that never debated.
-  debated_in = divisions.find(edit tx, team.division_id).rounds
-  if not agent.is_staff and debated_in.any(round => rounds.has_started(edit tx, round)) {
+  if not agent.is_staff and database.now(edit tx) >= rounds.first_start(edit tx, team.division_id) {
     fail error.conflict(
       "Only staff can reinstate a team once debating starts.",
       code: "round_started",

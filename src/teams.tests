@@ -162,3 +162,20 @@ test "whoever asks, a drop or a move sheds judging only before both the deadline
     }
   })
 }
+
+test "a drop and a move that race with the start of a round are each judged by one schedule" {
+  with_tournament(() => {
+    ash = new_school("Ash")
+    (dropped, moved) = (new_id(ash.enter("AB")), new_id(ash.enter("CD")))
+    replies = simulate(only: [], () => tasks.map_index(3, i => match i {
+      0 => ash.coach.post("{ash.path}/teams/{dropped}/drop", "")
+      1 => ash.coach.patch("{ash.path}/teams/{moved}", `{"division_id":2}`)
+      else => director().put("/rounds/3", `{"starts_at":"2027-01-01T00:00:00Z"}`)
+    }))
+
+    expect replies[0].status() == 200 and replies[2].status() == 200
+    listed = ash.coach.get("{ash.path}/teams")
+    expect listed.json_at("items.0") == replies[0].body
+    expect (replies[1].status(), listed.int_at("items.1.division_id")) is (200, 2) | (409, 1)
+  })
+}
