@@ -1,6 +1,9 @@
 import keys
 import server/scenarios
-import ./scene { conflict, new_id, new_school, new_staff, novice, record, varsity, with_tournament }
+import ./scene {
+  conflict, new_id, new_school, new_staff, novice, record, varsity, with_long_tournament,
+  with_tournament,
+}
 
 with scenarios
 with Keys, keys.KeyChecks = scene.fake_keys()
@@ -43,5 +46,29 @@ test "staff list who is still expected in a round" {
     expect staff.get("/assignments?division_id=1").int_at("items.size") == 2
     expected = staff.get("/assignments?round=1&attendance=pledged")
     expect expected.int_at("items.size") == 1 and expected.text_at("items.0.judge") == "Sam"
+  })
+}
+
+test "a school's rounds count where it pledged them, though staff seat its judge elsewhere" {
+  with_long_tournament(() => {
+    (ash, staff) = (new_school("Ash"), new_staff())
+    _ = (ash.enter("AB"), ash.enter("CD", novice))
+    pat = ash.new_judge("Pat")
+    for round in 1..=6 {
+      id = new_id(ash.pledge(pat, round, if round <= 3 { varsity } else { novice }))
+      moved = `{"attendance":"judged","division_id":2}`
+      expect staff.put("/assignments/{id}/attendance", moved).status() == 200
+    }
+
+    shown = ash.statement()
+    expect shown.json_at("total") == "120.00"
+    for i in 0..2 {
+      expect shown.json_at("sections.{i}.judging")
+        == `{"owed":3,"served":3,"hired":0,"uncovered":0}`
+    }
+
+    listed = ash.coach.get("{ash.path}/assignments")
+    expect listed.int_at("items.0.division_id") == varsity
+    expect listed.int_at("items.0.seated_division_id") == novice
   })
 }
