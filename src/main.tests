@@ -155,7 +155,16 @@ fn Game.run(edit self, step: Step) {
       if is_refused { return }
       id = new_id(reply)
       if outcome != :pledged { expect record(id, outcome.name).status() == 200 }
-      @model.rounds.push(Round { id, school, division, round, judge, is_hired, outcome })
+      @model.rounds.push(Round {
+        id,
+        school,
+        division,
+        seat: division,
+        round,
+        judge,
+        is_hired,
+        outcome,
+      })
     }
     :correct(pick, outcome) => if not @model.rounds.is_empty() {
       edit round = @model.rounds[Int(pick) % @model.rounds.size]
@@ -164,11 +173,11 @@ fn Game.run(edit self, step: Step) {
     }
     :record_elsewhere(pick, outcome) => if not @model.rounds.is_empty() {
       edit round = @model.rounds[Int(pick) % @model.rounds.size]
-      division = 3 - round.division
-      body = json.object().put("attendance", outcome.name).put("division_id", division).finish()
+      seat = 3 - round.seat
+      body = json.object().put("attendance", outcome.name).put("division_id", seat).finish()
       status = director().put("/assignments/{round.id}/attendance", body).status()
-      expect status == if may_judge(round.judge, division, round.round) { 200 } else { 409 }
-      if status == 200 { round = Round { ..copy round, division, outcome } }
+      expect status == if may_judge(round.judge, seat, round.round) { 200 } else { 409 }
+      if status == 200 { round = Round { ..copy round, seat, outcome } }
     }
     :remove(pick) => if not @model.rounds.is_empty() {
       round = @model.rounds.remove(Int(pick) % @model.rounds.size)

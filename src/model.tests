@@ -18,10 +18,12 @@ pub data Terms {
 
 pub data Team { id: Int, school: Int, division: Int, name: Text, status: Status = :entered }
 
+// It counts toward `division`, and the judge sits in `seat`.
 pub data Round {
   id: Int,
   school: Int,
   division: Int,
+  seat: Int,
   round: Int,
   judge: Text,
   is_hired: Bool,
@@ -167,7 +169,7 @@ pub fn Model.shortages(self) -> Text {
       debaters = @teams.filter(team => team.division == terms.id and team.status == :entered)
       debates = debaters.chunks(2).list().count(pair => pair.size == 2)
       judges = @rounds.count(each => {
-        each.division == terms.id and each.round == round and each.outcome != :missed
+        each.seat == terms.id and each.round == round and each.outcome != :missed
       })
 
       if judges >= debates { continue }
