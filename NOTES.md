@@ -7,10 +7,6 @@ The spec is silent on these. Each has the answer that the program gives today.
   as it stands, so that a delay or a mistyped time can be corrected. If every round that had started is
   put off or taken from the division, the deadline decides again until the next one starts, and any
   coach can use that gap. The alternative is to refuse such a change once a round has started.
-- **Does spare judging in one division pay for another?** No. A round counts in the one division that
-  its record names. That's the pledged division, unless staff name another when they record it.
-  So if staff move a judge to a division where the school owes nothing, it pays for an uncovered round,
-  though its judge came. The alternative is to credit the division that was pledged.
 - **What does a late drop cost?** The entry fee stays, and the division's `late_drop_fee` is added.
   That goes for a team that was entered after the deadline too. A team that just doesn't come pays no
   such fee unless staff drop it, so a coach who keeps quiet pays less than one who owns up.
@@ -50,6 +46,8 @@ The spec is silent on these. Each has the answer that the program gives today.
      the gaps in their own ids.
 7. Once a token is revoked or replaced, it gets nothing more, even by a request that's half sent. Only a
    request that the database is already working on may finish.
+8. Where staff seat a judge never changes what any school owes or pays, and the judge may judge both
+   the division that the round counts toward and the one where they sit.
 
 ## Other rules
 - One database holds one tournament, in one currency. A fee is 0 to 1,000,000, with two places.
@@ -72,7 +70,12 @@ The spec is silent on these. Each has the answer that the program gives today.
   registered once. Staff may pledge one school's judge for another, or hire them out. A judge from the
   pool can only be hired.
 - A school pays only for hires that covered a round it owed. Spare service earns no refund.
-- A judge can't lose a division, nor a division a round, while an assignment uses it.
+- A round counts toward the division for which it was pledged or hired, fees and fines included, so
+  spare judging in one division doesn't pay for another. To move the credit, staff remove the
+  assignment and make another.
+- A judge is seated in their assignment's division until staff record another. Only the shortage
+  report's rounds and the `division_id` filter on the staff's list go by the seat.
+- A judge can't lose a division, nor a division a round, while an assignment counts or is seated there.
 - Shortages count each assignment that isn't missed. A round needs one judge for every two teams still
   entered, so the figure is too high for an elimination round, and too low for a panel.
 - A bill can be sent once the last round in which any division debates has started, and all of that

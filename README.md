@@ -56,14 +56,14 @@ reaches only their own school. `…` stands for `/schools/:school_id`.
 | coach | `POST …/teams/:id/drop`, `…/teams/:id/reinstate` | A team is `entered`, `dropped` or `dropped_late` |
 | coach | `GET`, `POST …/judges` | `name`, `email`, `divisions` |
 | coach | `POST …/pledges` | `judge_id`, `division_id`, `round` |
-| coach | `GET …/assignments`, `DELETE …/assignments/:id` | The school's pledges and hires |
+| coach | `GET …/assignments`, `DELETE …/assignments/:id` | The school's pledges and hires. Each counts toward its `division_id`, and its judge sits in `seated_division_id` |
 | coach | `GET …/obligations` | Rounds owed, pledged and short, by division |
 | coach | `GET …/statement` | The bill, if nothing more were recorded |
 | coach | `GET …/bill` | The final bill |
 | staff | `GET`, `POST /judges`, `PATCH /judges/:id` | As above. `POST` adds to the pool for hire, and `GET` takes `in_pool` |
 | staff | `POST …/hires` | As for a pledge |
-| staff | `GET /assignments` | Takes `round`, `division_id` and `attendance` |
-| staff | `PUT /assignments/:id/attendance` | `attendance` (`judged`, `unused`, `missed` or `pledged`), and optionally `division_id` |
+| staff | `GET /assignments` | Takes `round`, `attendance` and `division_id`, which goes by the seat |
+| staff | `PUT /assignments/:id/attendance` | `attendance` (`judged`, `unused`, `missed` or `pledged`), and optionally a `division_id` to seat the judge in |
 | staff | `GET /shortages` | The rounds that lack judges, and the schools that are short |
 | director | `PUT /rounds/:number` | `starts_at` |
 | director | `POST /divisions`, `PATCH /divisions/:id` | As in the example |
@@ -110,8 +110,10 @@ terms, its deadline, its first round and the time, and sending or storing the an
 
 ### Checked by the database
 These are checked at run time, on every write, whichever route makes it. They're tested, and not proved.
-- A judge's round counts for one school, in a division that they may judge, and stays with that school.
-  That each spelling of an email address is the same judge is only tested.
+- A judge's round counts for one school, in a division that they may judge, and stays with that school
+  and that division. That each spelling of an email address is the same judge is only tested.
+- A judge is only seated in a division that they may judge, and that debates in that round. That the
+  seat changes nothing that a school owes or pays is only tested.
 - When a team is dropped, the time has to be the database's own. The drop is free if that's by its
   division's deadline and before any of its rounds starts, and late if not. The deadline and the
   schedule are trusted, since the director may change them.

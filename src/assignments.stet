@@ -24,20 +24,25 @@ pub fn add_routes(edit router: http.Router<Bearer>) {
 
 const max_assignments = 10_000
 
+// The round counts toward `division_id`, wherever staff seat the judge.
 pub data Assignment is Json, Row {
   id: Id<Assignments>,
   school_id: Int,
   judge_id: Int,
   judge: Text,
   division_id: Int,
+  seated_division_id: Int,
   round: RoundNumber,
   is_hired: Bool,
   attendance: Attendance,
 }
 
+// The division in which an assignment's judge sits.
+pub const seat: Sql = "coalesce(moved_to, division_id)"
+
 pub fn with_judges(rows: sql.Rows<Assignments>) -> sql.Rows<Assignment> {
   """
-    select assignment.*, names.name as judge
+    select assignment.*, {seat} as seated_division_id, names.name as judge
     from {rows} join {access.judge_names()} names on names.id = assignment.judge_id
     """
 }

@@ -17,8 +17,8 @@ test "a coach pledges their own judge, where that judge may judge" {
     expect birch.pledge(pat, 1, novice).status() == 404
     expect ash.pledge(pat, 1, novice).status() == 201
     expect ash.coach.get("{ash.path}/assignments").json_at("items")
-      == `[{"id":1,"school_id":1,"judge_id":1,"judge":"Pat","division_id":2,"round":1,`
-        + `"is_hired":false,"attendance":"pledged"}]`
+      == `[{"id":1,"school_id":1,"judge_id":1,"judge":"Pat","division_id":2,`
+        + `"seated_division_id":2,"round":1,"is_hired":false,"attendance":"pledged"}]`
   })
 }
 

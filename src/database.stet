@@ -294,5 +294,25 @@ pub Migrations is db.Schema {
         """,
     ),
     db_rules.drop("late_drop_is_late"),
+    // This is null while the judge sits in the assignment's own division, so the rows so far,
+    // including those that a bill has frozen, are right as they are.
+    db.step(
+      "add_assignment_moved_to",
+      """
+        alter table assignment
+          add column moved_to bigint,
+          add constraint judge_may_judge_seat
+            foreign key (judge_id, moved_to) references eligibility,
+          add constraint seat_debates_in_round
+            foreign key (moved_to, round) references division_round;
+        create index assignment_by_move on assignment (moved_to, round) where moved_to is not null;
+        create index assignment_by_seat on assignment (coalesce(moved_to, division_id), round)
+        """,
+    ),
+    db_rules.on_update(
+      "round_keeps_its_division",
+      "assignment",
+      "new.division_id = old.division_id",
+    ),
   ]
 }

@@ -43,6 +43,18 @@ test "the database refuses a round that counts twice, or where the judge may not
   })
 }
 
+test "the database keeps a round's division, and only seats a judge where they may judge then" {
+  with_tournament(() => {
+    ash = new_school("Ash")
+    (pat, sam) = (ash.new_judge("Pat", [varsity]), ash.new_judge("Sam"))
+    for (judge, round) in [(pat, 1), (sam, 3), (sam, 1)] { _ = new_id(ash.pledge(judge, round)) }
+    expect_refused("update assignment set moved_to = 2 where id = 1", "judge_may_judge_seat")
+    expect_refused("update assignment set moved_to = 2 where id = 2", "seat_debates_in_round")
+    expect_refused("update assignment set division_id = 2 where id = 3", "round_keeps_its_division")
+    expect_accepted("update assignment set moved_to = 2 where id = 3")
+  })
+}
+
 test "the database refuses to make a late drop free" {
   with_tournament(() => {
     ash = new_school("Ash")
@@ -335,5 +347,60 @@ test "an upgrade keeps the judges so far, and their addresses stay taken" {
     }
 
     expect_refused("update judge set email_key = 'one key'", "judge_email_key_key")
+  })
+}
+
+// Pat was recorded in Novice for all six rounds, when that moved the credit too.
+const steps_before_seats = 34
+const moved_judge_rows: Sql = """
+  insert into school (name) values ('Ash');
+  insert into round select number, '2027-02-01' from generate_series(1, 7) number;
+  insert into division values
+    (1, 'Varsity', '2099-01-01', 6, 2, 60, 15, 10, 25, 40),
+    (2, 'Novice', '2099-01-01', 6, 2, 60, 15, 10, 25, 40);
+  insert into division_round select id, number from division, round where number <= 6;
+  insert into team (school_id, division_id, name) values (1, 1, 'AB'), (1, 2, 'CD');
+  insert into judge (school_id, name, email) values (1, 'Pat', 'pat@example.org');
+  insert into eligibility values (1, 1), (1, 2);
+  insert into assignment (school_id, judge_id, division_id, round, is_hired, attendance)
+    select 1, 1, 2, number, false, 'judged' from generate_series(1, 6) number
+  """
+
+const moved_judge_statement: Str = """
+  \{"sections":[\{"division":"Varsity","teams":[\{"name":"AB","status":"entered"}],"rounds":[],
+  "judging":\{"owed":3,"served":0,"hired":0,"uncovered":3},"lines":[
+  \{"charge":"entry","quantity":1,"unit_price":60.00,"amount":60.00},
+  \{"charge":"uncovered_round","quantity":3,"unit_price":40.00,"amount":120.00}],"subtotal":180.00},
+  \{"division":"Novice","teams":[\{"name":"CD","status":"entered"}],"rounds":[
+  \{"round":1,"judge":"Pat","is_hired":false,"attendance":"judged"},
+  \{"round":2,"judge":"Pat","is_hired":false,"attendance":"judged"},
+  \{"round":3,"judge":"Pat","is_hired":false,"attendance":"judged"},
+  \{"round":4,"judge":"Pat","is_hired":false,"attendance":"judged"},
+  \{"round":5,"judge":"Pat","is_hired":false,"attendance":"judged"},
+  \{"round":6,"judge":"Pat","is_hired":false,"attendance":"judged"}],
+  "judging":\{"owed":3,"served":3,"hired":0,"uncovered":0},"lines":[
+  \{"charge":"entry","quantity":1,"unit_price":60.00,"amount":60.00}],"subtotal":60.00}],
+  "total":240.00}
+  """
+
+test "an upgrade seats each judge in their present division, and leaves a bill as it was sent" {
+  steps = Migrations.steps[..steps_before_seats]
+  bill: Sql = """
+    insert into bill (school_id, school, total, statement)
+    values (1, 'Ash', 240, {moved_judge_statement}::text::jsonb)
+    """
+
+  test_db.run(main.main, steps, inserts: [moved_judge_rows, bill], scene: () => {
+    director = scene.director()
+    expect director.get("/schools/1/bill").json_at("statement")
+      == moved_judge_statement.replace("\n", "")
+    listed = director.get("/assignments")
+    for i in 0..6 {
+      expect listed.int_at("items.{i}.division_id") == novice
+      expect listed.int_at("items.{i}.seated_division_id") == novice
+    }
+
+    moved = director.put("/assignments/1/attendance", `{"attendance":"judged","division_id":1}`)
+    expect moved.status() == 409 and moved.contains("final bill")
   })
 }

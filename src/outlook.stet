@@ -82,7 +82,7 @@ pub fn short_schools(tallies: [Tally], ratios: Map<Int, Ratio>) -> List<Outlook>
 
 // ## Rounds
 
-// A division's teams from every school, and its judges in one round.
+// A division's teams from every school, and the judges who are seated there in one round.
 pub data Turnout is Row { division_id: Int, round: Int, teams: TeamCounts, duties: DutyCounts }
 
 pub data RoundOutlook is Json {

@@ -1,8 +1,9 @@
 import keys
+import tasks
 import server/scenarios
 import ./scene {
-  conflict, new_id, new_school, new_staff, novice, record, varsity, with_long_tournament,
-  with_tournament,
+  TestSchool, conflict, director, new_id, new_school, new_staff, novice, record, varsity,
+  with_long_tournament, with_tournament,
 }
 
 with scenarios
@@ -32,7 +33,9 @@ test "a round is only moved to a division that the judge may judge then" {
     expect conflict(staff.put("/assignments/1/attendance", moved)) == "not_eligible"
     expect conflict(staff.put("/assignments/2/attendance", moved)) == "no_such_round"
     expect staff.put("/assignments/3/attendance", moved).status() == 200
-    expect staff.get("/assignments").int_at("items.2.division_id") == novice
+    expect staff.get("/assignments").int_at("items.2.seated_division_id") == novice
+    unknown = `{"attendance":"judged","division_id":9}`
+    expect staff.put("/assignments/3/attendance", unknown).status() == 404
   })
 }
 
@@ -70,5 +73,80 @@ test "a school's rounds count where it pledged them, though staff seat its judge
     listed = ash.coach.get("{ash.path}/assignments")
     expect listed.int_at("items.0.division_id") == varsity
     expect listed.int_at("items.0.seated_division_id") == novice
+  })
+}
+
+// Ash has two teams in each division. Lee is judge 1, whose assignment 1 is pledged for Varsity in
+// round 1, and seated in Novice.
+fn school_with_a_moved_judge() -> TestSchool {
+  ash = new_school("Ash")
+  for name in ["AB", "CD"] { _ = (ash.enter(name), ash.enter(name, novice)) }
+  _ = new_id(ash.pledge(ash.new_judge("Lee"), 1))
+  moved = director().put("/assignments/1/attendance", `{"attendance":"pledged","division_id":2}`)
+  expect moved.body == director().get("/assignments").json_at("items.0")
+  ash
+}
+
+test "a moved judge fills a seat in one division, and a pledge in the other" {
+  with_long_tournament(() => {
+    _ = school_with_a_moved_judge()
+    report = director().get("/shortages")
+    expect report.json_at("rounds.0")
+      == `{"division_id":1,"round":1,"debates":1,"judges":0,"short":1}`
+    expect report.int_at("rounds.1.round") == 2
+    expect report.int_at("schools.0.short") == 5 and report.int_at("schools.1.short") == 6
+    expect director().get("/assignments?division_id={novice}").int_at("items.size") == 1
+    expect director().get("/assignments?division_id={varsity}").int_at("items.size") == 0
+  })
+}
+
+test "a moved judge uses both divisions, until they're seated back" {
+  with_long_tournament(() => {
+    _ = school_with_a_moved_judge()
+    for id in [varsity, novice] {
+      expect conflict(director().patch("/judges/1", "\{\"divisions\":[{id}]}")) == "in_use"
+      expect conflict(director().patch("/divisions/{id}", `{"rounds":[2,3,4,5,6]}`)) == "in_use"
+    }
+
+    back = director().put("/assignments/1/attendance", `{"attendance":"judged","division_id":1}`)
+    expect back.int_at("seated_division_id") == varsity
+    expect director().patch("/judges/1", `{"divisions":[1]}`).status() == 200
+    expect director().patch("/divisions/2", `{"rounds":[2,3,4,5,6]}`).status() == 200
+  })
+}
+
+test "a moved judge keeps their seat, and is fined where they were pledged" {
+  with_long_tournament(() => {
+    ash = school_with_a_moved_judge()
+    expect record(1, "missed").int_at("seated_division_id") == novice
+    shown = ash.statement()
+    expect shown.json_at("sections.0.subtotal") == "370.00"
+    expect shown.json_at("sections.1.subtotal") == "360.00"
+
+    kim = new_id(ash.pledge(ash.new_judge("Kim", [varsity]), 2))
+    listed = director().get("/assignments")
+    expect listed.int_at("items.0.seated_division_id") == novice
+    moved = `{"attendance":"judged","division_id":2}`
+    expect conflict(director().put("/assignments/{kim}/attendance", moved)) == "not_eligible"
+    expect director().get("/assignments").body == listed.body
+  })
+}
+
+test "a judge is either seated in a division or loses it, if both are asked at once" {
+  with_tournament(() => {
+    ash = new_school("Ash")
+    _ = new_id(ash.pledge(ash.new_judge("Pat"), 1))
+    statuses = simulate(only: [], () => tasks.map_index(2, i => {
+      if i == 0 {
+        director()
+          .put("/assignments/1/attendance", `{"attendance":"judged","division_id":2}`)
+          .status()
+      } else {
+        director().patch("/judges/1", `{"divisions":[1]}`).status()
+      }
+    }))
+
+    seat = director().get("/assignments").int_at("items.0.seated_division_id")
+    expect (statuses[0], statuses[1], seat) is (200, 409, 2) | (409, 200, 1)
   })
 }

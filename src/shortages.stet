@@ -7,6 +7,7 @@ import server/db { Tx }
 import server/http
 import server/verbs { Verbs }
 import ./access { Assignments, Bearer, ForSchool, Staff, Teams }
+import ./assignments { seat }
 import ./divisions
 import ./fields { Items }
 import ./judging { Ratio }
@@ -58,7 +59,9 @@ fn turnouts(staff: Staff, edit tx: Tx) -> List<Turnout> {
   tx.all<Turnout>("""
     select * from (
       select division_id, round, {duty_counts}
-      from {access.schedule()} left join {access.all_assignments(staff)} using (division_id, round)
+      from {access.schedule()} left join (
+        select {seat} as division_id, round, attendance
+        from {access.all_assignments(staff)}) seated using (division_id, round)
       group by division_id, round) panels
     join (
       select division.id as division_id, {team_counts}
