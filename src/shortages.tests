@@ -1,7 +1,8 @@
 import keys
 import server/scenarios
 import ./scene {
-  director, new_id, new_pool_judge, new_school, novice, pass_deadline, record, with_tournament,
+  director, new_id, new_pool_judge, new_school, novice, pass_deadline, record, with_long_tournament,
+  with_tournament,
 }
 
 with scenarios
@@ -48,5 +49,17 @@ test "the director sees which rounds and which schools are short" {
 test "an empty tournament is short of nothing" {
   with_tournament(() => {
     expect director().get("/shortages").body == `{"rounds":[],"schools":[]}`
+  })
+}
+
+test "a hire who doesn't come leaves their round short, and not the school" {
+  with_long_tournament(() => {
+    birch = new_school("Birch")
+    _ = (birch.enter("AB"), birch.enter("CD"))
+    _ = record(new_id(birch.hire(new_pool_judge("Hal"), 1)), "missed")
+    report = director().get("/shortages")
+    expect report.int_at("schools.0.short") == 5
+    expect report.json_at("rounds.0")
+      == `{"division_id":1,"round":1,"debates":1,"judges":0,"short":1}`
   })
 }

@@ -2,7 +2,7 @@ import keys
 import server/scenarios
 import ./scene {
   new_id, new_pool_judge, new_school, new_staff, novice, pass_deadline, record, slot,
-  with_tournament,
+  with_long_tournament, with_tournament,
 }
 
 with scenarios
@@ -46,5 +46,26 @@ test "a shared judge's round counts only for the school and division that it nam
     shown = birch.coach.get("{birch.path}/statement")
     expect shown.int_at("sections.0.judging.served") == 0
     expect shown.int_at("sections.1.judging.served") == 1
+  })
+}
+
+test "a hire who doesn't come settles a round at the hire fee, after the school's own judges" {
+  with_long_tournament(() => {
+    birch = new_school("Birch")
+    _ = birch.enter("AB")
+    hal = new_pool_judge("Hal")
+    for round in 1..=3 { _ = record(new_id(birch.hire(hal, round)), "missed") }
+
+    shown = birch.statement()
+    expect shown.json_at("total") == "135.00"
+    expect shown.json_at("sections.0.judging") == `{"owed":3,"served":0,"hired":3,"uncovered":0}`
+    expect shown.text_at("sections.0.rounds.0.attendance") == "missed"
+    expect birch.coach.get("{birch.path}/obligations").int_at("items.0.short") == 0
+
+    sam = birch.new_judge("Sam")
+    for round in 4..=5 { _ = record(new_id(birch.pledge(sam, round)), "judged") }
+    later = birch.statement()
+    expect later.json_at("sections.0.judging") == `{"owed":3,"served":2,"hired":1,"uncovered":0}`
+    expect later.json_at("total") == "85.00"
   })
 }
