@@ -138,3 +138,21 @@ pub proof fn coming_never_costs_more(absent: Activity, present: Activity, duty: 
 
   claim section(present).subtotal <= section(absent).subtotal
 }
+
+// A school pays the same, line for line, whether or not its hired judges came.
+pub proof fn hires_cost_the_same_either_way(one: Activity, other: Activity) {
+  require other.ratio == one.ratio and other.fees == one.fees and other.teams == one.teams
+
+  // Any number of the hires that have been recorded are recorded in another way.
+  require other.duties.size == one.duties.size
+  require every i, duty in one.duties {
+    twin = other.duties[i]
+    twin == duty
+      or (duty.is_hired and duty.attendance is not :pledged
+        and twin.is_hired and twin.attendance is not :pledged)
+  }
+
+  claim section(other).judging == section(one).judging
+  claim section(other).lines == section(one).lines
+  claim section(other).subtotal == section(one).subtotal
+}

@@ -71,11 +71,14 @@ data Section {
 
 data Statement is Json { sections: List<Section>, total: Cash }
 
-// Hands each round that's owed to a judge who came, one at a time, and to a hired one last.
+// A hire who doesn't come is the tournament's loss.
+fn Round.is_schools_loss(self) -> Bool { @outcome == :missed and not @is_hired }
+
+// Hands each round that's owed to a recorded judge, one at a time, and to a hired one last.
 fn match_judges(owed: Int, rounds: [Round]) -> Judging {
   var judging = Judging { owed, uncovered: owed }
   for round in rounds.sorted_by(round => round.is_hired) {
-    if round.outcome is :pledged | :missed or judging.uncovered == 0 { continue }
+    if round.outcome == :pledged or round.is_schools_loss() or judging.uncovered == 0 { continue }
     judging.uncovered -= 1
     if round.is_hired { judging.hired += 1 } else { judging.served += 1 }
   }
@@ -90,7 +93,7 @@ fn section(terms: Terms, teams: [Team], rounds: [Round]) -> Section {
   for i, (charge, quantity) in [
     ("entry", entries),
     ("late_drop", teams.count(team => team.status == :dropped_late)),
-    ("missed_round", rounds.count(round => round.outcome == :missed and not round.is_hired)),
+    ("missed_round", rounds.count(round => round.is_schools_loss())),
     ("hired_round", judging.hired),
     ("uncovered_round", judging.uncovered),
   ] {
@@ -150,7 +153,7 @@ fn Model.owed_by(self, school_id: Int) -> List<Obligation> {
   var rows = List<Obligation>()
   for terms in @divisions {
     teams = @teams_of(school_id, terms).count(team => team.status != :dropped)
-    pledged = @rounds_of(school_id, terms).count(round => round.outcome != :missed)
+    pledged = @rounds_of(school_id, terms).count(round => not round.is_schools_loss())
     if teams == 0 and pledged == 0 { continue }
     owed = terms.owed_by(teams)
     short = if owed > pledged { owed - pledged } else { 0 }
