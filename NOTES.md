@@ -12,8 +12,6 @@ The spec is silent on these. Each has the answer that the program gives today.
   such fee unless staff drop it, so a coach who keeps quiet pays less than one who owns up.
 - **Is a missed round fined if the school covers what it owes anyway?** Yes, since the tournament
   planned on that judge. A division that doesn't want this sets `missed_round_fee` to 0.
-- **Who pays when a hired judge doesn't come?** The school pays no hire fee and no fine. But nobody
-  served, so the round stays uncovered unless someone else covers it.
 - **Who says which divisions a judge may judge?** The coach who registers them. After that, only staff.
 - **Who checks that a judge is who the coach says?** Nobody. One person with two addresses is two
   judges, so only the staff's roll call keeps their round from counting twice. A coach can also take
@@ -48,6 +46,7 @@ The spec is silent on these. Each has the answer that the program gives today.
    request that the database is already working on may finish.
 8. Where staff seat a judge never changes what any school owes or pays, and the judge may judge both
    the division that the round counts toward and the one where they sit.
+9. A school pays the same whether or not its hired judge came.
 
 ## Other rules
 - One database holds one tournament, in one currency. A fee is 0 to 1,000,000, with two places.
@@ -69,15 +68,18 @@ The spec is silent on these. Each has the answer that the program gives today.
 - A judge is known by their email address, whatever its case and however its accents were typed, and is
   registered once. Staff may pledge one school's judge for another, or hire them out. A judge from the
   pool can only be hired.
-- A school pays only for hires that covered a round it owed. Spare service earns no refund.
+- A school pays only for hires that settled a round it owed. Spare service earns no refund.
+- A hire settles a round once it's recorded, even as `missed`, at the hire fee and with no fine. A
+  replacement is another hire, so staff remove the missed one first, or both count for the school.
 - A round counts toward the division for which it was pledged or hired, fees and fines included, so
   spare judging in one division doesn't pay for another. To move the credit, staff remove the
   assignment and make another.
 - A judge is seated in their assignment's division until staff record another. Only the shortage
   report's rounds and the `division_id` filter on the staff's list go by the seat.
 - A judge can't lose a division, nor a division a round, while an assignment counts or is seated there.
-- Shortages count each assignment that isn't missed. A round needs one judge for every two teams still
-  entered, so the figure is too high for an elimination round, and too low for a panel.
+- A school's obligations and shortages count all of its hires, and each pledge that isn't missed.
+- A round's shortage counts each judge seated there who isn't missed. It needs one for every two teams
+  still entered, so the figure is too high for an elimination round, and too low for a panel.
 - A bill can be sent once the last round in which any division debates has started, and all of that
   school's rounds are recorded.
 - The director may change a division's terms, including its rounds, only while no school's bill stands.

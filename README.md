@@ -89,7 +89,7 @@ What's owed:
   unchanged, in every division.
 - A judge who was unused gets the same credit as one who judged.
 - Each round that's owed is settled once: by the school's own judges, then by hires, or else as
-  uncovered. None is uncovered if enough judges came.
+  uncovered. None is uncovered if its own judges who came and its recorded hires are enough.
 
 Statements:
 - There's one section for each division in which the school has a team or a round. It has that
@@ -98,10 +98,12 @@ Statements:
 - Each charge that's due has one line, with the count and the fee that its label names. A line's amount
   is their product, a subtotal is the sum of its lines, and the total is the sum of the subtotals.
 - One more round served by a school's own judge never raises what it pays for that division.
+- A division's lines and subtotal are the same whether a hire is recorded as judged, unused or missed.
 
 Obligations and shortages, given true counts of the teams and rounds in each status:
 - The rounds that a school is told it owes are those that its bill counts. The rounds that it's short
-  are those that its bill leaves uncovered, if every judge who is still pledged comes.
+  are those that its bill leaves uncovered, if each of its own judges who is still pledged comes,
+  whether or not its hires do.
 - A round is short by just enough judges to give one to each pair of teams that are still entered.
 - The report has each shortage of a school or a round once, and nothing else.
 

@@ -148,11 +148,20 @@ pub proof fn hires_cost_the_same_either_way(one: Activity, other: Activity) {
   require every i, duty in one.duties {
     twin = other.duties[i]
     twin == duty
-      or (duty.is_hired and duty.attendance is not :pledged
-        and twin.is_hired and twin.attendance is not :pledged)
+      or (duty.is_hired
+        and duty.attendance is not :pledged
+        and twin.is_hired
+        and twin.attendance is not :pledged)
   }
 
   claim section(other).judging == section(one).judging
   claim section(other).lines == section(one).lines
   claim section(other).subtotal == section(one).subtotal
+
+  prove other.duties.count(duty => not duty.is_hired and duty.attendance is :judged | :unused)
+    == one.duties.count(duty => not duty.is_hired and duty.attendance is :judged | :unused)
+  prove other.duties.count(duty => not duty.is_hired and duty.attendance is :missed)
+    == one.duties.count(duty => not duty.is_hired and duty.attendance is :missed)
+  prove other.duties.count(duty => duty.is_hired and duty.attendance is not :pledged)
+    == one.duties.count(duty => duty.is_hired and duty.attendance is not :pledged)
 }

@@ -37,9 +37,9 @@ test "each kind of charge has a line" {
   expect part.subtotal == 350.50
 }
 
-test "a hired judge who doesn't come brings no fee and no fine" {
+test "a hired judge who doesn't come brings the hire fee and no fine" {
   expect itemized(section(activity([:entered], [:judged], [:missed])))
-    == ["entry: 1 x 60.00 = 60.00", "uncovered_round: 1 x 40.00 = 40.00"]
+    == ["entry: 1 x 60.00 = 60.00", "hired_round: 1 x 25.50 = 25.50"]
 }
 
 test "spare judging in one division doesn't pay for another" {

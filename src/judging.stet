@@ -70,25 +70,31 @@ pub data Duty is Json, Row { round: Int, judge: Text, is_hired: Bool, attendance
 // What became of the rounds that a school owes. Service beyond those isn't counted.
 pub data Obligation is Json { owed: Int, served: Int, hired: Int, uncovered: Int }
 
-spec fn rounds_present(duties: [Duty], is_hired: Bool) -> Int {
-  duties.count(duty => duty.is_hired == is_hired and duty.attendance is :judged | :unused)
+spec fn own_judges_present(duties: [Duty]) -> Int {
+  duties.count(duty => not duty.is_hired and duty.attendance is :judged | :unused)
+}
+
+spec fn hires_recorded(duties: [Duty]) -> Int {
+  duties.count(duty => duty.is_hired and duty.attendance is :judged | :unused | :missed)
 }
 
 // The school's own judges are matched first, so it only pays for the hires that it needed.
+// Supplying a hire is the tournament's risk, so one who didn't come settles a round too.
 pub fn settle(ratio: Ratio, teams: [Team], duties: [Duty]) -> Obligation {
   claim result.owed == ratio.owed_for(teams.count(team => team.status is not :dropped))
-  claim result.served == min(result.owed, rounds_present(duties, false))
-  claim result.hired == min(result.owed - result.served, rounds_present(duties, true))
+  claim result.served == min(result.owed, own_judges_present(duties))
+  claim result.hired == min(result.owed - result.served, hires_recorded(duties))
 
-  // Each round is settled once, and none is uncovered if enough judges came.
+  // Each round is settled once, and none is uncovered if enough judges came or were hired.
   claim result.served + result.hired + result.uncovered == result.owed
   claim result.served >= 0 and result.hired >= 0 and result.uncovered >= 0
   claim (result.uncovered == 0)
-    == (rounds_present(duties, false) + rounds_present(duties, true) >= result.owed)
+    == (own_judges_present(duties) + hires_recorded(duties) >= result.owed)
 
   owed = ratio.owed_for(teams.count(team => team.status.is_liable()))
   served = min(owed, duties.count(duty => not duty.is_hired and duty.attendance.earns_credit()))
-  hired = min(owed - served, duties.count(duty => duty.is_hired and duty.attendance.earns_credit()))
+  hired =
+    min(owed - served, duties.count(duty => duty.is_hired and duty.attendance is not :pledged))
   Obligation { owed, served, hired, uncovered: owed - served - hired }
 }
 

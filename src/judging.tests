@@ -37,8 +37,9 @@ test "own judges cover first, then hires, and the rest is uncovered" {
     + duties(1, :pledged)
     + duties(2, :unused, is_hired: true)
     + duties(1, :missed, is_hired: true)
+    + duties(1, :pledged, is_hired: true)
   expect settle(five_per_two, brought, rounds)
-    == Obligation { owed: 8, served: 3, hired: 2, uncovered: 3 }
+    == Obligation { owed: 8, served: 3, hired: 3, uncovered: 2 }
 }
 
 test "a hire that the school didn't need isn't counted" {

@@ -6,7 +6,14 @@ import ./judging { Duty, Ratio, Team }
 
 // The database counts every status, so that only this module says which of them matter.
 pub data TeamCounts is Row { entered: Size, dropped: Size, dropped_late: Size }
-pub data DutyCounts is Row { pledged: Size, judged: Size, unused: Size, missed: Size }
+
+pub data DutyCounts is Row {
+  pledged: Size,
+  judged: Size,
+  unused: Size,
+  missed_own: Size,
+  missed_hires: Size,
+}
 
 fn DutyCounts.expected(self) -> Int { @pledged + @judged + @unused }
 
@@ -20,7 +27,8 @@ spec fn counts_duties(counts: DutyCounts, duties: [Duty]) -> Bool {
   counts.pledged == duties.count(duty => duty.attendance is :pledged)
     and counts.judged == duties.count(duty => duty.attendance is :judged)
     and counts.unused == duties.count(duty => duty.attendance is :unused)
-    and counts.missed == duties.count(duty => duty.attendance is :missed)
+    and counts.missed_own == duties.count(duty => duty.attendance is :missed and not duty.is_hired)
+    and counts.missed_hires == duties.count(duty => duty.attendance is :missed and duty.is_hired)
 }
 
 // ## Schools
@@ -28,7 +36,7 @@ spec fn counts_duties(counts: DutyCounts, duties: [Duty]) -> Bool {
 // What one school has in one division.
 pub data Tally is Row { school_id: Int, division_id: Int, teams: TeamCounts, duties: DutyCounts }
 
-// `pledged` includes hires.
+// `pledged` includes hires, even those who didn't come.
 pub data Outlook is Json {
   school_id: Int,
   division_id: Int,
@@ -42,7 +50,7 @@ fn Tally.outlook(self, ratio: Ratio) -> Outlook {
   claim result.school_id == @school_id and result.division_id == @division_id
 
   teams = @teams.entered + @teams.dropped_late
-  (owed, pledged) = (ratio.owed_for(teams), @duties.expected())
+  (owed, pledged) = (ratio.owed_for(teams), @duties.expected() + @duties.missed_hires)
   Outlook {
     school_id: @school_id,
     division_id: @division_id,
@@ -140,18 +148,26 @@ pub proof fn outlook_foretells_the_bill(
 ) {
   require counts_teams(tally.teams, teams) and counts_duties(tally.duties, planned)
 
-  // Every judge who is still pledged comes.
+  // Each of its own judges who is still pledged comes, and each hire is recorded, in any way.
   require recorded.size == planned.size
+  require every i, duty in planned { recorded[i].is_hired == duty.is_hired }
   require every i, duty in planned {
     if duty.attendance is :pledged {
       recorded[i].attendance is :judged | :unused
+        or (recorded[i].attendance is :missed and duty.is_hired)
     } else {
       recorded[i].attendance == duty.attendance
     }
   }
 
   claim tally.outlook(ratio).teams == teams.count(team => team.status is not :dropped)
-  claim tally.outlook(ratio).pledged == planned.count(duty => duty.attendance is not :missed)
+  claim tally.outlook(ratio).pledged
+    == planned.count(duty => duty.is_hired or duty.attendance is not :missed)
   claim tally.outlook(ratio).owed == judging.settle(ratio, teams, recorded).owed
   claim tally.outlook(ratio).short == judging.settle(ratio, teams, recorded).uncovered
+
+  prove recorded.count(duty => not duty.is_hired and duty.attendance is :judged | :unused)
+    == planned.count(duty => not duty.is_hired and duty.attendance is not :missed)
+  prove recorded.count(duty => duty.is_hired and duty.attendance is not :pledged)
+    == planned.count(duty => duty.is_hired)
 }

@@ -28,7 +28,8 @@ const duty_counts: Sql = """
   count(*) filter (where attendance = 'pledged') as pledged,
   count(*) filter (where attendance = 'judged') as judged,
   count(*) filter (where attendance = 'unused') as unused,
-  count(*) filter (where attendance = 'missed') as missed
+  count(*) filter (where attendance = 'missed' and not is_hired) as missed_own,
+  count(*) filter (where attendance = 'missed' and is_hired) as missed_hires
   """
 
 // ## Schools
@@ -37,9 +38,9 @@ fn tallies(edit tx: Tx, teams: sql.Rows<Teams>, assignments: sql.Rows<Assignment
   tx.all<Tally>("""
     select school_id, division_id, {team_counts}, {duty_counts}
     from (
-      select school_id, division_id, status, null as attendance from {teams}
+      select school_id, division_id, status, null as attendance, null as is_hired from {teams}
       union all
-      select school_id, division_id, null, attendance from {assignments}) counted
+      select school_id, division_id, null, attendance, is_hired from {assignments}) counted
     group by school_id, division_id order by school_id, division_id
     """)
 }
@@ -60,7 +61,7 @@ fn turnouts(staff: Staff, edit tx: Tx) -> List<Turnout> {
     select * from (
       select division_id, round, {duty_counts}
       from {access.schedule()} left join (
-        select {seat} as division_id, round, attendance
+        select {seat} as division_id, round, attendance, is_hired
         from {access.all_assignments(staff)}) seated using (division_id, round)
       group by division_id, round) panels
     join (
