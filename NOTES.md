@@ -1,31 +1,12 @@
 # Notes
 
 ## Open questions
-The spec is silent on these. Each has the answer that the program gives today.
+The spec is silent on this. It has the answer that the program gives today.
 
 - **Has a division still started, if the director then changes its schedule?** It goes by the schedule
   as it stands, so that a delay or a mistyped time can be corrected. If every round that had started is
   put off or taken from the division, the deadline decides again until the next one starts, and any
   coach can use that gap. The alternative is to refuse such a change once a round has started.
-- **What does a late drop cost?** The entry fee stays, and the division's `late_drop_fee` is added.
-  That goes for a team that was entered after the deadline too. A team that just doesn't come pays no
-  such fee unless staff drop it, so a coach who keeps quiet pays less than one who owns up.
-- **Is a missed round fined if the school covers what it owes anyway?** Yes, since the tournament
-  planned on that judge. A division that doesn't want this sets `missed_round_fee` to 0.
-- **Who says which divisions a judge may judge?** The coach who registers them. After that, only staff.
-- **Who checks that a judge is who the coach says?** Nobody. One person with two addresses is two
-  judges, so only the staff's roll call keeps their round from counting twice. A coach can also take
-  the address of another school's judge, until staff change it. The alternative is for staff to approve
-  each judge.
-- **May staff record a round before it starts?** Yes, even as `judged`, and it earns credit at once.
-  The alternative is to allow only `missed` until then.
-- **How is a bill sent?** It's stored, and the school's coaches read it from the API. No mail goes
-  out, and payments aren't tracked. Once it's voided, the API shows only its total, to the director.
-- **How many requests may a coach send?** Any number. Each write with a new `idempotency-key` keeps
-  about 1 KB for a day, so a script could fill the disk before its token is revoked. The alternative is
-  a rate limit for each account.
-- **Is the size of the field a secret from coaches?** No. Ids are counted across all schools, so gaps
-  show how much others have entered. A coach can also try addresses to see who is registered (rule 6).
 
 ## Rules that must always hold
 1. A judge's round counts for one school, and only in a division that they may judge.
@@ -60,11 +41,19 @@ The spec is silent on these. Each has the answer that the program gives today.
   dropped again. It can't be forgiven once debating starts.
 - A team that's dropped in time costs nothing. Once a drop would be late, a team may still be entered
   or renamed, but can't leave its division. A dropped team can't change its division at all.
+- A late drop keeps its entry fee, and adds the division's `late_drop_fee`, even if the team was entered
+  after the deadline. Staff drop a team that doesn't come, and it pays that fee only if they do.
 - A team's name is unique within its school and division, counting dropped teams. Names are compared
   exactly, so "AB" and "ab" are two teams, and the same goes for schools and divisions.
 - Once a division's first round starts, only staff reinstate its teams.
 - Once a round starts, only staff pledge or withdraw judges for it. Only staff ever remove a hire or a
   recorded round. For a judge who wasn't pledged, staff make the pledge and then record it.
+- Staff may record a round before it starts, even as `judged`, and it earns credit at once.
+- A round that a school's own judge missed is fined, even if the school covers what it owes anyway. A
+  division that doesn't want this sets `missed_round_fee` to 0.
+- The coach who registers a judge says which divisions they may judge. After that, only staff do.
+- Staff check who a judge is, and the program doesn't. One person with two addresses is two judges, and
+  a coach can take the address of another school's judge, until staff change it.
 - A judge is known by their email address, whatever its case and however its accents were typed, and is
   registered once. Staff may pledge one school's judge for another, or hire them out. A judge from the
   pool can only be hired.
@@ -82,7 +71,12 @@ The spec is silent on these. Each has the answer that the program gives today.
   still entered, so the figure is too high for an elimination round, and too low for a panel.
 - A bill can be sent once the last round in which any division debates has started, and all of that
   school's rounds are recorded.
+- Sending a bill stores it, and the school's coaches read it from the API. No mail goes out, and payments
+  aren't tracked. Once it's voided, the API shows only its total, to the director.
 - The director may change a division's terms, including its rounds, only while no school's bill stands.
   A new division may still be added then, and a round's starting time may still change.
+- The size of the field is no secret from coaches, since ids are counted across all schools (rule 6).
+- There's no rate limit. Each write with a new `idempotency-key` keeps about 1 KB for a day, so a script
+  could fill the disk before its token is revoked.
 - Quotas: 50 rounds, 50 divisions and 1,000 schools. Each school may have 1,000 teams, 1,000 judges and
   10,000 assignments, and the pool 1,000 judges. A name has up to 100 characters.
