@@ -58,18 +58,25 @@ with running():
     judges = [call("POST", f"{path}/judges", judge_details(n))["id"] for n in range(1000)]
     expect_full(f"{path}/judges", judge_details(1000))
 
+    # The judges are pledged evenly, and then all seated in the first division.
     for n, judge in enumerate(judges):
         for round in ROUNDS[:10]:
             slot = {"judge_id": judge, "division_id": divisions[n % 50], "round": round}
             pledge = call("POST", f"{path}/pledges", slot)
-            call("PUT", f"/assignments/{pledge['id']}/attendance", {"attendance": "judged"})
+            record = {"attendance": "judged", "division_id": divisions[0]}
+            call("PUT", f"/assignments/{pledge['id']}/attendance", record)
     expect_full(f"{path}/pledges", dict(slot, round=11))
 
     for route in ["teams", "judges", "assignments", "obligations", "statement"]:
         timed("GET", f"{path}/{route}")
     for route in ["/schools", "/judges", "/assignments?round=10"]:
         timed("GET", route)
+    assert timed("GET", f"/assignments?division_id={divisions[1]}")["items"] == []
     assert len(timed("GET", "/shortages")["schools"]) == 50_000
+
+    team = f"{path}/teams/{call('GET', f'{path}/teams')['items'][0]['id']}"
+    assert timed("POST", f"{team}/drop")["status"] == "dropped_late"
+    timed("POST", f"{team}/reinstate")
 
     # 1,000 entries, and 100,000 rounds owed, of which 10,000 were served.
     bill = timed("POST", f"{path}/bill")
