@@ -1,12 +1,7 @@
 # Notes
 
 ## Open questions
-The spec is silent on this. It has the answer that the program gives today.
-
-- **Has a division still started, if the director then changes its schedule?** It goes by the schedule
-  as it stands, so that a delay or a mistyped time can be corrected. If every round that had started is
-  put off or taken from the division, the deadline decides again until the next one starts, and any
-  coach can use that gap. The alternative is to refuse such a change once a round has started.
+None.
 
 ## Rules that must always hold
 1. A judge's round counts for one school, and only in a division that they may judge.
@@ -21,13 +16,20 @@ The spec is silent on this. It has the answer that the program gives today.
    - That an email address is registered, when they try to register it. Not who has it.
    - That one of their own judges is taken for a round, when they try to pledge them. Not by whom.
    - The name and id of a judge whom staff have pledged or hired for their school.
-   - How many schools, teams, judges, assignments and bills others have added, and roughly when, from
-     the gaps in their own ids.
+   - How many schools, teams, judges, assignments, bills, waivers, payments and refunds others have
+     added, and roughly when, from the gaps in their own ids.
 7. Once a token is revoked or replaced, it gets nothing more, even by a request that's half sent. Only a
    request that the database is already working on may finish.
 8. Where staff seat a judge never changes what any school owes or pays, and the judge may judge both
    the division that the round counts toward and the one where they sit.
 9. A school pays the same whether or not its hired judge came.
+10. A waiver never forgives more than is charged, so no subtotal is negative. It forgives only money,
+    and changes no judging owed, obligation or shortage.
+11. A balance is exactly the charges, less payments, plus refunds, leaving out those reversed. No refund
+    exceeds the school's credit when it's made, even if requests race.
+12. If every judge who is still pledged comes and nothing else changes, the final bill's total is the
+    `charged` shown beforehand.
+13. A payment or a refund is never edited or deleted. It can only be reversed, and that's for good.
 
 ## Other rules
 - One database holds one tournament, in one currency. A fee is 0 to 1,000,000, with two places.
@@ -36,9 +38,12 @@ The spec is silent on this. It has the answer that the program gives today.
 - Each division has its own drop deadline, and a drop at that very moment is on time.
 - A division starts debating at the moment that any of its rounds starts. From then on, every drop
   there is late, whatever the deadline says.
+- Whether a division has started goes by the schedule as it stands, so that a delay or a mistyped time
+  can be corrected. If every round that had started is put off or taken from the division, the deadline
+  decides again until the next one starts.
 - A drop is judged once, by the deadline and the schedule then in force. To forgive a late one, the
   director extends the deadline, which lets off any other drop too, and the team is reinstated and
-  dropped again. It can't be forgiven once debating starts.
+  dropped again. Once debating starts, the director can only waive what it costs.
 - A team that's dropped in time costs nothing. Once a drop would be late, a team may still be entered
   or renamed, but can't leave its division. A dropped team can't change its division at all.
 - A late drop keeps its entry fee, and adds the division's `late_drop_fee`, even if the team was entered
@@ -71,12 +76,27 @@ The spec is silent on this. It has the answer that the program gives today.
   still entered, so the figure is too high for an elimination round, and too low for a panel.
 - A bill can be sent once the last round in which any division debates has started, and all of that
   school's rounds are recorded.
-- Sending a bill stores it, and the school's coaches read it from the API. No mail goes out, and payments
-  aren't tracked. Once it's voided, the API shows only its total, to the director.
+- Sending a bill stores it, and the school's coaches read it from the API. No mail goes out. Once it's
+  voided, the API shows only its total, to the director.
 - The director may change a division's terms, including its rounds, only while no school's bill stands.
   A new division may still be added then, and a round's starting time may still change.
+- Waivers of one charge in one division add up. They forgive that many units, or as many as are charged
+  if that's fewer, so one may be granted ahead. Spare units don't pass to another charge or division: a
+  school pays for a hire who takes a waived uncovered round.
+- Each charge that has units forgiven gets one `waived_` line, after the section's usual lines and in
+  their order, at minus the fee, even if that's 0. A waiver alone makes no section.
+- While a school's bill stands, its waivers can't be added or removed. A coach reads their reasons.
+- Payments and refunds are on no bill or statement. They can be recorded and reversed while a bill
+  stands, and outlast voiding it.
+- A payment can't repeat the reference of an unreversed payment by that school. References are compared
+  exactly, and a refund's is never compared. A payment may be more than the school owes.
+- Either kind may be reversed, even if refunds then exceed payments.
+- `charged` is the standing bill's total. Without one, it's what the statement would total if every
+  assignment that's still pledged, hires included, were judged. A refund goes by that figure too, so a
+  school that has been refunded can come to owe again.
 - The size of the field is no secret from coaches, since ids are counted across all schools (rule 6).
 - There's no rate limit. Each write with a new `idempotency-key` keeps about 1 KB for a day, so a script
   could fill the disk before its token is revoked.
-- Quotas: 50 rounds, 50 divisions and 1,000 schools. Each school may have 1,000 teams, 1,000 judges and
-  10,000 assignments, and the pool 1,000 judges. A name has up to 100 characters.
+- Quotas: 50 rounds, 50 divisions and 1,000 schools. Each school may have 1,000 teams, 1,000 judges,
+  10,000 assignments, 1,000 waivers, and 1,000 payments and refunds together, counting those reversed.
+  The pool may have 1,000 judges. A name, a reason or a reference has up to 100 characters.
