@@ -60,6 +60,7 @@ reaches only their own school. `…` stands for `/schools/:school_id`.
 | coach | `GET …/obligations` | Rounds owed, pledged and short, by division |
 | coach | `GET …/statement` | The bill, if nothing more were recorded |
 | coach | `GET …/bill` | The final bill |
+| coach | `GET …/waivers` | The charges that the director has forgiven |
 | staff | `GET`, `POST /judges`, `PATCH /judges/:id` | As above. `POST` adds to the pool for hire, and `GET` takes `in_pool` |
 | staff | `POST …/hires` | As for a pledge |
 | staff | `GET /assignments` | Takes `round`, `attendance` and `division_id`, which goes by the seat |
@@ -71,6 +72,7 @@ reaches only their own school. `…` stands for `/schools/:school_id`.
 | director | `GET`, `POST /accounts` | `name`, `role`, and a coach's `school_id` |
 | director | `POST`, `DELETE /accounts/:id/token` | Issues or revokes the token of any account but the first |
 | director | `POST …/bill`, `GET /bills`, `POST /bills/:id/void` | Sends, lists and voids final bills |
+| director | `POST …/waivers`, `DELETE …/waivers/:id` | `division_id`, `charge`, `quantity` (1 to 100,000), `reason`. A charge is `entry`, `late_drop`, `missed_round`, `hired_round` or `uncovered_round` |
 | anyone | `GET /healthz` | Whether the server is up. It doesn't try the database |
 
 A list comes as `items`. If it has a `next`, pass that as `?after=` for more. A write that's repeated
@@ -124,7 +126,7 @@ These are checked at run time, on every write, whichever route makes it. They're
 - A stored bill's total is its statement's, and that statement's lines, subtotals and total add up.
   Whether it matches the school's records is only tested.
 - A school has one standing bill at most. It can only be voided, and while it stands, the school's
-  teams and rounds can't change, and nor can any division's terms, including its rounds.
+  teams, rounds and waivers can't change, and nor can any division's terms, including its rounds.
 
 ### Only tested
 - **Whole replies.** Generated tournaments compare each statement, bill, list of obligations and

@@ -288,3 +288,21 @@ pub fn bills_of(agent: ForSchool) -> sql.Rows<Bills> {
 }
 
 pub fn editable_bills(_: Director) -> sql.Writable<Bills, sql.Everyone> { Bills.rows() }
+
+// ## Waivers
+
+pub type Waivers {}
+Waivers is tables.Shared { name = "waiver" }
+
+pub Waivers is row_ids.Table {
+  Key = Int
+  fn column() -> row_ids.Column { Waivers.whole().ids_in("id") }
+}
+
+pub fn waivers_of(agent: ForSchool) -> sql.Rows<Waivers> {
+  Waivers.rows().where("school_id = {agent.school_id}").read_only()
+}
+
+pub fn editable_waivers(_: Director, agent: ForSchool) -> sql.Writable<Waivers, sql.Everyone> {
+  Waivers.rows().restrict_to("school_id = {agent.school_id}")
+}

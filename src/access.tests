@@ -3,7 +3,7 @@ import server/access_test { Customer }
 import server/scenarios
 import server/test_db
 import ./scene {
-  director, new_id, new_pool_judge, new_school, new_staff, novice, record, with_tournament,
+  director, new_id, new_pool_judge, new_school, new_staff, novice, record, waiver, with_tournament,
 }
 
 with scenarios
@@ -21,6 +21,7 @@ fn set_up_school(name: Str) -> Customer {
   _ = new_id(school.pledge(judge, 2))
   _ = new_id(school.hire(new_pool_judge("{name}-hired"), 1))
   _ = school.new_judge("{name}-spare")
+  _ = new_id(director().post("{school.path}/waivers", waiver(1, "entry", reason: name)))
   for list in ["{school.path}/assignments", "{school.path}/judges"] {
     _ = school.coach.get("{list}?after={school.coach.get("{list}?limit=1").text_at("next")}")
   }
@@ -36,17 +37,20 @@ fn set_up_school(name: Str) -> Customer {
       "/shortages",
       "POST /schools",
       "POST /schools/:school_id/hires",
+      "POST DELETE /schools/:school_id/waivers/*",
       "POST PATCH /divisions/*",
       "PUT /rounds/*",
     ],
     refused: [
       (copy staff, "/accounts/*"),
       (copy staff, "POST /schools"),
+      (copy staff, "POST DELETE /schools/:school_id/waivers/*"),
       (copy staff, "POST PATCH /divisions/*"),
       (copy staff, "PUT /rounds/*"),
     ],
     never_changes: [
-      (coaches, "select * from assignment where (is_hired or attendance <> 'pledged')"),
+      (copy coaches, "select * from assignment where (is_hired or attendance <> 'pledged')"),
+      (coaches + [staff], "select * from waiver"),
     ],
   }
 }
@@ -108,6 +112,7 @@ test "a bill is only for its own school" {
     :untested("/schools/:school_id/obligations"),
     :untested("/schools/:school_id/pledges"),
     :untested("/schools/:school_id/teams/*"),
+    :untested("/schools/:school_id/waivers/*"),
     :untested("/shortages"),
   ])
 }

@@ -15,6 +15,11 @@ pub data Fees is Json, Row {
 }
 
 pub type Charge = entry | late_drop | missed_round | hired_round | uncovered_round
+pub Charge is Json
+pub Charge is Row
+
+pub type WaivedUnits = Int where 1 <= it <= 100_000
+
 pub data Line is Json { charge: Charge, quantity: Int, unit_price: Money, amount: Money }
 
 // All that a school did in one division, and that division's terms.

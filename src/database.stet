@@ -314,5 +314,23 @@ pub Migrations is db.Schema {
       "assignment",
       "new.division_id = old.division_id",
     ),
+    // This isn't ignorable, since an older build would bill for what has been waived.
+    db.step(
+      "create_waiver",
+      """
+        create table waiver (
+          id bigserial primary key,
+          school_id bigint not null references school,
+          division_id bigint not null references division,
+          charge text not null,
+          quantity integer not null,
+          reason text not null,
+          constraint waiver_forgives_something check (quantity > 0));
+        create index waiver_by_school on waiver (school_id, id)
+        """,
+    ),
+    db_rules.on_insert("billed_waiver_added", "waiver", new_is_unbilled, message: is_billed),
+    db_rules.on_delete("billed_waiver_removed", "waiver", old_is_unbilled, message: is_billed),
+    db_rules.on_update("waiver_is_never_edited", "waiver", "false"),
   ]
 }

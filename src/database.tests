@@ -265,6 +265,17 @@ test "the database refuses to take a round from a billed school" {
   })
 }
 
+test "the database refuses to edit a waiver, or to store one that would add to a bill" {
+  with_tournament(() => {
+    _ = new_id(new_school("Ash").waive(1, "entry"))
+    expect_refused("update waiver set quantity = 2", "waiver_is_never_edited")
+    expect_refused(
+      "insert into waiver values (2, 1, 1, 'entry', -1, 'Snow')",
+      "waiver_forgives_something",
+    )
+  })
+}
+
 test "the database refuses a second standing bill, and a coach who has no school" {
   with_tournament(() => {
     _ = new_school("Ash")

@@ -22,6 +22,7 @@ import ./schools
 import ./shortages
 import ./statements
 import ./teams
+import ./waivers
 
 fn add_routes(edit router: http.Router<Bearer>) {
   schools.add_routes(edit router)
@@ -35,6 +36,7 @@ fn add_routes(edit router: http.Router<Bearer>) {
   shortages.add_routes(edit router)
   statements.add_routes(edit router)
   bills.add_routes(edit router)
+  waivers.add_routes(edit router)
   router.health("/healthz", () => true)
 }
 

@@ -2,6 +2,7 @@
 // clock. The clock starts on 2027-03-01, just after 09:00 UTC.
 import json
 import keys { FakeKeys }
+import sql
 import server/db { Schema }
 import server/scenarios { Reply, TestClient, as_user, wait }
 import server/test_db
@@ -162,3 +163,30 @@ pub fn record(assignment: Int, attendance: Str) -> Reply {
 pub fn pass_last_round() { wait(72h) }
 
 pub fn TestSchool.send_bill(self) -> Reply { director().post("{@path}/bill", "") }
+
+pub fn waiver(
+  quantity: Int,
+  charge: Str,
+  division_id: Int = varsity,
+  reason: Str = "Snow",
+) -> Text {
+  json.object()
+    .put("division_id", division_id)
+    .put("charge", charge)
+    .put("quantity", quantity)
+    .put("reason", reason)
+    .finish()
+}
+
+pub fn TestSchool.waive(self, quantity: Int, charge: Str, division_id: Int = varsity) -> Reply {
+  director().post("{@path}/waivers", waiver(quantity, charge, division_id))
+}
+
+pub fn TestSchool.remove_waiver(self, id: Int) -> Reply {
+  director().delete("{@path}/waivers/{id}")
+}
+
+// Writes straight to the scene's database.
+pub fn run_sql(statement: sql.Statement) {
+  with db.Pool = db.new_pool(), db.Db = test_db.of_scene() { _ = db.execute(statement) }
+}
