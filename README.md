@@ -79,6 +79,9 @@ A list comes as `items`. If it has a `next`, pass that as `?after=` for more. A 
 with the same `idempotency-key` header is done once, apart from issuing a token. A refusal has an
 `error` to read, and most conflicts have a `code` too.
 
+A waiver forgives up to `quantity` units of a charge. A statement shows that as a line such as
+`waived_entry`, at minus the fee.
+
 ## What's checked, and how
 
 ### Proved

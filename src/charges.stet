@@ -19,16 +19,32 @@ pub Charge is Json
 pub Charge is Row
 
 pub type WaivedUnits = Int where 1 <= it <= 100_000
+pub data Waiver is Row { charge: Charge, quantity: WaivedUnits }
 
-pub data Line is Json { charge: Charge, quantity: Int, unit_price: Money, amount: Money }
+// What a line is for, in the order that a section lists them.
+pub table Label          | charge: Charge   | is_waived: Bool {
+  entry                  | :entry           | false
+  late_drop              | :late_drop       | false
+  missed_round           | :missed_round    | false
+  hired_round            | :hired_round     | false
+  uncovered_round        | :uncovered_round | false
+  waived_entry           | :entry           | true
+  waived_late_drop       | :late_drop       | true
+  waived_missed_round    | :missed_round    | true
+  waived_hired_round     | :hired_round     | true
+  waived_uncovered_round | :uncovered_round | true
+}
 
-// All that a school did in one division, and that division's terms.
+pub data Line is Json { charge: Label, quantity: Int, unit_price: Money, amount: Money }
+
+// All that a school did or was granted in one division, and that division's terms.
 pub data Activity {
   division: Text,
   ratio: Ratio,
   fees: Fees,
   teams: List<Team>,
   duties: List<Duty>,
+  waivers: List<Waiver>,
 }
 
 // One division's part of a statement. It lists the teams and rounds that its lines count.
@@ -67,20 +83,78 @@ spec fn fee_for(fees: Fees, charge: Charge) -> Fee {
   }
 }
 
-// What a school has to pay for a division, in cents.
-spec fn cents_due(activity: Activity) -> Int {
-  Activity { ratio, fees, teams, duties, .. } = activity
-  settled = judging.settle(ratio, teams, duties)
-  no_shows = duties.count(duty => duty.attendance is :missed and not duty.is_hired)
-  fees.entry_fee.units * teams.count(team => team.status is not :dropped)
-    + fees.late_drop_fee.units * teams.count(team => team.status is :dropped_late)
-    + fees.missed_round_fee.units * no_shows
-    + fees.hire_fee.units * settled.hired
-    + fees.uncovered_round_fee.units * settled.uncovered
+spec fn times_granted(waivers: [Waiver], charge: Charge) -> Int {
+  waivers.filter(waiver => waiver.charge == charge).sum(waiver => waiver.quantity)
 }
 
-fn line(charge: Charge, quantity: Int, unit_price: Fee) -> Line {
-  Line { charge, quantity, unit_price, amount: Money(unit_price) * quantity }
+spec fn times_forgiven(activity: Activity, charge: Charge) -> Int {
+  min(times_charged(activity, charge), times_granted(activity.waivers, charge))
+}
+
+spec fn quantity_for(activity: Activity, label: Label) -> Int {
+  if label.is_waived {
+    times_forgiven(activity, label.charge)
+  } else {
+    times_charged(activity, label.charge)
+  }
+}
+
+spec fn times_payable(activity: Activity, charge: Charge) -> Int {
+  max(times_charged(activity, charge) - times_granted(activity.waivers, charge), 0)
+}
+
+// What a school has to pay for a division, in cents.
+spec fn cents_due(activity: Activity) -> Int {
+  fees = activity.fees
+  fees.entry_fee.units * times_payable(activity, :entry)
+    + fees.late_drop_fee.units * times_payable(activity, :late_drop)
+    + fees.missed_round_fee.units * times_payable(activity, :missed_round)
+    + fees.hire_fee.units * times_payable(activity, :hired_round)
+    + fees.uncovered_round_fee.units * times_payable(activity, :uncovered_round)
+}
+
+// A number of units of each charge.
+pub data Units is Row {
+  entry: Size,
+  late_drop: Size,
+  missed_round: Size,
+  hired_round: Size,
+  uncovered_round: Size,
+}
+
+fn granted_by(waivers: [Waiver], charge: Charge) -> Int {
+  waivers.filter(waiver => waiver.charge == charge).sum(waiver => Int(waiver.quantity))
+}
+
+fn line(charge: Label, quantity: Int, unit_price: Money) -> Line {
+  Line { charge, quantity, unit_price, amount: unit_price * quantity }
+}
+
+// A waiver forgives as many units as were granted, or as are charged if that's fewer.
+fn waived_line(label: Label, usual: Line, granted: Int) -> Line {
+  line(label, min(usual.quantity, granted), -usual.unit_price)
+}
+
+pub fn itemize(fees: Fees, charged: Units, granted: Units) -> List<Line> {
+  entry = line(:entry, charged.entry, fees.entry_fee)
+  late_drop = line(:late_drop, charged.late_drop, fees.late_drop_fee)
+  missed = line(:missed_round, charged.missed_round, fees.missed_round_fee)
+  hired = line(:hired_round, charged.hired_round, fees.hire_fee)
+  uncovered = line(:uncovered_round, charged.uncovered_round, fees.uncovered_round_fee)
+  candidates = [
+    entry,
+    late_drop,
+    missed,
+    hired,
+    uncovered,
+    waived_line(:waived_entry, entry, granted.entry),
+    waived_line(:waived_late_drop, late_drop, granted.late_drop),
+    waived_line(:waived_missed_round, missed, granted.missed_round),
+    waived_line(:waived_hired_round, hired, granted.hired_round),
+    waived_line(:waived_uncovered_round, uncovered, granted.uncovered_round),
+  ]
+
+  candidates.filter(item => item.quantity > 0)
 }
 
 pub fn section(activity: Activity) -> Section {
@@ -89,36 +163,44 @@ pub fn section(activity: Activity) -> Section {
   claim result.judging == judging.settle(activity.ratio, activity.teams, activity.duties)
   claim result.subtotal.units == cents_due(activity)
   claim result.subtotal == result.lines.sum(item => item.amount)
+  claim result.subtotal >= 0
   claim every item in result.lines {
     item.quantity > 0
-      and item.amount >= 0
+      and (if item.charge.is_waived { item.amount <= 0 } else { item.amount >= 0 })
       and item.amount.units == item.unit_price.units * item.quantity
   }
 
-  // Each line has the count and the fee that its label names, and each charge that's due has one.
+  // Each line has the count and the fee that its label names, and each label that's due has one.
   claim every item in result.lines {
-    item.quantity == times_charged(activity, item.charge)
-      and item.unit_price == fee_for(activity.fees, item.charge)
+    fee = fee_for(activity.fees, item.charge.charge).units
+    item.quantity == quantity_for(activity, item.charge)
+      and item.unit_price.units == if item.charge.is_waived { -fee } else { fee }
   }
 
-  claim every charge: Charge {
-    result.lines.count(item => item.charge == charge) == min(times_charged(activity, charge), 1)
+  claim every label: Label {
+    result.lines.count(item => item.charge == label) == min(quantity_for(activity, label), 1)
   }
 
-  Activity { division, ratio, fees, teams, duties } = activity
+  Activity { division, ratio, fees, teams, duties, waivers } = activity
   settled = judging.settle(ratio, teams, duties)
+  charged = Units {
+    entry: teams.count(team => team.status.is_liable()),
+    late_drop: teams.count(team => team.status is :dropped_late),
+    // A hired judge works for the tournament, so the school isn't fined for their absence.
+    missed_round: duties.count(duty => not duty.is_hired and duty.attendance is :missed),
+    hired_round: settled.hired,
+    uncovered_round: settled.uncovered,
+  }
 
-  // A hired judge works for the tournament, so the school isn't fined for their absence.
-  missed = duties.count(duty => not duty.is_hired and duty.attendance is :missed)
-  candidates = [
-    line(:entry, teams.count(team => team.status.is_liable()), fees.entry_fee),
-    line(:late_drop, teams.count(team => team.status is :dropped_late), fees.late_drop_fee),
-    line(:missed_round, missed, fees.missed_round_fee),
-    line(:hired_round, settled.hired, fees.hire_fee),
-    line(:uncovered_round, settled.uncovered, fees.uncovered_round_fee),
-  ]
+  granted = Units {
+    entry: granted_by(waivers, :entry),
+    late_drop: granted_by(waivers, :late_drop),
+    missed_round: granted_by(waivers, :missed_round),
+    hired_round: granted_by(waivers, :hired_round),
+    uncovered_round: granted_by(waivers, :uncovered_round),
+  }
 
-  lines = candidates.filter(item => item.quantity > 0)
+  lines = itemize(fees, charged, granted)
   subtotal = lines.sum(item => item.amount)
   Section { division, teams, rounds: duties, judging: settled, lines, subtotal }
 }
@@ -138,6 +220,7 @@ pub fn statement(activities: [Activity]) -> Statement {
 // Whatever the fees are, a school is never worse off because one of its judges came.
 pub proof fn coming_never_costs_more(absent: Activity, present: Activity, duty: Duty) {
   require present.ratio == absent.ratio and present.fees == absent.fees
+  require present.waivers == absent.waivers
   require present.teams == absent.teams and present.duties == absent.duties + [duty]
   require not duty.is_hired and duty.attendance is :judged | :unused
 
@@ -147,6 +230,7 @@ pub proof fn coming_never_costs_more(absent: Activity, present: Activity, duty: 
 // A school pays the same, line for line, whether or not its hired judges came.
 pub proof fn hires_cost_the_same_either_way(one: Activity, other: Activity) {
   require other.ratio == one.ratio and other.fees == one.fees and other.teams == one.teams
+  require other.waivers == one.waivers
 
   // Any number of the hires that have been recorded are recorded in another way.
   require other.duties.size == one.duties.size
@@ -169,4 +253,15 @@ pub proof fn hires_cost_the_same_either_way(one: Activity, other: Activity) {
     == one.duties.count(duty => not duty.is_hired and duty.attendance is :missed)
   prove other.duties.count(duty => duty.is_hired and duty.attendance is not :pledged)
     == one.duties.count(duty => duty.is_hired and duty.attendance is not :pledged)
+}
+
+// Whatever is waived, the judging and the usual lines stay, and the school pays no more for it.
+pub proof fn waivers_forgive_only_money(plain: Activity, waived: Activity) {
+  require plain.waivers.is_empty()
+  require waived.ratio == plain.ratio and waived.fees == plain.fees
+  require waived.teams == plain.teams and waived.duties == plain.duties
+
+  claim section(waived).judging == section(plain).judging
+  claim section(waived).lines.filter(item => not item.charge.is_waived) == section(plain).lines
+  claim 0 <= section(waived).subtotal <= section(plain).subtotal
 }

@@ -16,6 +16,7 @@ fn activity(statuses: [TeamStatus], own: [Attendance], hired: [Attendance]) -> A
     teams: statuses.map(status => Team { name: "", status }),
     duties: own.map(attendance => Duty { round: 1, judge: "", is_hired: false, attendance })
       + hired.map(attendance => Duty { round: 1, judge: "", is_hired: true, attendance }),
+    waivers: [],
   }
 }
 
@@ -51,4 +52,29 @@ test "spare judging in one division doesn't pay for another" {
 test "a school that dropped in time owes nothing" {
   expect statement([activity([:dropped], [], [])]).total == 0
   expect statement([]).total == 0
+}
+
+test "each kind of charge can be waived, up to what's charged" {
+  busy = activity([:entered, :entered, :dropped_late], [:judged, :unused, :missed], [:judged])
+  waivers = Charge.all.reversed().map(charge => Waiver { charge, quantity: 2 })
+  part = section(Activity { ..copy busy, waivers })
+  expect itemized(part)
+    == itemized(section(busy)) + [
+      "waived_entry: 2 x -60.00 = -120.00",
+      "waived_late_drop: 1 x -15.00 = -15.00",
+      "waived_missed_round: 1 x -10.00 = -10.00",
+      "waived_hired_round: 1 x -25.50 = -25.50",
+      "waived_uncovered_round: 2 x -40.00 = -80.00",
+    ]
+  expect part.subtotal == 100
+}
+
+test "a charge whose fee is 0 still shows as waived" {
+  free = Activity {
+    ..activity([:entered], [:judged, :judged], []),
+    fees: Fees { ..fees, entry_fee: 0 },
+    waivers: [Waiver { charge: :entry, quantity: 1 }],
+  }
+
+  expect itemized(section(free)) == ["entry: 1 x 0.00 = 0.00", "waived_entry: 1 x 0.00 = 0.00"]
 }

@@ -1,15 +1,21 @@
-// Sorts a school's teams and rounds into their divisions, to make its statement. Nothing here reads
-// the database or the clock.
+// Sorts a school's teams, rounds and waivers into their divisions, to make its statement. Nothing
+// here reads the database or the clock.
 import sql { Row }
-import ./charges { Activity, Fees, Section, Statement }
+import ./charges { Activity, Fees, Section, Statement, Waiver }
 import ./judging { Cutoff, Duty, Ratio, Team }
 
 pub data Terms { id: Int, name: Text, ratio: Ratio, fees: Fees }
 pub data TeamRow is Row { division_id: Int, team: Team }
 pub data DutyRow is Row { division_id: Int, duty: Duty }
+pub data WaiverRow is Row { division_id: Int, waiver: Waiver }
 
-// One school's teams and rounds, and the terms of every division.
-pub data Ledger { divisions: List<Terms>, teams: List<TeamRow>, duties: List<DutyRow> }
+// One school's teams, rounds and waivers, and the terms of every division.
+pub data Ledger {
+  divisions: List<Terms>,
+  teams: List<TeamRow>,
+  duties: List<DutyRow>,
+  waivers: List<WaiverRow>,
+}
 
 spec fn teams_in(ledger: Ledger, division: Terms) -> [Team] {
   ledger.teams.filter(row => row.division_id == division.id).map(row => row.team)
@@ -19,6 +25,11 @@ spec fn duties_in(ledger: Ledger, division: Terms) -> [Duty] {
   ledger.duties.filter(row => row.division_id == division.id).map(row => row.duty)
 }
 
+spec fn waivers_in(ledger: Ledger, division: Terms) -> [Waiver] {
+  ledger.waivers.filter(row => row.division_id == division.id).map(row => row.waiver)
+}
+
+// A waiver alone makes no section.
 fn Ledger.takes_part_in(self, division: Terms) -> Bool {
   claim result == (teams_in(self, division).size + duties_in(self, division).size > 0)
 
@@ -33,6 +44,7 @@ fn Ledger.activity_in(self, division: Terms) -> Activity {
     fees: division.fees,
     teams: @teams.filter(row => row.division_id == division.id).map(row => copy row.team),
     duties: @duties.filter(row => row.division_id == division.id).map(row => copy row.duty),
+    waivers: @waivers.filter(row => row.division_id == division.id).map(row => row.waiver),
   }
 }
 
@@ -41,7 +53,7 @@ pub fn Ledger.statement(self) -> Statement {
   spec joined = @divisions.filter(division => @takes_part_in(division))
   claim result.sections.size == joined.size
 
-  // It has just the teams and rounds that name that division, priced on that division's terms.
+  // It has just the teams, rounds and waivers that name that division, on that division's terms.
   claim every i, part in result.sections {
     part.teams == teams_in(self, joined[i]) and part.rounds == duties_in(self, joined[i])
   }
@@ -53,6 +65,7 @@ pub fn Ledger.statement(self) -> Statement {
       fees: joined[i].fees,
       teams: part.teams,
       duties: part.rounds,
+      waivers: waivers_in(self, joined[i]),
     })
   }
 

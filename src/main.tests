@@ -2,7 +2,7 @@
 import json
 import keys
 import server/scenarios
-import ./model { Model, Outcome, Round, Team, Terms }
+import ./model { Charge, Model, Outcome, Round, Team, Terms, Waiver }
 import ./scene {
   TestSchool, director, new_id, new_pool_judge, new_school, pass_deadline, pass_last_round, record,
   slot, start_round, with_tournament,
@@ -16,6 +16,7 @@ type DivisionId = Int where 1 <= it <= 2
 type RoundNumber = Int where 1 <= it <= 3
 type RoundsOwed = Int where 0 <= it <= 5
 type PerTeams = Int where 1 <= it <= 4
+type Units = Int where 1 <= it <= 4
 
 // Judge 1 is school 1's. Judge 2 is school 2's, and may only judge division 2. Judge 3 is the
 // pool's.
@@ -28,7 +29,7 @@ type Deadline = usual | passed | extended
 // How a school gets another school's judge.
 type Loan = lent | hired
 
-// A u8 picks one of the teams or the rounds so far.
+// A u8 picks one of the teams, rounds or waivers so far.
 type Step =
   | enter(SchoolId, DivisionId)
   | drop(u8)
@@ -42,6 +43,8 @@ type Step =
   | move_deadline(DivisionId, Deadline)
   | set_ratio(DivisionId, RoundsOwed, PerTeams)
   | start(RoundNumber)
+  | waive(SchoolId, DivisionId, Charge, Units)
+  | remove_waiver(u8)
 
 type Steps = List<Step> where it.size <= 20
 
@@ -206,6 +209,14 @@ fn Game.run(edit self, step: Step) {
       start_round(round)
       @started_rounds.push(round)
     }
+    :waive(school, division, charge, quantity) => {
+      id = new_id(@schools[school - 1].waive(quantity, charge.name, division))
+      @model.waivers.push(Waiver { id, school, division, charge, quantity })
+    }
+    :remove_waiver(pick) => if not @model.waivers.is_empty() {
+      waiver = @model.waivers.remove(Int(pick) % @model.waivers.size)
+      expect @schools[waiver.school - 1].remove_waiver(waiver.id).status() == 204
+    }
   }
 }
 
@@ -289,6 +300,15 @@ test "a busy tournament agrees with the model" {
     :switch_division(6),
     :reinstate(2),
     :drop(2),
+    :waive(1, 1, :entry, 1),
+    :waive(1, 1, :late_drop, 4),
+    :waive(1, 1, :entry, 1),
+    :waive(1, 2, :missed_round, 1),
+    :waive(1, 2, :hired_round, 1),
+    :waive(2, 1, :uncovered_round, 1),
+    :waive(2, 2, :entry, 1),
+    :waive(2, 2, :uncovered_round, 2),
+    :remove_waiver(6),
   ])
 }
 

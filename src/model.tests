@@ -5,6 +5,7 @@ import json { Json }
 pub type Cash = Decimal(2)
 pub type Status = entered | dropped | dropped_late
 pub type Outcome = pledged | judged | unused | missed
+pub type Charge = entry | late_drop | missed_round | hired_round | uncovered_round
 
 pub data Terms {
   id: Int,
@@ -30,12 +31,15 @@ pub data Round {
   outcome: Outcome = :pledged,
 }
 
+pub data Waiver { id: Int, school: Int, division: Int, charge: Charge, quantity: Int }
+
 // A school's id is one more than its place in `schools`.
 pub data Model {
   schools: List<Text>,
   divisions: List<Terms>,
   teams: List<Team> = [],
   rounds: List<Round> = [],
+  waivers: List<Waiver> = [],
 }
 
 fn Model.teams_of(self, school: Int, terms: Terms) -> List<Team> {
@@ -86,7 +90,24 @@ fn match_judges(owed: Int, rounds: [Round]) -> Judging {
   judging
 }
 
-fn section(terms: Terms, teams: [Team], rounds: [Round]) -> Section {
+// Each waiver in turn forgives what it can of the units that are left.
+fn waived_line(usual: Line, waivers: [Waiver]) -> Line? {
+  var left = usual.quantity
+  for waiver in waivers {
+    if waiver.charge.name != usual.charge { continue }
+    left = if waiver.quantity > left { 0 } else { left - waiver.quantity }
+  }
+
+  if left == usual.quantity { return none }
+  Line {
+    charge: "waived_{usual.charge}",
+    quantity: usual.quantity - left,
+    unit_price: usual.unit_price * -1,
+    amount: usual.unit_price * left - usual.amount,
+  }
+}
+
+fn section(terms: Terms, teams: [Team], rounds: [Round], waivers: [Waiver]) -> Section {
   entries = teams.count(team => team.status != :dropped)
   judging = match_judges(terms.owed_by(entries), rounds)
   var lines = List<Line>()
@@ -106,6 +127,7 @@ fn section(terms: Terms, teams: [Team], rounds: [Round]) -> Section {
     })
   }
 
+  lines += lines.filter_map(usual => waived_line(usual, waivers))
   Section {
     division: terms.name,
     teams: teams.map(team => ListedTeam { name: team.name, status: team.status }),
@@ -124,7 +146,8 @@ fn section(terms: Terms, teams: [Team], rounds: [Round]) -> Section {
 pub fn Model.statement(self, school: Int) -> Text {
   var statement = Statement { sections: [], total: 0 }
   for terms in @divisions {
-    part = section(terms, @teams_of(school, terms), @rounds_of(school, terms))
+    waivers = @waivers.filter(waiver => waiver.school == school and waiver.division == terms.id)
+    part = section(terms, @teams_of(school, terms), @rounds_of(school, terms), waivers)
     if part.teams.is_empty() and part.rounds.is_empty() { continue }
     statement.total += part.subtotal
     statement.sections.push(part)

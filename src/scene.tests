@@ -190,3 +190,5 @@ pub fn TestSchool.remove_waiver(self, id: Int) -> Reply {
 pub fn run_sql(statement: sql.Statement) {
   with db.Pool = db.new_pool(), db.Db = test_db.of_scene() { _ = db.execute(statement) }
 }
+
+pub fn TestSchool.total(self) -> Text { @statement().json_at("total") }

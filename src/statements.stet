@@ -6,7 +6,7 @@ import ./access { Bearer, ForSchool }
 import ./assignments
 import ./charges { Statement }
 import ./divisions
-import ./ledger { DutyRow, Ledger, TeamRow, Terms }
+import ./ledger { DutyRow, Ledger, TeamRow, Terms, WaiverRow }
 
 pub fn add_routes(edit router: http.Router<Bearer>) {
   router.query("GET /schools/:school_id/statement", current)
@@ -18,6 +18,8 @@ pub fn current(agent: ForSchool, edit tx: Tx) -> Statement {
     "select * from {assignments.with_judges(access.assignments_of(agent))} order by round, id"
   )
 
+  waivers =
+    tx.all<WaiverRow>("select division_id, charge, quantity from {access.waivers_of(agent)}")
   terms = divisions.all(edit tx).map(division => Terms {
     id: division.id.value,
     name: division.name,
@@ -25,5 +27,5 @@ pub fn current(agent: ForSchool, edit tx: Tx) -> Statement {
     fees: division.fees,
   })
 
-  Ledger { divisions: terms, teams, duties }.statement()
+  Ledger { divisions: terms, teams, duties, waivers }.statement()
 }

@@ -1,9 +1,9 @@
 import keys
 import tasks
-import server/scenarios
+import server/scenarios { Reply }
 import ./scene {
-  conflict, director, new_id, new_school, new_staff, novice, pass_last_round, run_sql, waiver,
-  with_tournament,
+  conflict, director, new_id, new_pool_judge, new_school, new_staff, novice, pass_last_round,
+  record, run_sql, start_round, waiver, with_long_tournament, with_tournament,
 }
 
 with scenarios
@@ -85,5 +85,81 @@ test "a school may have 1,000 waivers, even if two race for the last" {
     _ = new_id(birch.waive(1, "entry"))
     expect ash.remove_waiver(1).status() == 204
     _ = new_id(ash.waive(1, "entry"))
+  })
+}
+
+fn first_lines(statement: Reply) -> List<Text> {
+  List.filled_by(statement.int_at("sections.0.lines.size"), i => {
+    line = "sections.0.lines.{i}"
+    (charge, quantity) = (statement.text_at("{line}.charge"), statement.int_at("{line}.quantity"))
+    "{charge}: {quantity} x {statement.json_at("{line}.unit_price")} = {statement.json_at("{line}.amount")}"
+  })
+}
+
+test "waivers forgive a late drop's charges, and none of the judging that it owes" {
+  with_long_tournament(() => {
+    birch = new_school("Birch")
+    team = new_id(birch.enter("AB"))
+    start_round(1)
+    _ = birch.drop(team)
+    expect birch.total() == "195.00"
+    obligations = birch.coach.get("{birch.path}/obligations")
+    shortages = director().get("/shortages")
+
+    _ = new_id(birch.waive(3, "uncovered_round"))
+    entry = new_id(birch.waive(1, "entry"))
+    _ = new_id(birch.waive(1, "late_drop"))
+    shown = birch.statement()
+    expect first_lines(shown) == [
+      "entry: 1 x 60.00 = 60.00",
+      "late_drop: 1 x 15.00 = 15.00",
+      "uncovered_round: 3 x 40.00 = 120.00",
+      "waived_entry: 1 x -60.00 = -60.00",
+      "waived_late_drop: 1 x -15.00 = -15.00",
+      "waived_uncovered_round: 3 x -40.00 = -120.00",
+    ]
+    expect shown.json_at("total") == "0.00"
+    expect shown.json_at("sections.0.judging") == `{"owed":3,"served":0,"hired":0,"uncovered":3}`
+    expect obligations.int_at("items.0.short") == 3 and shortages.int_at("schools.0.short") == 3
+    expect birch.coach.get("{birch.path}/obligations").body == obligations.body
+    expect director().get("/shortages").body == shortages.body
+
+    expect birch.remove_waiver(entry).status() == 204
+    expect birch.total() == "60.00"
+  })
+}
+
+test "waivers add up, follow the records, and make no section by themselves" {
+  with_long_tournament(() => {
+    birch = new_school("Birch")
+    _ = birch.enter("AB")
+    _ = (birch.waive(2, "uncovered_round"), birch.waive(3, "uncovered_round"))
+    _ = new_id(birch.waive(1, "entry", novice))
+    expect birch.statement().int_at("sections.size") == 1
+    expect first_lines(birch.statement())[2..] == ["waived_uncovered_round: 3 x -40.00 = -120.00"]
+    expect birch.total() == "60.00"
+
+    sam = birch.new_judge("Sam")
+    for round in 1..=2 { _ = record(new_id(birch.pledge(sam, round)), "judged") }
+    expect first_lines(birch.statement())[2..] == ["waived_uncovered_round: 1 x -40.00 = -40.00"]
+    expect birch.total() == "60.00"
+
+    hire = new_id(birch.hire(new_pool_judge("Hal"), 3))
+    expect birch.total() == "60.00"
+
+    _ = record(hire, "missed")
+    expect not birch.statement().contains("waived_")
+    expect birch.total() == "85.00"
+  })
+}
+
+test "a waiver that races with billing is either on the bill or refused" {
+  with_tournament(() => {
+    ash = new_school("Ash")
+    _ = ash.enter("AB")
+    pass_last_round()
+    (sent, granted) =
+      simulate(only: [], () => tasks.all(() => ash.send_bill(), () => ash.waive(1, "entry")))
+    expect (granted.status(), sent.json_at("statement.total")) is (201, "80.00") | (409, "140.00")
   })
 }
