@@ -61,11 +61,13 @@ reaches only their own school. `…` stands for `/schools/:school_id`.
 | coach | `GET …/statement` | The bill, if nothing more were recorded |
 | coach | `GET …/bill` | The final bill |
 | coach | `GET …/waivers` | The charges that the director has forgiven |
+| coach | `GET …/payments` | Payments and refunds, oldest first |
 | staff | `GET`, `POST /judges`, `PATCH /judges/:id` | As above. `POST` adds to the pool for hire, and `GET` takes `in_pool` |
 | staff | `POST …/hires` | As for a pledge |
 | staff | `GET /assignments` | Takes `round`, `attendance` and `division_id`, which goes by the seat |
 | staff | `PUT /assignments/:id/attendance` | `attendance` (`judged`, `unused`, `missed` or `pledged`), and optionally a `division_id` to seat the judge in |
 | staff | `GET /shortages` | The rounds that lack judges, and the schools that are short |
+| staff | `POST …/payments` | `amount` (0.01 to 1,000,000), and optionally a `reference`, such as a check number |
 | director | `PUT /rounds/:number` | `starts_at` |
 | director | `POST /divisions`, `PATCH /divisions/:id` | As in the example |
 | director | `POST /schools` | `name` |
@@ -73,6 +75,7 @@ reaches only their own school. `…` stands for `/schools/:school_id`.
 | director | `POST`, `DELETE /accounts/:id/token` | Issues or revokes the token of any account but the first |
 | director | `POST …/bill`, `GET /bills`, `POST /bills/:id/void` | Sends, lists and voids final bills |
 | director | `POST …/waivers`, `DELETE …/waivers/:id` | `division_id`, `charge`, `quantity` (1 to 100,000), `reason`. A charge is `entry`, `late_drop`, `missed_round`, `hired_round` or `uncovered_round` |
+| director | `POST …/payments/:id/reverse` | Makes a payment or a refund stop counting |
 | anyone | `GET /healthz` | Whether the server is up. It doesn't try the database |
 
 A list comes as `items`. If it has a `next`, pass that as `?after=` for more. A write that's repeated
@@ -130,6 +133,8 @@ These are checked at run time, on every write, whichever route makes it. They're
   Whether it matches the school's records is only tested.
 - A school has one standing bill at most. It can only be voided, and while it stands, the school's
   teams, rounds and waivers can't change, and nor can any division's terms, including its rounds.
+- A payment or a refund can't be edited or deleted, and stays reversed once it is. No two unreversed
+  payments by one school have the same reference.
 
 ### Only tested
 - **Whole replies.** Generated tournaments compare each statement, bill, list of obligations and

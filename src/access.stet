@@ -306,3 +306,31 @@ pub fn waivers_of(agent: ForSchool) -> sql.Rows<Waivers> {
 pub fn editable_waivers(_: Director, agent: ForSchool) -> sql.Writable<Waivers, sql.Everyone> {
   Waivers.rows().restrict_to("school_id = {agent.school_id}")
 }
+
+// ## Payments and refunds
+
+pub type Payments {}
+
+Payments is tables.Shared {
+  name = "payment"
+  fixed = ["school_id", "kind", "amount", "reference", "recorded_at"]
+}
+
+pub Payments is row_ids.Table {
+  Key = Int
+  fn column() -> row_ids.Column { Payments.whole().ids_in("id") }
+}
+
+pub fn payments_of(agent: ForSchool) -> sql.Rows<Payments> {
+  Payments.rows().where("school_id = {agent.school_id}").read_only()
+}
+
+// Staff can only write a payment that counts, so no route lets them refund or reverse.
+pub fn receivable_payments(_: Staff, agent: ForSchool) -> sql.Writable<Payments, sql.Everyone> {
+  Payments.rows()
+    .restrict_to("school_id = {agent.school_id} and kind = 'payment' and reversed_at is null")
+}
+
+pub fn editable_payments(_: Director, agent: ForSchool) -> sql.Writable<Payments, sql.Everyone> {
+  Payments.rows().restrict_to("school_id = {agent.school_id}")
+}

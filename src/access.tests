@@ -22,6 +22,8 @@ fn set_up_school(name: Str) -> Customer {
   _ = new_id(school.hire(new_pool_judge("{name}-hired"), 1))
   _ = school.new_judge("{name}-spare")
   _ = new_id(director().post("{school.path}/waivers", waiver(1, "entry", reason: name)))
+  _ = school.reverse_payment(new_id(school.pay("5", "{name} bounced")))
+  _ = new_id(school.pay("1000", "{name} check"))
   for list in ["{school.path}/assignments", "{school.path}/judges"] {
     _ = school.coach.get("{list}?after={school.coach.get("{list}?limit=1").text_at("next")}")
   }
@@ -37,6 +39,7 @@ fn set_up_school(name: Str) -> Customer {
       "/shortages",
       "POST /schools",
       "POST /schools/:school_id/hires",
+      "POST /schools/:school_id/payments/*",
       "POST DELETE /schools/:school_id/waivers/*",
       "POST PATCH /divisions/*",
       "PUT /rounds/*",
@@ -44,12 +47,15 @@ fn set_up_school(name: Str) -> Customer {
     refused: [
       (copy staff, "/accounts/*"),
       (copy staff, "POST /schools"),
+      (copy staff, "POST /schools/:school_id/payments/:id/reverse"),
       (copy staff, "POST DELETE /schools/:school_id/waivers/*"),
       (copy staff, "POST PATCH /divisions/*"),
       (copy staff, "PUT /rounds/*"),
     ],
     never_changes: [
       (copy coaches, "select * from assignment where (is_hired or attendance <> 'pledged')"),
+      (copy coaches, "select * from payment"),
+      ([copy staff], "select * from payment where (kind = 'refund' or reversed_at is not null)"),
       (coaches + [staff], "select * from waiver"),
     ],
   }
@@ -110,6 +116,7 @@ test "a bill is only for its own school" {
     :untested("/schools/:school_id/hires"),
     :untested("/schools/:school_id/judges"),
     :untested("/schools/:school_id/obligations"),
+    :untested("/schools/:school_id/payments/*"),
     :untested("/schools/:school_id/pledges"),
     :untested("/schools/:school_id/teams/*"),
     :untested("/schools/:school_id/waivers/*"),

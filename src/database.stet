@@ -332,5 +332,33 @@ pub Migrations is db.Schema {
     db_rules.on_insert("billed_waiver_added", "waiver", new_is_unbilled, message: is_billed),
     db_rules.on_delete("billed_waiver_removed", "waiver", old_is_unbilled, message: is_billed),
     db_rules.on_update("waiver_is_never_edited", "waiver", "false"),
+    db.step(
+      "create_payment",
+      """
+        create table payment (
+          id bigserial primary key,
+          school_id bigint not null references school,
+          kind text not null,
+          amount numeric(9, 2) not null,
+          reference text,
+          recorded_at timestamptz not null default now(),
+          reversed_at timestamptz,
+          constraint kind_is_known check (kind in ('payment', 'refund')),
+          constraint amount_is_positive check (amount > 0));
+        create index payment_by_school on payment (school_id, id);
+        create unique index reference_is_paid_once on payment (school_id, reference)
+          where kind = 'payment' and reversed_at is null
+        """,
+    ).ignorable(),
+    db_rules.on_delete("payment_is_never_deleted", "payment", "false").ignorable(),
+    db_rules.on_update(
+      "payment_is_only_reversed",
+      "payment",
+      """
+        old.reversed_at is null
+          and (new.id, new.school_id, new.kind, new.amount, new.reference, new.recorded_at)
+            is not distinct from (old.id, old.school_id, old.kind, old.amount, old.reference, old.recorded_at)
+        """,
+    ).ignorable(),
   ]
 }

@@ -276,6 +276,35 @@ test "the database refuses to edit a waiver, or to store one that would add to a
   })
 }
 
+test "the database refuses to edit, revive or delete a payment, or to repeat its reference" {
+  with_tournament(() => {
+    (ash, _) = (new_school("Ash"), new_school("Birch"))
+    _ = (new_id(ash.pay("5", "7")), new_id(ash.pay("5")))
+    changes: List<sql.Fragment<Change>> = [
+      "id = 3",
+      "school_id = 2",
+      "kind = 'refund'",
+      "amount = 6",
+      "reference = '8'",
+      "recorded_at = now() - {1h}",
+    ]
+
+    for change in changes {
+      expect_refused(
+        "update payment set {change}, reversed_at = now() where id = 2",
+        "payment_is_only_reversed",
+      )
+    }
+
+    expect_refused("insert into payment values (3, 1, 'payment', 5, '7')", "reference_is_paid_once")
+    expect_refused("insert into payment values (3, 1, 'refund', -5)", "amount_is_positive")
+    expect_refused("insert into payment values (3, 1, 'gift', 5)", "kind_is_known")
+    expect_refused("delete from payment", "payment_is_never_deleted")
+    expect ash.reverse_payment(2).status() == 200
+    expect_refused("update payment set reversed_at = null where id = 2", "payment_is_only_reversed")
+  })
+}
+
 test "the database refuses a second standing bill, and a coach who has no school" {
   with_tournament(() => {
     _ = new_school("Ash")

@@ -16,6 +16,7 @@ import ./bills
 import ./database
 import ./divisions
 import ./judges
+import ./payments
 import ./roll_call
 import ./rounds
 import ./schools
@@ -37,6 +38,7 @@ fn add_routes(edit router: http.Router<Bearer>) {
   statements.add_routes(edit router)
   bills.add_routes(edit router)
   waivers.add_routes(edit router)
+  payments.add_routes(edit router)
   router.health("/healthz", () => true)
 }
 

@@ -19,7 +19,7 @@ fn even_out_ids() {
   with db.Pool = db.new_pool(), db.Db = test_db.of_scene() {
     _ = db.execute("""
       select setval(name || '_id_seq', 100)
-      from unnest(array['school', 'account', 'team', 'judge', 'assignment', 'bill', 'waiver']) name
+      from unnest(array['school', 'account', 'team', 'judge', 'assignment', 'bill', 'waiver', 'payment']) name
       """)
   }
 }
@@ -32,7 +32,7 @@ fn busy_school(name: Str) -> TestSchool {
   judge = school.new_judge(name)
   _ = record(new_id(school.pledge(judge, 1)), "missed")
   _ = record(new_id(school.hire(new_pool_judge("{name}-hired"), 1)), "judged")
-  _ = new_id(school.waive(1, "entry"))
+  _ = (new_id(school.waive(1, "entry")), new_id(school.pay("1000", "7")))
   school
 }
 

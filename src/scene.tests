@@ -192,3 +192,19 @@ pub fn run_sql(statement: sql.Statement) {
 }
 
 pub fn TestSchool.total(self) -> Text { @statement().json_at("total") }
+
+// The amount is sent as it's written, so that a test can send a bad one.
+pub fn transfer(amount: Str, reference: Str? = none) -> Text {
+  quoted = reference.map(text => json.quote(text)) else "null"
+  "\{\"amount\":{amount},\"reference\":{quoted}}"
+}
+
+pub fn TestSchool.pay(self, amount: Str, reference: Str? = none) -> Reply {
+  director().post("{@path}/payments", transfer(amount, reference))
+}
+
+pub fn TestSchool.reverse_payment(self, id: Int) -> Reply {
+  director().post("{@path}/payments/{id}/reverse", "")
+}
+
+pub fn TestSchool.payments(self) -> Reply { @coach.get("{@path}/payments") }

@@ -1,0 +1,74 @@
+// The money that a school has paid or been refunded. A record is never edited or deleted. To
+// correct one, the director reverses it, and it stops counting.
+import error
+import json { Json }
+import sql { Row }
+import server/db { Tx }
+import server/http { Created }
+import server/row
+import server/row_ids { Id }
+import server/verbs { Verbs }
+import ./access { Bearer, Director, ForSchool, Payments, Staff }
+import ./charges { Money }
+import ./fields { Items, Name }
+
+pub fn add_routes(edit router: http.Router<Bearer>) {
+  router.query("GET /schools/:school_id/payments", list_payments)
+  router.change("POST /schools/:school_id/payments", record_payment)
+  router.change("POST /schools/:school_id/payments/:id/reverse", reverse_payment)
+}
+
+const max_payments = 1000
+
+type Kind = payment | refund
+Kind is Json
+Kind is Row
+
+type Amount = Money where 0.01 <= it <= 1_000_000
+data Transfer is Json { amount: Amount, reference: Name? }
+
+data Payment is Json, Row {
+  id: Id<Payments>,
+  kind: Kind,
+  amount: Money,
+  reference: Text?,
+  recorded_at: Moment,
+  reversed_at: Moment?,
+}
+
+fn list_payments(agent: ForSchool, edit tx: Tx) -> Items<Payment> {
+  Items { items: tx.all<Payment>("select * from {access.payments_of(agent)} order by id") }
+}
+
+fn record_payment(staff: Staff, edit tx: Tx, school_id: Int, paid: Transfer) -> Created<Payment> {
+  agent = access.staff_for_school(staff, edit tx, school_id)
+  check_quota(agent, edit tx)
+  Created(
+    tx.execute_one<Payment>("""
+      insert into {access.receivable_payments(staff, agent)} (school_id, kind, amount, reference)
+      values ({school_id}, {Kind.payment}, {paid.amount}, {paid.reference})
+      on conflict (school_id, reference) where kind = 'payment' and reversed_at is null do nothing
+      returning *
+      """)
+      else fail error.conflict(
+        "That school has a payment with that reference.",
+        code: "duplicate_payment",
+      )
+  )
+}
+
+fn check_quota(agent: ForSchool, edit tx: Tx) {
+  if row.required(tx.one<Int>("select count(*) from {access.payments_of(agent)}")) >= max_payments {
+    fail error.conflict(
+      "A school can have {max_payments} payments and refunds.",
+      code: "over_quota",
+    )
+  }
+}
+
+fn reverse_payment(director: Director, edit tx: Tx, school_id: Int, id: Int) -> Payment {
+  agent = access.director_for_school(director, edit tx, school_id)
+  payments = access.editable_payments(director, agent)
+  tx.execute("update {payments} set reversed_at = now() where id = {id} and reversed_at is null")
+  tx.find<Payment>(payments, id) else fail error.not_found("There's no such payment or refund.")
+}
