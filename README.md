@@ -62,6 +62,7 @@ reaches only their own school. `…` stands for `/schools/:school_id`.
 | coach | `GET …/bill` | The final bill |
 | coach | `GET …/waivers` | The charges that the director has forgiven |
 | coach | `GET …/payments` | Payments and refunds, oldest first |
+| coach | `GET …/balance` | `charged`, `is_final`, `paid` and `balance` |
 | staff | `GET`, `POST /judges`, `PATCH /judges/:id` | As above. `POST` adds to the pool for hire, and `GET` takes `in_pool` |
 | staff | `POST …/hires` | As for a pledge |
 | staff | `GET /assignments` | Takes `round`, `attendance` and `division_id`, which goes by the seat |
@@ -84,6 +85,9 @@ with the same `idempotency-key` header is done once, apart from issuing a token.
 
 A waiver forgives up to `quantity` units of a charge. A statement shows that as a line such as
 `waived_entry`, at minus the fee.
+
+A balance is `charged` less `paid`, and a negative one is credit. Until a bill stands, `charged` counts on
+every judge who is still pledged, so it's what a school should bring, even if its statement shows more.
 
 ## What's checked, and how
 

@@ -148,6 +148,10 @@ pub fn editable_schools(_: Director) -> sql.Writable<Schools, sql.Everyone> { Sc
 
 pub fn all_schools(_: Staff) -> sql.Rows<Schools> { Schools.rows().read_only() }
 
+pub fn school_of(agent: ForSchool) -> sql.Rows<Schools> {
+  Schools.rows().where("id = {agent.school_id}").read_only()
+}
+
 pub fn visible_schools(member: Member) -> sql.Rows<Schools> {
   schools = Schools.rows().read_only()
   if member.coached_school is some(id) { schools.where("id = {id}") } else { schools }

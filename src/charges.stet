@@ -83,7 +83,7 @@ spec fn fee_for(fees: Fees, charge: Charge) -> Fee {
   }
 }
 
-spec fn times_granted(waivers: [Waiver], charge: Charge) -> Int {
+pub spec fn times_granted(waivers: [Waiver], charge: Charge) -> Int {
   waivers.filter(waiver => waiver.charge == charge).sum(waiver => waiver.quantity)
 }
 

@@ -444,3 +444,58 @@ test "an upgrade seats each judge in their present division, and leaves a bill a
     expect moved.status() == 409 and moved.contains("final bill")
   })
 }
+
+// Ash has two teams, and its judge missed the first of six rounds.
+const steps_before_payments = 39
+const missed_round_rows: Sql = """
+  insert into school (name) values ('Ash');
+  insert into round select number, '2027-02-01' from generate_series(1, 6) number;
+  insert into division values (1, 'Varsity', '2099-01-01', 6, 2, 60, 15, 10, 25, 40);
+  insert into division_round select 1, number from round;
+  insert into team (school_id, division_id, name) values (1, 1, 'AB'), (1, 1, 'CD');
+  insert into judge (school_id, name, email) values (1, 'Pat', 'pat@example.org');
+  insert into eligibility values (1, 1);
+  insert into assignment (school_id, judge_id, division_id, round, is_hired, attendance)
+    select 1, 1, 1, number, false, case when number = 1 then 'missed' else 'judged' end from round
+  """
+
+const missed_round_statement: Str = """
+  \{"sections":[\{"division":"Varsity",
+  "teams":[\{"name":"AB","status":"entered"},\{"name":"CD","status":"entered"}],"rounds":[
+  \{"round":1,"judge":"Pat","is_hired":false,"attendance":"missed"},
+  \{"round":2,"judge":"Pat","is_hired":false,"attendance":"judged"},
+  \{"round":3,"judge":"Pat","is_hired":false,"attendance":"judged"},
+  \{"round":4,"judge":"Pat","is_hired":false,"attendance":"judged"},
+  \{"round":5,"judge":"Pat","is_hired":false,"attendance":"judged"},
+  \{"round":6,"judge":"Pat","is_hired":false,"attendance":"judged"}],
+  "judging":\{"owed":6,"served":5,"hired":0,"uncovered":1},"lines":[
+  \{"charge":"entry","quantity":2,"unit_price":60.00,"amount":120.00},
+  \{"charge":"missed_round","quantity":1,"unit_price":10.00,"amount":10.00},
+  \{"charge":"uncovered_round","quantity":1,"unit_price":40.00,"amount":40.00}],"subtotal":170.00}],
+  "total":170.00}
+  """
+
+test "an upgrade leaves a bill as it was sent, and the whole of it to pay" {
+  steps = Migrations.steps[..steps_before_payments]
+  bill: Sql = """
+    insert into bill (school_id, school, total, statement)
+    values (1, 'Ash', 170, {missed_round_statement}::text::jsonb)
+    """
+
+  test_db.run(main.main, steps, inserts: [missed_round_rows, bill], scene: () => {
+    director = scene.director()
+    expect director.get("/schools/1/bill").json_at("statement")
+      == missed_round_statement.replace("\n", "")
+    expect director.get("/schools/1/balance").body
+      == `{"charged":170.00,"is_final":true,"paid":0.00,"balance":170.00}`
+  })
+}
+
+// A bill that was sent under older rules can differ from the statement.
+test "a school is charged its standing bill's total, whatever its records come to now" {
+  with_tournament(() => {
+    ash = new_school("Ash")
+    expect_accepted(insert_bill(200.50, sound_statement))
+    expect ash.total() == "0.00" and ash.charged() == "200.50"
+  })
+}

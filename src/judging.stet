@@ -91,10 +91,16 @@ pub fn settle(ratio: Ratio, teams: [Team], duties: [Duty]) -> Obligation {
   claim (result.uncovered == 0)
     == (own_judges_present(duties) + hires_recorded(duties) >= result.owed)
 
-  owed = ratio.owed_for(teams.count(team => team.status.is_liable()))
-  served = min(owed, duties.count(duty => not duty.is_hired and duty.attendance.earns_credit()))
-  hired =
-    min(owed - served, duties.count(duty => duty.is_hired and duty.attendance is not :pledged))
+  cover(
+    ratio.owed_for(teams.count(team => team.status.is_liable())),
+    duties.count(duty => not duty.is_hired and duty.attendance.earns_credit()),
+    duties.count(duty => duty.is_hired and duty.attendance is not :pledged),
+  )
+}
+
+pub fn cover(owed: Int, own_rounds: Size, hires: Size) -> Obligation {
+  served = min(owed, own_rounds)
+  hired = min(owed - served, hires)
   Obligation { owed, served, hired, uncovered: owed - served - hired }
 }
 

@@ -12,6 +12,7 @@ import server/http
 import ./access { Bearer, Role }
 import ./accounts
 import ./assignments
+import ./balances
 import ./bills
 import ./database
 import ./divisions
@@ -39,6 +40,7 @@ fn add_routes(edit router: http.Router<Bearer>) {
   bills.add_routes(edit router)
   waivers.add_routes(edit router)
   payments.add_routes(edit router)
+  balances.add_routes(edit router)
   router.health("/healthz", () => true)
 }
 

@@ -2,7 +2,7 @@
 import json
 import keys
 import server/scenarios
-import ./model { Charge, Model, Outcome, Round, Team, Terms, Waiver }
+import ./model { Cash, Charge, Model, Outcome, Payment, Round, Team, Terms, Waiver }
 import ./scene {
   TestSchool, director, new_id, new_pool_judge, new_school, pass_deadline, pass_last_round, record,
   slot, start_round, with_tournament,
@@ -17,6 +17,7 @@ type RoundNumber = Int where 1 <= it <= 3
 type RoundsOwed = Int where 0 <= it <= 5
 type PerTeams = Int where 1 <= it <= 4
 type Units = Int where 1 <= it <= 4
+type Amount = Cash where 0.01 <= it <= 1000
 
 // Judge 1 is school 1's. Judge 2 is school 2's, and may only judge division 2. Judge 3 is the
 // pool's.
@@ -29,7 +30,7 @@ type Deadline = usual | passed | extended
 // How a school gets another school's judge.
 type Loan = lent | hired
 
-// A u8 picks one of the teams, rounds or waivers so far.
+// A u8 picks one of the teams, rounds, waivers or payments so far.
 type Step =
   | enter(SchoolId, DivisionId)
   | drop(u8)
@@ -45,6 +46,8 @@ type Step =
   | start(RoundNumber)
   | waive(SchoolId, DivisionId, Charge, Units)
   | remove_waiver(u8)
+  | pay(SchoolId, Amount)
+  | reverse_payment(u8)
 
 type Steps = List<Step> where it.size <= 20
 
@@ -217,6 +220,15 @@ fn Game.run(edit self, step: Step) {
       waiver = @model.waivers.remove(Int(pick) % @model.waivers.size)
       expect @schools[waiver.school - 1].remove_waiver(waiver.id).status() == 204
     }
+    :pay(school, amount) => {
+      id = new_id(@schools[school - 1].pay("{amount}"))
+      @model.payments.push(Payment { id, school, amount })
+    }
+    :reverse_payment(pick) => if not @model.payments.is_empty() {
+      edit payment = @model.payments[Int(pick) % @model.payments.size]
+      expect @schools[payment.school - 1].reverse_payment(payment.id).status() == 200
+      payment.is_reversed = true
+    }
   }
 }
 
@@ -240,7 +252,10 @@ fn play(steps: [Step]) {
       expect school.coach.get("{school.path}/obligations").json_at("items")
         == game.model.obligations(school.id)
       expect school.coach.get("{school.path}/statement").body == game.model.statement(school.id)
+      expect school.balance().body == json.encode(game.model.balance(school.id))
     }
+
+    foretold = game.schools.map(school => school.charged())
 
     // Every judge who is still pledged comes.
     pass_last_round()
@@ -252,6 +267,8 @@ fn play(steps: [Step]) {
     for school in game.schools {
       bill = school.send_bill().json_at("statement")
       expect bill == game.model.statement(school.id)
+      expect json.parse(bill).at("total").json() == foretold[school.id - 1]
+      expect school.balance().body == json.encode(game.model.balance(school.id, is_final: true))
 
       // What a school was told it was short of is what it's charged for.
       short = short_schools.filter(row => row.at("school_id").int() == school.id)
@@ -262,7 +279,7 @@ fn play(steps: [Step]) {
   })
 }
 
-test "statements, bills and shortages agree with a plain model" (steps: Steps) {
+test "statements, bills, balances and shortages agree with a plain model" (steps: Steps) {
   set_time_limit(120s)
   play(steps)
 }
@@ -309,6 +326,11 @@ test "a busy tournament agrees with the model" {
     :waive(2, 2, :entry, 1),
     :waive(2, 2, :uncovered_round, 2),
     :remove_waiver(6),
+    :assign(2, 3, 2, 1, :hired, :pledged),
+    :pay(1, 100.10),
+    :pay(2, 1000),
+    :pay(1, 0.20),
+    :reverse_payment(0),
   ])
 }
 

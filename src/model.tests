@@ -33,6 +33,9 @@ pub data Round {
 
 pub data Waiver { id: Int, school: Int, division: Int, charge: Charge, quantity: Int }
 
+// A refund has a negative amount.
+pub data Payment { id: Int, school: Int, amount: Cash, is_reversed: Bool = false }
+
 // A school's id is one more than its place in `schools`.
 pub data Model {
   schools: List<Text>,
@@ -40,6 +43,7 @@ pub data Model {
   teams: List<Team> = [],
   rounds: List<Round> = [],
   waivers: List<Waiver> = [],
+  payments: List<Payment> = [],
 }
 
 fn Model.teams_of(self, school: Int, terms: Terms) -> List<Team> {
@@ -143,7 +147,7 @@ fn section(terms: Terms, teams: [Team], rounds: [Round], waivers: [Waiver]) -> S
   }
 }
 
-pub fn Model.statement(self, school: Int) -> Text {
+fn Model.priced(self, school: Int) -> Statement {
   var statement = Statement { sections: [], total: 0 }
   for terms in @divisions {
     waivers = @waivers.filter(waiver => waiver.school == school and waiver.division == terms.id)
@@ -153,7 +157,29 @@ pub fn Model.statement(self, school: Int) -> Text {
     statement.sections.push(part)
   }
 
-  json.encode(statement)
+  statement
+}
+
+pub fn Model.statement(self, school: Int) -> Text { json.encode(@priced(school)) }
+
+// ## Balances
+
+pub data Balance is Json { charged: Cash, is_final: Bool, paid: Cash, balance: Cash }
+
+// Records every round that's still pledged as judged, and reads the total off the statement.
+pub fn Model.balance(self, school: Int, is_final: Bool = false) -> Balance {
+  var later = copy self
+  for edit round in later.rounds {
+    if round.outcome == :pledged { round.outcome = :judged }
+  }
+
+  charged = later.priced(school).total
+  var paid: Cash = 0
+  for payment in @payments {
+    if payment.school == school and not payment.is_reversed { paid += payment.amount }
+  }
+
+  Balance { charged, is_final, paid, balance: charged - paid }
 }
 
 // ## Obligations and shortages

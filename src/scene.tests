@@ -208,3 +208,30 @@ pub fn TestSchool.reverse_payment(self, id: Int) -> Reply {
 }
 
 pub fn TestSchool.payments(self) -> Reply { @coach.get("{@path}/payments") }
+
+pub fn TestSchool.balance(self) -> Reply { @coach.get("{@path}/balance") }
+pub fn TestSchool.charged(self) -> Text { @balance().json_at("charged") }
+pub fn TestSchool.due(self) -> Text { @balance().json_at("balance") }
+
+// For the long tournament. Ash has two teams, and Pat is pledged for all six rounds that they owe,
+// as assignments 1 to 6.
+pub fn fully_pledged_school() -> TestSchool {
+  ash = new_school("Ash")
+  _ = (ash.enter("AB"), ash.enter("CD"))
+  pat = ash.new_judge("Pat")
+  for round in 1..=6 { expect new_id(ash.pledge(pat, round)) == round }
+  ash
+}
+
+// Then Ash pays 100 by check "1041", Pat misses round 1, and the director sends bill 1, for 170.
+pub fn billed_school() -> TestSchool {
+  ash = fully_pledged_school()
+  _ = new_id(ash.pay("100", "1041"))
+  for round in 1..=6 {
+    start_round(round)
+    _ = record(round, if round == 1 { "missed" } else { "judged" })
+  }
+
+  expect ash.send_bill().json_at("statement.total") == "170.00"
+  ash
+}

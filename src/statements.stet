@@ -20,12 +20,14 @@ pub fn current(agent: ForSchool, edit tx: Tx) -> Statement {
 
   waivers =
     tx.all<WaiverRow>("select division_id, charge, quantity from {access.waivers_of(agent)}")
-  terms = divisions.all(edit tx).map(division => Terms {
+  Ledger { divisions: all_terms(edit tx), teams, duties, waivers }.statement()
+}
+
+pub fn all_terms(edit tx: Tx) -> List<Terms> {
+  divisions.all(edit tx).map(division => Terms {
     id: division.id.value,
     name: division.name,
     ratio: division.judging,
     fees: division.fees,
   })
-
-  Ledger { divisions: terms, teams, duties, waivers }.statement()
 }

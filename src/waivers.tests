@@ -145,11 +145,11 @@ test "waivers add up, follow the records, and make no section by themselves" {
     expect birch.total() == "60.00"
 
     hire = new_id(birch.hire(new_pool_judge("Hal"), 3))
-    expect birch.total() == "60.00"
+    expect birch.total() == "60.00" and birch.charged() == "85.00"
 
     _ = record(hire, "missed")
     expect not birch.statement().contains("waived_")
-    expect birch.total() == "85.00"
+    expect birch.total() == "85.00" and birch.charged() == "85.00"
   })
 }
 

@@ -1,0 +1,87 @@
+// What each school is charged, has paid and still owes. The database does the counting, and
+// dues.stet says what the counts come to.
+import sql { Row }
+import server/db { Tx }
+import server/http
+import server/verbs { Verbs }
+import ./access { Assignments, Bearer, Bills, ForSchool, Payments, Schools, Teams, Waivers }
+import ./dues { Balance, Counts, Totals }
+import ./ledger { Terms }
+import ./statements
+
+pub fn add_routes(edit router: http.Router<Bearer>) {
+  router.query("GET /schools/:school_id/balance", current)
+}
+
+fn count_records(
+  edit tx: Tx,
+  teams: sql.Rows<Teams>,
+  assignments: sql.Rows<Assignments>,
+  waivers: sql.Rows<Waivers>,
+) -> List<Counts> {
+  tx.all<Counts>("""
+    select school_id, division_id,
+      count(*) filter (where status <> 'dropped') as liable_teams,
+      count(*) filter (where status = 'dropped_late') as late_drops,
+      count(*) filter (where not is_hired and attendance <> 'missed') as expected,
+      count(*) filter (where not is_hired and attendance = 'missed') as missed,
+      count(*) filter (where is_hired) as hires,
+      coalesce(sum(quantity) filter (where charge = 'entry'), 0) as entry,
+      coalesce(sum(quantity) filter (where charge = 'late_drop'), 0) as late_drop,
+      coalesce(sum(quantity) filter (where charge = 'missed_round'), 0) as missed_round,
+      coalesce(sum(quantity) filter (where charge = 'hired_round'), 0) as hired_round,
+      coalesce(sum(quantity) filter (where charge = 'uncovered_round'), 0) as uncovered_round
+    from (
+      select school_id, division_id, status,
+        null as attendance, null::boolean as is_hired, null as charge, null::integer as quantity
+      from {teams}
+      union all
+      select school_id, division_id, null, attendance, is_hired, null, null from {assignments}
+      union all
+      select school_id, division_id, null, null, null, charge, quantity from {waivers}) counted
+    group by school_id, division_id
+    """)
+}
+
+data SchoolTotals is Row { school_id: Int, school: Text, totals: Totals }
+
+fn add_up_money(
+  edit tx: Tx,
+  schools: sql.Rows<Schools>,
+  bills: sql.Rows<Bills>,
+  payments: sql.Rows<Payments>,
+) -> List<SchoolTotals> {
+  tx.all<SchoolTotals>("""
+    select school.id as school_id, school.name as school, bill.total as billed,
+      coalesce(payments, 0) as payments, coalesce(refunds, 0) as refunds
+    from {schools}
+    left join {bills} on bill.school_id = school.id and bill.voided_at is null
+    left join (
+      select school_id,
+        sum(amount) filter (where kind = 'payment') as payments,
+        sum(amount) filter (where kind = 'refund') as refunds
+      from {payments} where reversed_at is null group by school_id) sums on sums.school_id = school.id
+    order by school.id
+    """)
+}
+
+fn terms_by_id(edit tx: Tx) -> Map<Int, Terms> {
+  Map.of(statements.all_terms(edit tx), terms => (terms.id, copy terms))
+}
+
+pub fn current(agent: ForSchool, edit tx: Tx) -> Balance {
+  counts = count_records(
+    edit tx,
+    access.teams_of(agent).read_only(),
+    access.assignments_of(agent),
+    access.waivers_of(agent),
+  )
+
+  schools = add_up_money(
+    edit tx,
+    access.school_of(agent),
+    access.bills_of(agent),
+    access.payments_of(agent),
+  )
+  dues.balance(schools[0].totals, counts, terms_by_id(edit tx))
+}

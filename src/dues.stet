@@ -1,0 +1,107 @@
+// Works out what a school will be charged and what it still has to pay, from counts of its records.
+// A round that's pledged is expected to be served. Nothing here reads the database or the clock.
+import json { Json }
+import sql { Row }
+import ./charges { Activity, Money, Units }
+import ./judging { Duty }
+import ./ledger { Terms }
+
+// ## Charges
+
+// What one school has in one division. `expected` and `missed` are its own judges' rounds.
+pub data Counts is Row {
+  school_id: Int,
+  division_id: Int,
+  liable_teams: Size,
+  late_drops: Size,
+  expected: Size,
+  missed: Size,
+  hires: Size,
+  granted: Units,
+}
+
+spec fn is_count_of(counts: Counts, activity: Activity) -> Bool {
+  Activity { teams, duties, waivers, .. } = activity
+  counts.liable_teams == teams.count(team => team.status is not :dropped)
+    and counts.late_drops == teams.count(team => team.status is :dropped_late)
+    and counts.expected
+      == duties.count(duty => not duty.is_hired and duty.attendance is not :missed)
+    and counts.missed == duties.count(duty => not duty.is_hired and duty.attendance is :missed)
+    and counts.hires == duties.count(duty => duty.is_hired)
+    and counts.granted.entry == charges.times_granted(waivers, :entry)
+    and counts.granted.late_drop == charges.times_granted(waivers, :late_drop)
+    and counts.granted.missed_round == charges.times_granted(waivers, :missed_round)
+    and counts.granted.hired_round == charges.times_granted(waivers, :hired_round)
+    and counts.granted.uncovered_round == charges.times_granted(waivers, :uncovered_round)
+}
+
+fn Counts.subtotal(self, terms: Terms) -> Money {
+  claim result >= 0
+
+  settled = judging.cover(terms.ratio.owed_for(@liable_teams), @expected, @hires)
+  charged = Units {
+    entry: @liable_teams,
+    late_drop: @late_drops,
+    missed_round: @missed,
+    hired_round: settled.hired,
+    uncovered_round: settled.uncovered,
+  }
+
+  charges.itemize(terms.fees, charged, @granted).sum(line => line.amount)
+}
+
+// ## Balances
+
+// `billed` is the total of the school's standing bill. The sums leave out what has been reversed.
+pub data Totals is Row { billed: Money?, payments: Money, refunds: Money }
+
+pub data Balance is Json { charged: Money, is_final: Bool, paid: Money, balance: Money }
+
+// `counts` has the school's divisions, and `terms` has every division's, by its id.
+pub fn balance(totals: Totals, counts: [Counts], terms: Map<Int, Terms>) -> Balance {
+  claim result.is_final == (totals.billed is not none)
+  claim if totals.billed is some(total) { result.charged == total }
+  claim result.paid.units == totals.payments.units - totals.refunds.units
+  claim result.balance.units == result.charged.units - totals.payments.units + totals.refunds.units
+
+  charged = totals.billed else counts.sum(part => part.subtotal(terms[part.division_id]))
+  paid = totals.payments - totals.refunds
+  Balance { charged, is_final: totals.billed is not none, paid, balance: charged - paid }
+}
+
+// ## What must never happen
+
+// Each of a school's own judges who is still pledged comes, and each hire is recorded, in any way.
+spec fn goes_as_planned(planned: [Duty], recorded: [Duty]) -> Bool {
+  recorded.size == planned.size and every i, duty in planned {
+    recorded[i].is_hired == duty.is_hired
+      and if duty.attendance is :pledged {
+        recorded[i].attendance is :judged | :unused
+          or (recorded[i].attendance is :missed and duty.is_hired)
+      } else {
+        recorded[i].attendance == duty.attendance
+      }
+  }
+}
+
+// A school that brings what it was told to is never billed for more, or for less.
+pub proof fn balance_foretells_the_bill(
+  totals: Totals,
+  counts: [Counts],
+  terms: Map<Int, Terms>,
+  planned: [Activity],
+  recorded: [Activity],
+) {
+  require totals.billed is none and planned.size == counts.size and recorded.size == counts.size
+  require every i, part in counts {
+    is_count_of(part, planned[i])
+      and terms.has(part.division_id)
+      and recorded[i].ratio == terms[part.division_id].ratio
+      and recorded[i].fees == terms[part.division_id].fees
+      and recorded[i].teams == planned[i].teams
+      and recorded[i].waivers == planned[i].waivers
+      and goes_as_planned(planned[i].duties, recorded[i].duties)
+  }
+
+  claim balance(totals, counts, terms).charged == charges.statement(recorded).total
+}
