@@ -76,6 +76,7 @@ reaches only their own school. `…` stands for `/schools/:school_id`.
 | director | `POST`, `DELETE /accounts/:id/token` | Issues or revokes the token of any account but the first |
 | director | `POST …/bill`, `GET /bills`, `POST /bills/:id/void` | Sends, lists and voids final bills |
 | director | `POST …/waivers`, `DELETE …/waivers/:id` | `division_id`, `charge`, `quantity` (1 to 100,000), `reason`. A charge is `entry`, `late_drop`, `missed_round`, `hired_round` or `uncovered_round` |
+| director | `POST …/refunds` | As for a payment, up to the school's credit |
 | director | `POST …/payments/:id/reverse` | Makes a payment or a refund stop counting |
 | anyone | `GET /healthz` | Whether the server is up. It doesn't try the database |
 

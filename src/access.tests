@@ -24,6 +24,7 @@ fn set_up_school(name: Str) -> Customer {
   _ = new_id(director().post("{school.path}/waivers", waiver(1, "entry", reason: name)))
   _ = school.reverse_payment(new_id(school.pay("5", "{name} bounced")))
   _ = new_id(school.pay("1000", "{name} check"))
+  _ = new_id(school.refund("1", "{name} refund"))
   for list in ["{school.path}/assignments", "{school.path}/judges"] {
     _ = school.coach.get("{list}?after={school.coach.get("{list}?limit=1").text_at("next")}")
   }
@@ -40,6 +41,7 @@ fn set_up_school(name: Str) -> Customer {
       "POST /schools",
       "POST /schools/:school_id/hires",
       "POST /schools/:school_id/payments/*",
+      "POST /schools/:school_id/refunds",
       "POST DELETE /schools/:school_id/waivers/*",
       "POST PATCH /divisions/*",
       "PUT /rounds/*",
@@ -47,6 +49,7 @@ fn set_up_school(name: Str) -> Customer {
     refused: [
       (copy staff, "/accounts/*"),
       (copy staff, "POST /schools"),
+      (copy staff, "POST /schools/:school_id/refunds"),
       (copy staff, "POST /schools/:school_id/payments/:id/reverse"),
       (copy staff, "POST DELETE /schools/:school_id/waivers/*"),
       (copy staff, "POST PATCH /divisions/*"),
@@ -91,7 +94,7 @@ fn after_the_event(scene: fn()) {
 
 fn set_up_billed_school(name: Str) -> Customer {
   (school, staff) = (new_school(name), new_staff("{name} staff"))
-  _ = new_id(school.enter(name))
+  _ = (new_id(school.enter(name)), new_id(school.pay("{name.bytes.sum(letter => Int(letter))}")))
   _ = director().post("/bills/{new_id(school.send_bill())}/void", "")
   _ = new_id(school.send_bill())
   Customer {
@@ -118,6 +121,7 @@ test "a bill is only for its own school" {
     :untested("/schools/:school_id/obligations"),
     :untested("/schools/:school_id/payments/*"),
     :untested("/schools/:school_id/pledges"),
+    :untested("/schools/:school_id/refunds"),
     :untested("/schools/:school_id/teams/*"),
     :untested("/schools/:school_id/waivers/*"),
     :untested("/shortages"),

@@ -69,7 +69,36 @@ pub fn balance(totals: Totals, counts: [Counts], terms: Map<Int, Terms>) -> Bala
   Balance { charged, is_final: totals.billed is not none, paid, balance: charged - paid }
 }
 
+pub fn Balance.credit(self) -> Money {
+  claim result.units == max(-@balance.units, 0)
+
+  if @balance < 0 { -@balance } else { 0 }
+}
+
+pub fn Balance.may_refund(self, amount: Money) -> Bool {
+  claim if amount > 0 { result == (amount.units <= -@balance.units) }
+
+  amount <= @credit()
+}
+
 // ## What must never happen
+
+// A refund never leaves a school owing, and never hands back more than the school has paid.
+pub proof fn refund_returns_only_what_is_spare(
+  before: Totals,
+  after: Totals,
+  amount: Money,
+  counts: [Counts],
+  terms: Map<Int, Terms>,
+) {
+  require amount > 0 and balance(before, counts, terms).may_refund(amount)
+  require after.billed == before.billed and after.payments == before.payments
+  require after.refunds.units == before.refunds.units + amount.units
+  require (before.billed else 0) >= 0
+
+  claim balance(after, counts, terms).balance <= 0
+  claim after.refunds <= after.payments
+}
 
 // Each of a school's own judges who is still pledged comes, and each hire is recorded, in any way.
 spec fn goes_as_planned(planned: [Duty], recorded: [Duty]) -> Bool {

@@ -4,8 +4,8 @@ import keys
 import server/scenarios
 import ./model { Cash, Charge, Model, Outcome, Payment, Round, Team, Terms, Waiver }
 import ./scene {
-  TestSchool, director, new_id, new_pool_judge, new_school, pass_deadline, pass_last_round, record,
-  slot, start_round, with_tournament,
+  TestSchool, conflict, director, new_id, new_pool_judge, new_school, pass_deadline,
+  pass_last_round, record, slot, start_round, with_tournament,
 }
 
 with scenarios
@@ -47,6 +47,7 @@ type Step =
   | waive(SchoolId, DivisionId, Charge, Units)
   | remove_waiver(u8)
   | pay(SchoolId, Amount)
+  | refund(SchoolId, Amount)
   | reverse_payment(u8)
 
 type Steps = List<Step> where it.size <= 20
@@ -224,6 +225,14 @@ fn Game.run(edit self, step: Step) {
       id = new_id(@schools[school - 1].pay("{amount}"))
       @model.payments.push(Payment { id, school, amount })
     }
+    :refund(school, amount) => {
+      reply = @schools[school - 1].refund("{amount}")
+      if @model.balance(school).balance + amount > 0 {
+        expect conflict(reply) == "over_credit"
+      } else {
+        @model.payments.push(Payment { id: new_id(reply), school, amount: Cash(amount) * -1 })
+      }
+    }
     :reverse_payment(pick) => if not @model.payments.is_empty() {
       edit payment = @model.payments[Int(pick) % @model.payments.size]
       expect @schools[payment.school - 1].reverse_payment(payment.id).status() == 200
@@ -331,6 +340,10 @@ test "a busy tournament agrees with the model" {
     :pay(2, 1000),
     :pay(1, 0.20),
     :reverse_payment(0),
+    :refund(1, 0.20),
+    :refund(2, 50),
+    :refund(2, 12.34),
+    :reverse_payment(3),
   ])
 }
 

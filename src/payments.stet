@@ -9,12 +9,14 @@ import server/row
 import server/row_ids { Id }
 import server/verbs { Verbs }
 import ./access { Bearer, Director, ForSchool, Payments, Staff }
+import ./balances
 import ./charges { Money }
 import ./fields { Items, Name }
 
 pub fn add_routes(edit router: http.Router<Bearer>) {
   router.query("GET /schools/:school_id/payments", list_payments)
   router.change("POST /schools/:school_id/payments", record_payment)
+  router.change("POST /schools/:school_id/refunds", record_refund)
   router.change("POST /schools/:school_id/payments/:id/reverse", reverse_payment)
 }
 
@@ -55,6 +57,27 @@ fn record_payment(staff: Staff, edit tx: Tx, school_id: Int, paid: Transfer) -> 
         code: "duplicate_payment",
       )
   )
+}
+
+// The credit is read in the refund's own transaction, so whatever races with it comes before or
+// after.
+fn record_refund(
+  director: Director,
+  edit tx: Tx,
+  school_id: Int,
+  refund: Transfer,
+) -> Created<Payment> {
+  agent = access.director_for_school(director, edit tx, school_id)
+  check_quota(agent, edit tx)
+  balance = balances.current(agent, edit tx)
+  if not balance.may_refund(refund.amount) {
+    fail error.conflict("That's more than the school's credit.", code: "over_credit")
+  }
+
+  Created(row.required(tx.execute_one<Payment>("""
+    insert into {access.editable_payments(director, agent)} (school_id, kind, amount, reference)
+    values ({school_id}, {Kind.refund}, {refund.amount}, {refund.reference}) returning *
+    """)))
 }
 
 fn check_quota(agent: ForSchool, edit tx: Tx) {

@@ -2,8 +2,8 @@ import keys
 import tasks
 import server/scenarios { wait }
 import ./scene {
-  conflict, director, new_id, new_school, new_staff, pass_last_round, run_sql, transfer,
-  with_tournament,
+  billed_school, fully_pledged_school, record, with_long_tournament, conflict, director, new_id,
+  new_school, new_staff, pass_last_round, run_sql, transfer, with_tournament,
 }
 
 with scenarios
@@ -27,19 +27,21 @@ test "staff record payments, and the school's coach only reads them" {
   })
 }
 
-test "a payment needs a school and an amount in cents, and any reference is limited as a name is" {
+test "a payment or a refund needs a school and an amount in cents, and any reference is limited as a name is" {
   with_tournament(() => {
     ash = new_school("Ash")
+    credit = ash.pay("10")
     for amount in ["0", "-5", "0.001", "5.005", "1000000.01", "null"] {
-      expect ash.pay(amount).status() == 400
+      expect ash.pay(amount).status() == 400 and ash.refund(amount).status() == 400
     }
 
     for reference in ["", " 7", "a\u{0}b", "x".repeat(101)] {
-      expect ash.pay("5", reference).status() == 400
+      expect ash.pay("5", reference).status() == 400 and ash.refund("5", reference).status() == 400
     }
 
     expect director().post("/schools/9/payments", transfer("5")).status() == 404
-    expect ash.payments().json_at("items") == "[]"
+    expect director().post("/schools/9/refunds", transfer("5")).status() == 404
+    expect ash.payments().json_at("items") == "[{credit.body}]"
   })
 }
 
@@ -97,8 +99,78 @@ test "a school may have 1,000 payments and refunds together, counting those reve
       """)
     expect tasks.map_index(2, _ => ash.pay("5").status()).sorted() == [201, 409]
     expect ash.reverse_payment(1).status() == 200
-    expect conflict(ash.pay("5")) == "over_quota"
+    expect conflict(ash.pay("5")) == "over_quota" and conflict(ash.refund("5")) == "over_quota"
     expect ash.payments().int_at("items.size") == 1000
     _ = new_id(birch.pay("5"))
+  })
+}
+
+test "payments, refunds and reversals move the balance, and leave the bill as it was" {
+  with_long_tournament(() => {
+    ash = billed_school()
+    bill = ash.coach.get("{ash.path}/bill").body
+    _ = new_id(ash.pay("100", "1042"))
+    expect ash.due() == "-30.00"
+    expect conflict(ash.refund("30.01")) == "over_credit"
+    expect ash.refund("30").status() == 201
+    expect ash.balance().json_at("paid") == "170.00" and ash.due() == "0.00"
+
+    for _ in 0..2 { expect ash.reverse_payment(1).status() == 200 }
+    expect ash.balance().json_at("paid") == "70.00" and ash.due() == "100.00"
+    listed = ash.payments()
+    expect listed.int_at("items.size") == 3 and listed.text_at("items.2.kind") == "refund"
+
+    expect conflict(ash.pay("100", "1042")) == "duplicate_payment"
+    _ = new_id(ash.pay("100", "1041"))
+    expect ash.due() == "0.00"
+    expect ash.coach.get("{ash.path}/bill").body == bill
+  })
+}
+
+test "only the director refunds, from the credit that the balance shows before there's a bill" {
+  with_long_tournament(() => {
+    ash = fully_pledged_school()
+    expect conflict(ash.refund("0.01")) == "over_credit"
+    _ = new_id(ash.pay("150"))
+    for client in [copy ash.coach, new_staff()] {
+      expect client.post("{ash.path}/refunds", transfer("1")).status() == 403
+    }
+
+    refund = new_id(ash.refund("30"))
+    expect conflict(ash.refund("0.01")) == "over_credit"
+    expect ash.reverse_payment(refund).status() == 200
+    expect ash.due() == "-30.00"
+  })
+}
+
+test "a refund's reference clashes with nothing" {
+  with_tournament(() => {
+    ash = new_school("Ash")
+    _ = new_id(ash.pay("50", "7"))
+    for reference in ["7", "8", "8"] { _ = new_id(ash.refund("1", reference)) }
+    _ = new_id(ash.pay("50", "8"))
+  })
+}
+
+test "two refunds that race can't spend the same credit" {
+  with_tournament(() => {
+    ash = new_school("Ash")
+    _ = new_id(ash.pay("60"))
+    statuses = simulate(only: [], () => tasks.map_index(2, _ => ash.refund("60").status()))
+    expect statuses.sorted() == [201, 409] and ash.due() == "0.00"
+  })
+}
+
+test "a refund that races with a bill is paid from the same credit either way" {
+  with_tournament(() => {
+    ash = new_school("Ash")
+    _ = (ash.enter("AB"), new_id(ash.pay("140")), new_id(ash.waive(1, "entry")))
+    pass_last_round()
+    statuses = simulate(only: [], () => tasks.map_index(3, i => {
+      if i == 1 { ash.send_bill().status() } else { ash.refund("60").status() }
+    }))
+
+    expect statuses.sorted() == [201, 201, 409]
+    expect ash.balance().body == `{"charged":80.00,"is_final":true,"paid":80.00,"balance":0.00}`
   })
 }

@@ -203,6 +203,10 @@ pub fn TestSchool.pay(self, amount: Str, reference: Str? = none) -> Reply {
   director().post("{@path}/payments", transfer(amount, reference))
 }
 
+pub fn TestSchool.refund(self, amount: Str, reference: Str? = none) -> Reply {
+  director().post("{@path}/refunds", transfer(amount, reference))
+}
+
 pub fn TestSchool.reverse_payment(self, id: Int) -> Reply {
   director().post("{@path}/payments/{id}/reverse", "")
 }
