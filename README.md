@@ -69,6 +69,7 @@ reaches only their own school. `…` stands for `/schools/:school_id`.
 | staff | `PUT /assignments/:id/attendance` | `attendance` (`judged`, `unused`, `missed` or `pledged`), and optionally a `division_id` to seat the judge in |
 | staff | `GET /shortages` | The rounds that lack judges, and the schools that are short |
 | staff | `POST …/payments` | `amount` (0.01 to 1,000,000), and optionally a `reference`, such as a check number |
+| staff | `GET /balances` | Every school's balance, with the total `due` and the total `credit` |
 | director | `PUT /rounds/:number` | `starts_at` |
 | director | `POST /divisions`, `PATCH /divisions/:id` | As in the example |
 | director | `POST /schools` | `name` |

@@ -291,6 +291,7 @@ pub fn bills_of(agent: ForSchool) -> sql.Rows<Bills> {
   Bills.rows().where("school_id = {agent.school_id}").read_only()
 }
 
+pub fn all_bills(_: Staff) -> sql.Rows<Bills> { Bills.rows().read_only() }
 pub fn editable_bills(_: Director) -> sql.Writable<Bills, sql.Everyone> { Bills.rows() }
 
 // ## Waivers
@@ -306,6 +307,8 @@ pub Waivers is row_ids.Table {
 pub fn waivers_of(agent: ForSchool) -> sql.Rows<Waivers> {
   Waivers.rows().where("school_id = {agent.school_id}").read_only()
 }
+
+pub fn all_waivers(_: Staff) -> sql.Rows<Waivers> { Waivers.rows().read_only() }
 
 pub fn editable_waivers(_: Director, agent: ForSchool) -> sql.Writable<Waivers, sql.Everyone> {
   Waivers.rows().restrict_to("school_id = {agent.school_id}")
@@ -328,6 +331,8 @@ pub Payments is row_ids.Table {
 pub fn payments_of(agent: ForSchool) -> sql.Rows<Payments> {
   Payments.rows().where("school_id = {agent.school_id}").read_only()
 }
+
+pub fn all_payments(_: Staff) -> sql.Rows<Payments> { Payments.rows().read_only() }
 
 // Staff can only write a payment that counts, so no route lets them refund or reverse.
 pub fn receivable_payments(_: Staff, agent: ForSchool) -> sql.Writable<Payments, sql.Everyone> {

@@ -36,6 +36,7 @@ fn set_up_school(name: Str) -> Customer {
     staff_only: [
       "/accounts/*",
       "/assignments/*",
+      "/balances",
       "/judges/*",
       "/shortages",
       "POST /schools",
@@ -111,6 +112,7 @@ test "a bill is only for its own school" {
     // The test above has these.
     :untested("/accounts/*"),
     :untested("/assignments/*"),
+    :untested("/balances"),
     :untested("/divisions/*"),
     :untested("/judges/*"),
     :untested("/rounds/*"),

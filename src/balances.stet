@@ -1,16 +1,19 @@
 // What each school is charged, has paid and still owes. The database does the counting, and
 // dues.stet says what the counts come to.
+import format
+import json { Json }
 import sql { Row }
 import server/db { Tx }
 import server/http
 import server/verbs { Verbs }
-import ./access { Assignments, Bearer, Bills, ForSchool, Payments, Schools, Teams, Waivers }
-import ./dues { Balance, Counts, Totals }
+import ./access { Assignments, Bearer, Bills, ForSchool, Payments, Schools, Staff, Teams, Waivers }
+import ./dues { Balance, Counts, Outstanding, Totals }
 import ./ledger { Terms }
 import ./statements
 
 pub fn add_routes(edit router: http.Router<Bearer>) {
   router.query("GET /schools/:school_id/balance", current)
+  router.query("GET /balances", list_balances)
 }
 
 fn count_records(
@@ -84,4 +87,34 @@ pub fn current(agent: ForSchool, edit tx: Tx) -> Balance {
     access.payments_of(agent),
   )
   dues.balance(schools[0].totals, counts, terms_by_id(edit tx))
+}
+
+// ## The registration table
+
+data SchoolBalance is Json { school_id: Int, school: Text, balance: format.Flat<Balance> }
+data Register is Json { items: List<SchoolBalance>, outstanding: format.Flat<Outstanding> }
+
+fn list_balances(staff: Staff, edit tx: Tx) -> Register {
+  counts = count_records(
+    edit tx,
+    access.all_teams(staff),
+    access.all_assignments(staff).read_only(),
+    access.all_waivers(staff),
+  ).group_by(part => part.school_id)
+
+  schools = add_up_money(
+    edit tx,
+    access.all_schools(staff),
+    access.all_bills(staff),
+    access.all_payments(staff),
+  )
+  terms = terms_by_id(edit tx)
+  items = schools.map(row => SchoolBalance {
+    school_id: row.school_id,
+    school: row.school,
+    balance: format.Flat(dues.balance(row.totals, counts.get(row.school_id) else [], terms)),
+  })
+
+  outstanding = dues.outstanding(items.map(item => item.balance.value))
+  Register { items, outstanding: format.Flat(outstanding) }
 }

@@ -1,8 +1,9 @@
 import keys
+import tasks
 import server/scenarios
 import ./scene {
-  billed_school, director, fully_pledged_school, new_id, new_school, new_staff, record, start_round,
-  transfer, with_long_tournament,
+  billed_school, conflict, director, fully_pledged_school, new_id, new_school, new_staff, record,
+  start_round, transfer, with_long_tournament,
 }
 
 with scenarios
@@ -51,5 +52,47 @@ test "a school with nothing has a balance of 0, which no other school's coach ca
     expect birch.balance().body == `{"charged":0.00,"is_final":false,"paid":0.00,"balance":0.00}`
     expect ash.coach.get("{birch.path}/balance").status() == 404
     expect director().get("/schools/9/balance").status() == 404
+  })
+}
+
+test "staff see every school's balance, with what's due and the credit kept apart" {
+  with_long_tournament(() => {
+    staff = new_staff()
+    expect staff.get("/balances").body == `{"items":[],"due":0.00,"credit":0.00}`
+
+    (ash, birch, _) = (new_school("Ash"), new_school("Birch"), new_school("Cedar"))
+    _ = (ash.enter("AB"), ash.pay("0.10"), ash.pay("0.20"))
+    team = new_id(birch.enter("CD"))
+    payment = new_id(birch.pay("60"))
+    expect birch.drop(team) == "dropped"
+
+    expect ash.coach.get("/balances").status() == 403
+    shown = staff.get("/balances")
+    expect shown.json_at("items.0")
+      == `{"school_id":1,"school":"Ash","charged":180.00,"is_final":false,"paid":0.30,"balance":179.70}`
+    expect [1, 2].map(i => shown.json_at("items.{i}.balance")) == ["-60.00", "0.00"]
+    expect shown.json_at("due") == "179.70" and shown.json_at("credit") == "60.00"
+
+    refunds = tasks.map_index(2, _ => birch.refund("60")).sorted_by(reply => reply.status())
+    expect refunds[0].status() == 201 and conflict(refunds[1]) == "over_credit"
+    expect staff.get("/balances").json_at("credit") == "0.00"
+
+    expect birch.reverse_payment(payment).status() == 200
+    later = staff.get("/balances")
+    expect later.json_at("items.1.paid") == "-60.00" and later.json_at("items.1.balance") == "60.00"
+    expect later.json_at("due") == "239.70"
+  })
+}
+
+test "the list has a school once, however many of its bills were voided" {
+  with_long_tournament(() => {
+    ash = billed_school()
+    _ = (
+      director().post("/bills/1/void", ""),
+      new_id(ash.waive(1, "entry")),
+      new_id(ash.send_bill()),
+    )
+    expect director().get("/balances").json_at("items")
+      == `[{"school_id":1,"school":"Ash","charged":110.00,"is_final":true,"paid":100.00,"balance":10.00}]`
   })
 }

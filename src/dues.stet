@@ -81,6 +81,19 @@ pub fn Balance.may_refund(self, amount: Money) -> Bool {
   amount <= @credit()
 }
 
+// One school's credit doesn't offset what another owes.
+pub data Outstanding is Json { due: Money, credit: Money }
+
+pub fn outstanding(balances: [Balance]) -> Outstanding {
+  claim result.due.units == balances.sum(school => max(school.balance.units, 0))
+  claim result.credit.units == balances.sum(school => max(-school.balance.units, 0))
+
+  Outstanding {
+    due: balances.sum(school => if school.balance > 0 { school.balance } else { 0 }),
+    credit: balances.sum(school => school.credit()),
+  }
+}
+
 // ## What must never happen
 
 // A refund never leaves a school owing, and never hands back more than the school has paid.

@@ -264,6 +264,7 @@ fn play(steps: [Step]) {
       expect school.balance().body == json.encode(game.model.balance(school.id))
     }
 
+    expect director().get("/balances").body == game.model.balances(billed: 0)
     foretold = game.schools.map(school => school.charged())
 
     // Every judge who is still pledged comes.
@@ -278,6 +279,7 @@ fn play(steps: [Step]) {
       expect bill == game.model.statement(school.id)
       expect json.parse(bill).at("total").json() == foretold[school.id - 1]
       expect school.balance().body == json.encode(game.model.balance(school.id, is_final: true))
+      expect director().get("/balances").body == game.model.balances(billed: school.id)
 
       // What a school was told it was short of is what it's charged for.
       short = short_schools.filter(row => row.at("school_id").int() == school.id)

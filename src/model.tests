@@ -182,6 +182,29 @@ pub fn Model.balance(self, school: Int, is_final: Bool = false) -> Balance {
   Balance { charged, is_final, paid, balance: charged - paid }
 }
 
+data ListedBalance {
+  school_id: Int,
+  school: Text,
+  charged: Cash,
+  is_final: Bool,
+  paid: Cash,
+  balance: Cash,
+}
+
+data Balances is Json { items: List<ListedBalance> = [], due: Cash = 0, credit: Cash = 0 }
+
+// The first `billed` schools have their bills.
+pub fn Model.balances(self, billed: Int) -> Text {
+  var report = Balances {}
+  for i, school in @schools {
+    Balance { charged, is_final, paid, balance } = @balance(i + 1, i < billed)
+    report.items.push(ListedBalance { school_id: i + 1, school, charged, is_final, paid, balance })
+    if balance > 0 { report.due += balance } else { report.credit -= balance }
+  }
+
+  json.encode(report)
+}
+
 // ## Obligations and shortages
 
 // Only the director's report names the school.
