@@ -62,7 +62,7 @@ pub data Statement { sections: List<Section>, total: Money }
 pub Statement is Json { is_saved = true }
 
 // How many times a school has incurred a charge in a division.
-spec fn times_charged(activity: Activity, charge: Charge) -> Int {
+pub spec fn times_charged(activity: Activity, charge: Charge) -> Int {
   Activity { ratio, teams, duties, .. } = activity
   match charge {
     :entry => teams.count(team => team.status is not :dropped)
@@ -104,7 +104,7 @@ spec fn times_payable(activity: Activity, charge: Charge) -> Int {
 }
 
 // What a school has to pay for a division, in cents.
-spec fn cents_due(activity: Activity) -> Int {
+pub spec fn cents_due(activity: Activity) -> Int {
   fees = activity.fees
   fees.entry_fee.units * times_payable(activity, :entry)
     + fees.late_drop_fee.units * times_payable(activity, :late_drop)
@@ -113,16 +113,20 @@ spec fn cents_due(activity: Activity) -> Int {
     + fees.uncovered_round_fee.units * times_payable(activity, :uncovered_round)
 }
 
+pub type Count = Int where it >= 0
+
 // A number of units of each charge.
 pub data Units is Row {
-  entry: Size,
-  late_drop: Size,
-  missed_round: Size,
-  hired_round: Size,
-  uncovered_round: Size,
+  entry: Count,
+  late_drop: Count,
+  missed_round: Count,
+  hired_round: Count,
+  uncovered_round: Count,
 }
 
-fn granted_by(waivers: [Waiver], charge: Charge) -> Int {
+fn granted_by(waivers: [Waiver], charge: Charge) -> Count {
+  claim result == times_granted(waivers, charge)
+
   waivers.filter(waiver => waiver.charge == charge).sum(waiver => Int(waiver.quantity))
 }
 
@@ -132,10 +136,48 @@ fn line(charge: Label, quantity: Int, unit_price: Money) -> Line {
 
 // A waiver forgives as many units as were granted, or as are charged if that's fewer.
 fn waived_line(label: Label, usual: Line, granted: Int) -> Line {
+  claim if usual.amount.units == usual.unit_price.units * usual.quantity {
+    usual.amount.units + result.amount.units
+      == usual.unit_price.units * max(usual.quantity - granted, 0)
+  }
+
   line(label, min(usual.quantity, granted), -usual.unit_price)
 }
 
+spec fn units_of(units: Units, charge: Charge) -> Int {
+  match charge {
+    :entry => units.entry
+    :late_drop => units.late_drop
+    :missed_round => units.missed_round
+    :hired_round => units.hired_round
+    :uncovered_round => units.uncovered_round
+  }
+}
+
+spec fn units_on_line(charged: Units, granted: Units, label: Label) -> Int {
+  all = units_of(charged, label.charge)
+  if label.is_waived { min(all, units_of(granted, label.charge)) } else { all }
+}
+
 pub fn itemize(fees: Fees, charged: Units, granted: Units) -> List<Line> {
+  claim result.sum(item => item.amount).units
+    == fees.entry_fee.units * max(charged.entry - granted.entry, 0)
+      + fees.late_drop_fee.units * max(charged.late_drop - granted.late_drop, 0)
+      + fees.missed_round_fee.units * max(charged.missed_round - granted.missed_round, 0)
+      + fees.hire_fee.units * max(charged.hired_round - granted.hired_round, 0)
+      + fees.uncovered_round_fee.units * max(charged.uncovered_round - granted.uncovered_round, 0)
+  claim every item in result {
+    fee = fee_for(fees, item.charge.charge).units
+    item.quantity > 0
+      and item.quantity == units_on_line(charged, granted, item.charge)
+      and item.unit_price.units == (if item.charge.is_waived { -fee } else { fee })
+      and item.amount.units == item.unit_price.units * item.quantity
+  }
+
+  claim every label: Label {
+    result.count(item => item.charge == label) == min(units_on_line(charged, granted, label), 1)
+  }
+
   entry = line(:entry, charged.entry, fees.entry_fee)
   late_drop = line(:late_drop, charged.late_drop, fees.late_drop_fee)
   missed = line(:missed_round, charged.missed_round, fees.missed_round_fee)
@@ -153,6 +195,19 @@ pub fn itemize(fees: Fees, charged: Units, granted: Units) -> List<Line> {
     waived_line(:waived_hired_round, hired, granted.hired_round),
     waived_line(:waived_uncovered_round, uncovered, granted.uncovered_round),
   ]
+
+  prove every item in candidates { item.quantity > 0 or item.amount == 0 }
+  prove candidates.filter(item => item.quantity > 0).sum(item => item.amount).units
+    == candidates.sum(item => item.amount.units)
+  prove every label: Label {
+    candidates.count(item => item.quantity > 0 and item.charge == label)
+      == min(units_on_line(charged, granted, label), 1)
+  }
+
+  prove every label: Label {
+    candidates.filter(item => item.quantity > 0).count(item => item.charge == label)
+      == candidates.count(item => item.quantity > 0 and item.charge == label)
+  }
 
   candidates.filter(item => item.quantity > 0)
 }
@@ -200,6 +255,8 @@ pub fn section(activity: Activity) -> Section {
     uncovered_round: granted_by(waivers, :uncovered_round),
   }
 
+  prove every charge: Charge { units_of(charged, charge) == times_charged(activity, charge) }
+  prove every charge: Charge { units_of(granted, charge) == times_granted(waivers, charge) }
   lines = itemize(fees, charged, granted)
   subtotal = lines.sum(item => item.amount)
   Section { division, teams, rounds: duties, judging: settled, lines, subtotal }
@@ -209,6 +266,7 @@ pub fn statement(activities: [Activity]) -> Statement {
   claim result.sections.size == activities.size
   claim every i in 0..activities.size { result.sections[i] == section(activities[i]) }
   claim result.total == result.sections.sum(part => part.subtotal)
+  claim result.total.units == activities.sum(activity => cents_due(activity))
 
   sections = activities.map(section)
   total = sections.sum(part => part.subtotal)
@@ -262,6 +320,29 @@ pub proof fn waivers_forgive_only_money(plain: Activity, waived: Activity) {
   require waived.teams == plain.teams and waived.duties == plain.duties
 
   claim section(waived).judging == section(plain).judging
-  claim section(waived).lines.filter(item => not item.charge.is_waived) == section(plain).lines
+  claim every label: Label {
+    label.is_waived
+      or section(waived).lines.count(item => item.charge == label)
+        == section(plain).lines.count(item => item.charge == label)
+  }
+
+  claim every item in section(plain).lines {
+    every twin in section(waived).lines { twin.charge != item.charge or twin == item }
+  }
+
   claim 0 <= section(waived).subtotal <= section(plain).subtotal
+
+  prove every charge: Charge {
+    times_charged(waived, charge) == times_charged(plain, charge)
+  }
+
+  prove every charge: Charge {
+    times_granted(plain.waivers, charge) == 0 and times_granted(waived.waivers, charge) >= 0
+  }
+
+  prove every charge: Charge {
+    times_payable(waived, charge) <= times_payable(plain, charge)
+  }
+
+  prove cents_due(waived) <= cents_due(plain)
 }

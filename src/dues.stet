@@ -35,7 +35,19 @@ spec fn is_count_of(counts: Counts, activity: Activity) -> Bool {
     and counts.granted.uncovered_round == charges.times_granted(waivers, :uncovered_round)
 }
 
+spec fn cents_expected(counts: Counts, terms: Terms) -> Int {
+  (fees, granted) = (terms.fees, counts.granted)
+  unserved = max(terms.ratio.owed_for(counts.liable_teams) - counts.expected, 0)
+  hired = min(unserved, counts.hires)
+  fees.entry_fee.units * max(counts.liable_teams - granted.entry, 0)
+    + fees.late_drop_fee.units * max(counts.late_drops - granted.late_drop, 0)
+    + fees.missed_round_fee.units * max(counts.missed - granted.missed_round, 0)
+    + fees.hire_fee.units * max(hired - granted.hired_round, 0)
+    + fees.uncovered_round_fee.units * max(unserved - hired - granted.uncovered_round, 0)
+}
+
 fn Counts.subtotal(self, terms: Terms) -> Money {
+  claim result.units == cents_expected(self, terms)
   claim result >= 0
 
   settled = judging.cover(terms.ratio.owed_for(@liable_teams), @expected, @hires)
@@ -61,6 +73,10 @@ pub data Balance is Json { charged: Money, is_final: Bool, paid: Money, balance:
 pub fn balance(totals: Totals, counts: [Counts], terms: Map<Int, Terms>) -> Balance {
   claim result.is_final == (totals.billed is not none)
   claim if totals.billed is some(total) { result.charged == total }
+  claim if totals.billed is none {
+    result.charged.units == counts.sum(part => cents_expected(part, terms[part.division_id]))
+  }
+
   claim result.paid.units == totals.payments.units - totals.refunds.units
   claim result.balance.units == result.charged.units - totals.payments.units + totals.refunds.units
 
@@ -145,5 +161,44 @@ pub proof fn balance_foretells_the_bill(
       and goes_as_planned(planned[i].duties, recorded[i].duties)
   }
 
-  claim balance(totals, counts, terms).charged == charges.statement(recorded).total
+  claim if balance(totals, counts, terms) returns shown
+      and charges.statement(recorded) returns bill {
+    shown.charged == bill.total
+  }
+
+  prove every i, part in counts {
+    cents_expected(part, terms[part.division_id]) == charges.cents_due(recorded[i])
+  } by {
+    counts_foretell_the_section(part, terms[part.division_id], planned[i], recorded[i])
+  }
+
+  prove counts.map(part => cents_expected(part, terms[part.division_id]))
+    == recorded.map(activity => charges.cents_due(activity))
+  prove counts.sum(part => cents_expected(part, terms[part.division_id]))
+    == recorded.sum(activity => charges.cents_due(activity))
+}
+
+proof fn counts_foretell_the_section(
+  counts: Counts,
+  terms: Terms,
+  planned: Activity,
+  recorded: Activity,
+) {
+  require is_count_of(counts, planned) and goes_as_planned(planned.duties, recorded.duties)
+  require recorded.ratio == terms.ratio and recorded.fees == terms.fees
+  require recorded.teams == planned.teams and recorded.waivers == planned.waivers
+
+  claim cents_expected(counts, terms) == charges.cents_due(recorded)
+
+  prove recorded.duties.count(duty => not duty.is_hired and duty.attendance is :judged | :unused)
+    == counts.expected
+  prove recorded.duties.count(duty => not duty.is_hired and duty.attendance is :missed)
+    == counts.missed
+  prove recorded.duties.count(duty => duty.is_hired and duty.attendance is not :pledged)
+    == counts.hires
+  prove charges.times_charged(recorded, :entry) == counts.liable_teams
+
+  unserved = max(terms.ratio.owed_for(counts.liable_teams) - counts.expected, 0)
+  prove charges.times_charged(recorded, :hired_round) == min(unserved, counts.hires)
+  prove charges.times_charged(recorded, :uncovered_round) == unserved - min(unserved, counts.hires)
 }
