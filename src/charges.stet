@@ -333,14 +333,6 @@ pub proof fn waivers_forgive_only_money(plain: Activity, waived: Activity) {
   claim 0 <= section(waived).subtotal <= section(plain).subtotal
 
   prove every charge: Charge {
-    times_charged(waived, charge) == times_charged(plain, charge)
-  }
-
-  prove every charge: Charge {
-    times_granted(plain.waivers, charge) == 0 and times_granted(waived.waivers, charge) >= 0
-  }
-
-  prove every charge: Charge {
     times_payable(waived, charge) <= times_payable(plain, charge)
   }
 

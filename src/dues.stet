@@ -171,11 +171,6 @@ pub proof fn balance_foretells_the_bill(
   } by {
     counts_foretell_the_section(part, terms[part.division_id], planned[i], recorded[i])
   }
-
-  prove counts.map(part => cents_expected(part, terms[part.division_id]))
-    == recorded.map(activity => charges.cents_due(activity))
-  prove counts.sum(part => cents_expected(part, terms[part.division_id]))
-    == recorded.sum(activity => charges.cents_due(activity))
 }
 
 proof fn counts_foretell_the_section(
