@@ -12,15 +12,16 @@ sys.path.insert(0, os.path.join(os.path.dirname(__file__), "..", "test"))
 from support.tournament import PAST, add_division, call, running, send
 
 FEE, ROUNDS = 1_000_000, list(range(1, 51))
+CHARGES = ["entry", "late_drop", "missed_round", "hired_round", "uncovered_round"]
 
 
 def longest(number):
     return str(number).rjust(100, "\N{SCROLL}")
 
 
-def timed(method, path):
+def timed(method, path, body=None):
     start = time.monotonic()
-    reply = call(method, path)
+    reply = call(method, path, body)
     print(f"{method} {path}: {time.monotonic() - start:.2f} s", flush=True)
     return reply
 
@@ -67,7 +68,22 @@ with running():
             call("PUT", f"/assignments/{pledge['id']}/attendance", record)
     expect_full(f"{path}/pledges", dict(slot, round=11))
 
-    for route in ["teams", "judges", "assignments", "obligations", "statement"]:
+    # Each division has four waivers of each charge, for one unit each.
+    for n in range(1000):
+        waiver = {"division_id": divisions[n % 50], "charge": CHARGES[n // 50 % 5], "quantity": 1}
+        call("POST", f"{path}/waivers", dict(waiver, reason=longest(n)))
+    expect_full(f"{path}/waivers", dict(waiver, reason="One more"))
+
+    for n in range(999):
+        call("POST", f"{path}/payments", {"amount": FEE, "reference": longest(n)})
+    status, reply = send("POST", f"{path}/refunds", {"amount": 1})
+    assert (status, reply["code"]) == (409, "over_credit"), (status, reply)
+    payment = timed("POST", f"{path}/payments", {"amount": FEE})
+    timed("POST", f"{path}/payments/{payment['id']}/reverse")
+    expect_full(f"{path}/payments", {"amount": 1})
+    expect_full(f"{path}/refunds", {"amount": 1})
+
+    for route in ["teams", "judges", "assignments", "obligations", "statement", "waivers", "payments"]:
         timed("GET", f"{path}/{route}")
     for route in ["/schools", "/judges", "/assignments?round=10"]:
         timed("GET", route)
@@ -78,7 +94,11 @@ with running():
     assert timed("POST", f"{team}/drop")["status"] == "dropped_late"
     timed("POST", f"{team}/reinstate")
 
-    # 1,000 entries, and 100,000 rounds owed, of which 10,000 were served.
+    # 1,000 entries, and 100,000 rounds owed, of which 10,000 were served. 200 entries and
+    # 200 rounds are waived. Every other school has 50 entries and 5,000 uncovered rounds.
+    charged = (1000 + 90_000 - 400) * FEE
+    assert timed("GET", f"{path}/balance")["charged"] == charged
+    assert timed("GET", "/balances")["due"] == charged - 999 * FEE + 999 * 5050 * FEE
     bill = timed("POST", f"{path}/bill")
-    assert bill["statement"]["total"] == (1000 + 90_000) * FEE
+    assert bill["statement"]["total"] == charged
     assert timed("GET", f"{path}/bill") == bill

@@ -58,3 +58,18 @@ with running(), running(PORT + 1), ThreadPoolExecutor(SCHOOLS) as pool:
     statuses = post_at_once([f"/schools/{school}/bill" for school in schools for _ in range(2)])
     assert statuses == [201] * SCHOOLS + [409] * SCHOOLS, statuses
     assert [bill["total"] for bill in call("GET", "/bills")["items"]] == [60] * SCHOOLS
+
+    # Every school pays at once, and each check is recorded twice. That leaves each a credit of 40.
+    check = {"amount": 100, "reference": "7"}
+    statuses = post_at_once([f"/schools/{school}/payments" for school in schools for _ in range(2)], check)
+    assert statuses == [201] * SCHOOLS + [409] * SCHOOLS, statuses
+
+    # A credit of 40 is enough for two refunds of 15, however many are asked for at once.
+    for school in schools[:3]:
+        statuses = post_at_once([f"/schools/{school}/refunds"] * SCHOOLS, {"amount": 15})
+        assert statuses == [201] * 2 + [409] * (SCHOOLS - 2), statuses
+
+    # None of one school's payments is lost or refused because they came together.
+    assert post_at_once([f"/schools/{schools[0]}/payments"] * SCHOOLS, {"amount": 1}) == [201] * SCHOOLS
+    balances = call("GET", "/balances")
+    assert (balances["due"], balances["credit"]) == (0, 40 * SCHOOLS - 3 * 30 + SCHOOLS), balances
