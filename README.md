@@ -2,7 +2,8 @@
 
 An HTTP service for one debate tournament, with its data in Postgres. Coaches enter teams and pledge
 judges, staff record who served, and the director sees shortages beforehand and sends each school an
-itemized bill afterward. NOTES.md has the open questions and the finer rules.
+itemized bill afterward. Staff record payments, the director may waive charges, and each school can see
+its balance. NOTES.md has the finer rules.
 
 ## Running it
 
@@ -94,8 +95,8 @@ every judge who is still pledged, so it's what a school should bring, even if it
 ## What's checked, and how
 
 ### Proved
-The proofs are of the arithmetic, in src/judging.stet, charges.stet, ledger.stet and outlook.stet. They
-cover every call that returns, so they don't rule out a panic.
+The proofs are of the arithmetic, in src/judging.stet, charges.stet, ledger.stet, outlook.stet and
+dues.stet. They cover every call that returns, so they don't rule out a panic.
 
 What's owed:
 - A school owes judging in proportion to its teams, rounded up to a whole round.
@@ -107,10 +108,13 @@ What's owed:
 
 Statements:
 - There's one section for each division in which the school has a team or a round. It has that
-  division's name, ratio and fees, and just the teams and rounds that name that division.
+  division's name, ratio and fees, and just the teams, rounds and waivers that name that division.
 - No team or round is left out or counted twice, given that each names one of the divisions.
 - Each charge that's due has one line, with the count and the fee that its label names. A line's amount
   is their product, a subtotal is the sum of its lines, and the total is the sum of the subtotals.
+- Each charge that's waived has one more line, at minus the fee, for the sum of its waivers or the units
+  charged, whichever is fewer. So no subtotal is negative. The order of the lines is only tested.
+- Waivers never raise a subtotal, and leave the judging and the usual lines as they were.
 - One more round served by a school's own judge never raises what it pays for that division.
 - A division's lines and subtotal are the same whether a hire is recorded as judged, unused or missed.
 
@@ -121,8 +125,18 @@ Obligations and shortages, given true counts of the teams and rounds in each sta
 - A round is short by just enough judges to give one to each pair of teams that are still entered.
 - The report has each shortage of a school or a round once, and nothing else.
 
-**The proofs stop at the database.** Fetching a school's rows, counting them, finding each division's
-terms, its deadline, its first round and the time, and sending or storing the answer are only tested.
+Balances, given true counts of a school's records, and true sums of its waivers, payments and refunds:
+- A balance is the charges, less payments, plus refunds. While a bill stands, the charges are its total.
+- Until then, `charged` is what the bill will total, if each of the school's own judges who is still
+  pledged comes, whether or not its hires do, and nothing else changes.
+- The test of a refund passes just if the credit covers it. Such a refund doesn't leave the school
+  owing, or take its refunds past its payments. That the route applies the test, and that it holds when
+  requests race, is only tested.
+- `due` is the sum of the positive balances, and `credit` is the sum of the credits.
+
+**The proofs stop at the database.** Fetching a school's rows, counting and summing them, leaving out
+reversed payments, finding its standing bill, each division's terms, its deadline, its first round and
+the time, and sending or storing the answer are only tested.
 
 ### Checked by the database
 These are checked at run time, on every write, whichever route makes it. They're tested, and not proved.
@@ -143,17 +157,18 @@ These are checked at run time, on every write, whichever route makes it. They're
   payments by one school have the same reference.
 
 ### Only tested
-- **Whole replies.** Generated tournaments compare each statement, bill, list of obligations and
-  shortage report with a plain model, in src/model.tests. They have two schools and two divisions, and
-  vary the ratios, the deadlines and which rounds have started.
+- **Whole replies.** Generated tournaments compare each statement, bill, balance, list of obligations
+  and shortage report with a plain model, in src/model.tests. They have two schools and two divisions,
+  and vary the ratios, the deadlines, which rounds have started, and the waivers, payments and refunds.
 - **Who may see and do what,** including that a coach can't give their school credit, and that no
   route serves a token that has been revoked or replaced.
 - **What a coach can learn.** Rule 6 in NOTES.md lists it: that an address is registered, that their
   own judge's round is taken, the name and id of a judge who serves for them, and what gaps in ids
   show. src/privacy.tests plays two scenes with other schools' data changed, and finds no other
   difference in a coach's replies. It evens out the ids first, and doesn't compare how long replies take.
-- **The routes' own checks:** when a team may be reinstated, a pledge changed or a bill sent, and who
-  may be hired.
+- **The routes' own checks:** when a team may be reinstated, a pledge changed or a bill sent, who
+  may be hired, and the quotas.
 - **Retries, races and size.** test/two_copies.py races two built servers, and slow/largest.py, which
-  takes a few minutes, fills the quotas. There the largest bill took about 0.15 s, and the longest
-  shortage report about 0.25 s.
+  takes a few minutes, fills the quotas for the tournament and one school. There the largest bill took
+  about 0.15 s, the longest shortage report about 0.25 s, and `GET /balances` about 0.07 s. With all 1,000
+  schools at their quotas, as in slow/every_school_full.py, `GET /balances` took about 1.5 s.
