@@ -1,7 +1,10 @@
 # Notes
 
 ## Open questions
-None.
+- What should a substitution do with rounds that the first judge has for another school, where staff
+  pledged or hired them? The ticket passes every assignment, but rule 6 keeps a coach out of other
+  schools. So a coach's request leaves those rounds alone, and doesn't mention them. The same request
+  from staff passes them too. Until staff send it, the other school still counts on the first judge.
 
 ## Rules that must always hold
 1. A judge's round counts for one school, and only in a division that they may judge.
@@ -14,7 +17,8 @@ None.
 6. A coach sees and changes only their own school, and can't give it credit for a round. Their replies
    tell them just these things about other schools and the pool:
    - That an email address is registered, when they try to register it. Not who has it.
-   - That one of their own judges is taken for a round, when they try to pledge them. Not by whom.
+   - That one of their own judges is taken for a round, when they try to pledge them, directly or as a
+     substitute. Not by whom.
    - The name and id of a judge whom staff have pledged or hired for their school.
    - How many schools, teams, judges, assignments, bills, waivers, payments and refunds others have
      added, and roughly when, from the gaps in their own ids.
@@ -30,6 +34,8 @@ None.
 12. If every judge who is still pledged comes and nothing else changes, the final bill's total is the
     `charged` shown beforehand.
 13. A payment or a refund is never edited or deleted. It can only be reversed, and that's for good.
+14. A substitution happens whole or not at all, even if requests race.
+15. A substitution never changes what a school owes, its shortages or its balance.
 
 ## Other rules
 - One database holds one tournament, in one currency. A fee is 0 to 1,000,000, with two places.
@@ -70,6 +76,15 @@ None.
   assignment and make another.
 - A judge is seated in their assignment's division until staff record another. Only the shortage
   report's rounds and the `division_id` filter on the staff's list go by the seat.
+- A substitute takes each of a judge's assignments that's still pledged, in a round that hasn't started.
+  Only its judge changes. Rounds that have started or been recorded stay, whoever asks.
+- A coach's substitution covers only their own school's assignments (rule 6). One by staff also covers
+  those that the judge has for other schools, hires included.
+- Both judges in a substitution have to be the school's own, even for staff. Any other gets 404, even
+  if they're named twice. One of the school's own who is named twice gets 400.
+- A substitute who may not judge an assignment's division, or the one where it's seated (rule 8), is
+  `not_eligible`. One who has its round, for any school and even as `missed`, is `judge_booked`. The
+  lowest-numbered round that fails decides, `not_eligible` first, and the `error` names it.
 - A judge can't lose a division, nor a division a round, while an assignment counts or is seated there.
 - A school's obligations and shortages count all of its hires, and each pledge that isn't missed.
 - A round's shortage counts each judge seated there who isn't missed. It needs one for every two teams
