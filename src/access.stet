@@ -257,7 +257,7 @@ pub type Assignments {}
 
 Assignments is tables.Shared {
   name = "assignment"
-  fixed = ["school_id", "judge_id", "division_id", "round", "is_hired"]
+  fixed = ["school_id", "division_id", "round", "is_hired"]
 }
 
 pub Assignments is row_ids.Table {

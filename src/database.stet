@@ -360,5 +360,16 @@ pub Migrations is db.Schema {
             is not distinct from (old.id, old.school_id, old.kind, old.amount, old.reference, old.recorded_at)
         """,
     ).ignorable(),
+    // Other rules keep the school and the division, so a substitute changes nothing that's counted.
+    db_rules.on_update(
+      "judge_changes_only_ahead",
+      "assignment",
+      """
+        new.judge_id = old.judge_id or (old.attendance = 'pledged'
+          and now() < (select starts_at from round where number = old.round)
+          and (new.id, new.round, new.is_hired, new.attendance, new.moved_to)
+            is not distinct from (old.id, old.round, old.is_hired, old.attendance, old.moved_to))
+        """,
+    ).ignorable(),
   ]
 }

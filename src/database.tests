@@ -182,6 +182,41 @@ test "the database keeps a team counting from the moment that its division start
   })
 }
 
+// Gives assignment 1 to judge 2, a moment before round 3 starts, or as it does.
+fn substitute_before_round(gap: Duration) -> sql.Statement {
+  """
+    with moved as (update round set starts_at = now() + {gap} where number = 3)
+    update assignment set judge_id = 2 where id = 1
+    """
+}
+
+test "the database only changes the judge of a pledge that's still ahead, and nothing with it" {
+  with_tournament(() => {
+    ash = new_school("Ash")
+    (pat, _) = (ash.new_judge("Pat"), ash.new_judge("Sam"))
+    for round in [3, 1] { _ = new_id(ash.pledge(pat, round)) }
+    rule = "judge_changes_only_ahead"
+    changes: List<sql.Fragment<Change>> = [
+      "id = 9",
+      "round = 2",
+      "is_hired = true",
+      "attendance = 'judged'",
+      "moved_to = 2",
+    ]
+    for change in changes {
+      expect_refused("update assignment set judge_id = 2, {change} where id = 2", rule)
+    }
+
+    for attendance in ["judged", "unused", "missed"] {
+      _ = record(2, attendance)
+      expect_refused("update assignment set judge_id = 2 where id = 2", rule)
+    }
+
+    expect_refused(substitute_before_round(0us), rule)
+    expect_accepted(substitute_before_round(1us))
+  })
+}
+
 test "the database refuses to edit, revive or delete a bill" {
   with_tournament(() => {
     ash = new_school("Ash")
