@@ -57,6 +57,7 @@ reaches only their own school. `…` stands for `/schools/:school_id`.
 | coach | `POST …/teams/:id/drop`, `…/teams/:id/reinstate` | A team is `entered`, `dropped` or `dropped_late` |
 | coach | `GET`, `POST …/judges` | `name`, `email`, `divisions` |
 | coach | `POST …/pledges` | `judge_id`, `division_id`, `round` |
+| coach | `POST …/judges/:id/substitute` | The substitute's `judge_id`. They take all of that judge's rounds that are still pledged and haven't started, or none |
 | coach | `GET …/assignments`, `DELETE …/assignments/:id` | The school's pledges and hires. Each counts toward its `division_id`, and its judge sits in `seated_division_id` |
 | coach | `GET …/obligations` | Rounds owed, pledged and short, by division |
 | coach | `GET …/statement` | The bill, if nothing more were recorded |

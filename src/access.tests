@@ -20,7 +20,11 @@ fn set_up_school(name: Str) -> Customer {
   _ = record(new_id(school.pledge(judge, 1)), "missed")
   _ = new_id(school.pledge(judge, 2))
   _ = new_id(school.hire(new_pool_judge("{name}-hired"), 1))
-  _ = school.new_judge("{name}-spare")
+  spare = school.new_judge("{name}-spare")
+  for (first, second) in [(judge, spare), (spare, judge)] {
+    expect school.substitute(first, second).int_at("items.size") == 1
+  }
+
   _ = new_id(director().post("{school.path}/waivers", waiver(1, "entry", reason: name)))
   _ = school.reverse_payment(new_id(school.pay("5", "{name} bounced")))
   _ = new_id(school.pay("1000", "{name} check"))
@@ -119,7 +123,7 @@ test "a bill is only for its own school" {
     :untested("/schools"),
     :untested("/schools/:school_id/assignments/*"),
     :untested("/schools/:school_id/hires"),
-    :untested("/schools/:school_id/judges"),
+    :untested("/schools/:school_id/judges/*"),
     :untested("/schools/:school_id/obligations"),
     :untested("/schools/:school_id/payments/*"),
     :untested("/schools/:school_id/pledges"),

@@ -23,6 +23,7 @@ import ./rounds
 import ./schools
 import ./shortages
 import ./statements
+import ./substitutes
 import ./teams
 import ./waivers
 
@@ -34,6 +35,7 @@ fn add_routes(edit router: http.Router<Bearer>) {
   teams.add_routes(edit router)
   judges.add_routes(edit router)
   assignments.add_routes(edit router)
+  substitutes.add_routes(edit router)
   roll_call.add_routes(edit router)
   shortages.add_routes(edit router)
   statements.add_routes(edit router)

@@ -155,6 +155,12 @@ pub fn TestSchool.hire(self, judge_id: Int, round: Int, division_id: Int = varsi
   director().post("{@path}/hires", slot(judge_id, round, division_id))
 }
 
+pub fn substitution(judge_id: Int) -> Text { json.object().put("judge_id", judge_id).finish() }
+
+pub fn TestSchool.substitute(self, first_judge: Int, substitute: Int) -> Reply {
+  @coach.post("{@path}/judges/{first_judge}/substitute", substitution(substitute))
+}
+
 pub fn record(assignment: Int, attendance: Str) -> Reply {
   body = json.object().put("attendance", attendance).finish()
   director().put("/assignments/{assignment}/attendance", body)

@@ -1,0 +1,62 @@
+// A school sends one of its judges in place of another, for the rounds that are still to come.
+import error
+import json { Json }
+import server/db { Tx }
+import server/http
+import server/verbs { Verbs }
+import ./access { Bearer, ForSchool }
+import ./assignments { Assignment }
+import ./fields { Items }
+import ./judges { Judge }
+
+pub fn add_routes(edit router: http.Router<Bearer>) {
+  router.change("POST /schools/:school_id/judges/:id/substitute", send_substitute)
+}
+
+data Choice is Json { judge_id: Int }
+
+// The rounds pass in order, so the first that fails is the lowest. That undoes the ones before it.
+fn send_substitute(agent: ForSchool, edit tx: Tx, id: Int, choice: Choice) -> Items<Assignment> {
+  roster = access.judges_of(agent)
+  _ = judges.find(edit tx, roster, id)
+  substitute = judges.find(edit tx, roster, choice.judge_id)
+  if choice.judge_id == id {
+    fail error.bad_request("A judge can't be their own substitute.")
+  }
+
+  ahead = tx.all<Assignment>("""
+    select * from {assignments.with_judges(access.editable_assignments(agent).read_only())}
+    where judge_id = {id} and attendance = 'pledged'
+      and round in (select number from {access.rounds()} where starts_at > now())
+    order by round
+    """)
+  Items { items: ahead.map(assignment => pass(agent, edit tx, assignment, substitute)) }
+}
+
+fn pass(agent: ForSchool, edit tx: Tx, assignment: Assignment, substitute: Judge) -> Assignment {
+  round = assignment.round
+  if not substitute.divisions.has(assignment.division_id) {
+    fail error.conflict(
+      "The substitute may not judge the division that round {round} counts toward.",
+      code: "not_eligible",
+    )
+  }
+
+  if not substitute.divisions.has(assignment.seated_division_id) {
+    fail error.conflict(
+      "The substitute may not judge the division where staff have seated round {round}.",
+      code: "not_eligible",
+    )
+  }
+
+  // The table's key also knows of other schools' rounds, and of those that a race has just taken.
+  judge_id = substitute.id.value
+  _ = tx.try_execute("""
+    update {access.editable_assignments(agent)} set judge_id = {judge_id}
+    where id = {assignment.id.value}
+    """) catch error.Error { cause: :duplicate(_), .. } {
+    fail error.conflict("The substitute already has round {round}.", code: "judge_booked")
+  }
+
+  Assignment { ..assignment, judge_id, judge: substitute.name }
+}

@@ -1,0 +1,196 @@
+import keys
+import tasks
+import server/scenarios { Reply }
+import ./scene {
+  TestSchool, conflict, director, new_id, new_pool_judge, new_school, new_staff, novice, record,
+  start_round, substitution, varsity, with_long_tournament,
+}
+
+with scenarios
+with Keys, keys.KeyChecks = scene.fake_keys()
+
+const pat = 1
+const sam = 2
+const lee = 3
+const kim = 4
+
+// Ash has two Varsity teams. Kim may only judge Varsity, and its other judges both divisions.
+fn school_with_judges() -> TestSchool {
+  ash = new_school("Ash")
+  _ = (ash.enter("AB"), ash.enter("CD"))
+  for name in ["Pat", "Sam", "Lee"] { _ = ash.new_judge(name) }
+  expect ash.new_judge("Kim", [varsity]) == kim
+  ash
+}
+
+// Pat is pledged from the last round to the first, so round n is assignment 7 - n.
+fn school_with_pat(first_novice_round: Int = 7) -> TestSchool {
+  ash = school_with_judges()
+  for round in reverse 1..=6 {
+    _ = new_id(ash.pledge(pat, round, if round < first_novice_round { varsity } else { novice }))
+  }
+
+  ash
+}
+
+// One field of each item.
+fn column(reply: Reply, field: Str) -> List<Int> {
+  expect reply.status() == 200
+  List.filled_by(reply.int_at("items.size"), i => reply.int_at("items.{i}.{field}"))
+}
+
+// The judge of each assignment, newest first, which puts Pat's six in order of round.
+fn judges_by_round(school: TestSchool) -> List<Int> {
+  column(school.coach.get("{school.path}/assignments"), "judge_id").reversed()
+}
+
+fn short(school: TestSchool) -> Int {
+  school.coach.get("{school.path}/obligations").int_at("items.0.short")
+}
+
+fn expect_refusal(reply: Reply, code: Str, round: Int) {
+  expect conflict(reply) == code and reply.text_at("error").contains("round {round}")
+}
+
+test "a substitute takes each of a judge's rounds, and the judge is free again" {
+  with_long_tournament(() => {
+    ash = school_with_pat()
+    lists = ["{ash.path}/assignments", "/assignments"]
+    before = lists.map(path => director().get(path).body)
+    expect short(ash) == 0 and ash.charged() == "120.00"
+
+    passed = ash.substitute(pat, sam)
+    expect column(passed, "round") == [1, 2, 3, 4, 5, 6]
+    expect passed.json_at("items.0")
+      == `{"id":6,"school_id":1,"judge_id":2,"judge":"Sam","division_id":1,`
+        + `"seated_division_id":1,"round":1,"is_hired":false,"attendance":"pledged"}`
+    for i, listed in [ash.coach.get(lists[0]), new_staff().get(lists[1])] {
+      expect listed.body
+        == before[i].replace(`"judge_id":1,"judge":"Pat"`, `"judge_id":2,"judge":"Sam"`)
+      for at in 0..6 {
+        expect passed.json_at("items.{at}") == listed.json_at("items.{5 - at}")
+      }
+    }
+
+    expect short(ash) == 0 and ash.charged() == "120.00"
+    again = ash.substitute(pat, sam)
+    expect again.status() == 200 and again.body == `{"items":[]}`
+    expect ash.pledge(pat, 1, novice).status() == 201
+  })
+}
+
+test "rounds that have started or been recorded stay with the first judge, whoever asks" {
+  is_staff = each(false, true)
+  with_long_tournament(() => {
+    ash = school_with_pat()
+    for round in 1..=2 { start_round(round) }
+    _ = (record(6, "judged"), record(1, "missed"))
+    expect short(ash) == 1 and ash.charged() == "170.00"
+
+    client = if is_staff { new_staff() } else { copy ash.coach }
+    passed = client.post("{ash.path}/judges/{pat}/substitute", substitution(sam))
+    expect column(passed, "round") == [3, 4, 5]
+    expect judges_by_round(ash) == [pat, pat, sam, sam, sam, pat]
+    expect short(ash) == 1 and ash.charged() == "170.00"
+  })
+}
+
+test "nothing passes until the substitute may judge every division" {
+  with_long_tournament(() => {
+    ash = school_with_pat(first_novice_round: 4)
+    expect_refusal(ash.substitute(pat, kim), "not_eligible", 4)
+    expect judges_by_round(ash) == List.filled(6, pat)
+
+    expect new_staff().patch("/judges/{kim}", `{"divisions":[1,2]}`).status() == 200
+    expect column(ash.substitute(pat, kim), "division_id") == [1, 1, 1, 2, 2, 2]
+    expect judges_by_round(ash) == List.filled(6, kim)
+  })
+}
+
+test "the lowest round that fails decides the code, and not_eligible comes first within it" {
+  with_long_tournament(() => {
+    ash = school_with_pat(first_novice_round: 4)
+    booked = new_id(ash.pledge(kim, 2))
+    expect_refusal(ash.substitute(pat, kim), "judge_booked", 2)
+
+    expect ash.coach.delete("{ash.path}/assignments/{booked}").status() == 204
+    _ = new_id(ash.pledge(kim, 4))
+    expect_refusal(ash.substitute(pat, kim), "not_eligible", 4)
+    expect judges_by_round(ash) == [kim, pat, pat, pat, pat, pat, pat]
+  })
+}
+
+test "a substitution needs two of the school's own judges, even from staff" {
+  with_long_tournament(() => {
+    ash = school_with_pat()
+    strangers = [99, new_school("Birch").new_judge("Bo"), new_pool_judge("Hal")]
+    for client in [copy ash.coach, new_staff()] {
+      for body in [substitution(pat), "\{}"] {
+        expect client.post("{ash.path}/judges/{pat}/substitute", body).status() == 400
+      }
+
+      for stranger in strangers {
+        for (first, second) in [(stranger, sam), (pat, stranger), (stranger, stranger)] {
+          path = "{ash.path}/judges/{first}/substitute"
+          expect client.post(path, substitution(second)).status() == 404
+        }
+      }
+    }
+
+    expect judges_by_round(ash) == List.filled(6, pat)
+  })
+}
+
+test "one of two substitutes who are sent at once takes every round" {
+  with_long_tournament(() => {
+    ash = school_with_pat()
+    counts = simulate(only: [], () => {
+      tasks.map([sam, lee], judge => column(ash.substitute(pat, judge), "id").size)
+    })
+
+    expect counts.sorted() == [0, 6]
+    expect judges_by_round(ash) == List.filled(6, if counts[0] == 6 { sam } else { lee })
+  })
+}
+
+test "a bill names the substitute, and no later substitution changes it" {
+  with_long_tournament(() => {
+    ash = school_with_pat()
+    for id in column(ash.substitute(pat, sam), "id") {
+      start_round(7 - id)
+      _ = record(id, "judged")
+    }
+
+    bill = ash.send_bill()
+    expect bill.json_at("statement.total") == "120.00"
+    for i in 0..6 {
+      expect bill.text_at("statement.sections.0.rounds.{i}.judge") == "Sam"
+    }
+
+    expect column(ash.substitute(sam, lee), "id").is_empty()
+    expect ash.coach.get("{ash.path}/bill").body == bill.body
+  })
+}
+
+test "a substitute takes the seat too, so they have to be able to judge both divisions" {
+  with_long_tournament(() => {
+    ash = school_with_pat(first_novice_round: 6)
+    _ = (ash.enter("EF", novice), ash.enter("GH", novice))
+    for (id, seat) in [(4, novice), (1, varsity)] {
+      moved = "\{\"attendance\":\"pledged\",\"division_id\":{seat}}"
+      expect director().put("/assignments/{id}/attendance", moved).status() == 200
+    }
+
+    shortages = director().get("/shortages").body
+    expect_refusal(ash.substitute(pat, kim), "not_eligible", 3)
+    _ = record(4, "unused")
+    expect_refusal(ash.substitute(pat, kim), "not_eligible", 6)
+    _ = record(4, "pledged")
+    expect judges_by_round(ash) == List.filled(6, pat)
+
+    passed = ash.substitute(pat, sam)
+    expect column(passed, "division_id") == [1, 1, 1, 1, 1, 2]
+    expect column(passed, "seated_division_id") == [1, 1, 2, 1, 1, 1]
+    expect director().get("/shortages").body == shortages
+  })
+}
