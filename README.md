@@ -87,6 +87,9 @@ A list comes as `items`. If it has a `next`, pass that as `?after=` for more. A 
 with the same `idempotency-key` header is done once, apart from issuing a token. A refusal has an
 `error` to read, and most conflicts have a `code` too.
 
+If staff have pledged or hired a school's judge for another school, those rounds pass to a substitute only
+when staff ask. A refusal is `not_eligible` or `judge_booked`, and names the first round that fails.
+
 A waiver forgives up to `quantity` units of a charge. A statement shows that as a line such as
 `waived_entry`, at minus the fee.
 

@@ -275,6 +275,11 @@ pub fn editable_assignments(agent: ForSchool) -> sql.Writable<Assignments, sql.E
   if agent.is_staff { rows } else { rows.restrict_to("not is_hired and attendance = 'pledged'") }
 }
 
+// Staff may have lent or hired a school's judge to another, and only they may change those rounds.
+pub fn assignments_to_pass(agent: ForSchool) -> sql.Writable<Assignments, sql.Everyone> {
+  if agent.is_staff { Assignments.rows() } else { editable_assignments(agent) }
+}
+
 pub fn all_assignments(_: Staff) -> sql.Writable<Assignments, sql.Everyone> { Assignments.rows() }
 
 // ## Bills

@@ -65,8 +65,8 @@ test "a coach can't tell that another school has entered, judged and been billed
   })
 }
 
-// In both worlds the same addresses are taken, Ash's judge Pat is away in round 1, and a judge
-// named Sam is hired for Ash. Everything else about those things differs.
+// In both worlds the same addresses are taken, Ash's judge Pat is away in rounds 1 and 3, and a
+// judge named Sam is hired for Ash. Everything else about those things differs.
 test "a coach learns what's taken and who judges for them, but nothing behind that" {
   set_time_limit(5m)
   two_worlds.run(with_tournament, worlds => {
@@ -77,11 +77,12 @@ test "a coach learns what's taken and who judges for them, but nothing behind th
       outsiders: [copy ash.coach],
       () => {
         _ = record(new_id(director().post("{birch.path}/pledges", slot(pat, 1))), "missed")
-        _ = birch.new_judge("Lee")
+        _ = (new_id(birch.hire(pat, 3)), birch.new_judge("Lee"))
         birch.coach.post("{birch.path}/judges", judge_details("Sam"))
       },
       () => {
         _ = record(new_id(cedar.hire(pat, 1, novice)), "judged")
+        _ = record(new_id(cedar.hire(pat, 3)), "unused")
         _ = cedar.new_judge("SAM", [novice])
         director().post("/judges", `{"name":"Sam","email":"lee@example.org","divisions":[1]}`)
       },
@@ -93,6 +94,10 @@ test "a coach learns what's taken and who judges for them, but nothing behind th
     expect ash.coach.get("{ash.path}/assignments").text_at("items.0.judge") == "Sam"
     expect ash.pledge(new_id(sam), 2).status() == 404
     _ = new_id(ash.pledge(pat, 2))
+    kim = ash.new_judge("Kim")
+    _ = new_id(ash.pledge(kim, 1))
+    expect conflict(ash.substitute(kim, pat)) == "judge_booked"
+    expect ash.substitute(pat, kim).int_at("items.size") == 1
     _ = ash.coach.post("{birch.path}/bill", "")
   })
 }

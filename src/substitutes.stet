@@ -25,7 +25,7 @@ fn send_substitute(agent: ForSchool, edit tx: Tx, id: Int, choice: Choice) -> It
   }
 
   ahead = tx.all<Assignment>("""
-    select * from {assignments.with_judges(access.editable_assignments(agent).read_only())}
+    select * from {assignments.with_judges(access.assignments_to_pass(agent).read_only())}
     where judge_id = {id} and attendance = 'pledged'
       and round in (select number from {access.rounds()} where starts_at > now())
     order by round
@@ -52,7 +52,7 @@ fn pass(agent: ForSchool, edit tx: Tx, assignment: Assignment, substitute: Judge
   // The table's key also knows of other schools' rounds, and of those that a race has just taken.
   judge_id = substitute.id.value
   _ = tx.try_execute("""
-    update {access.editable_assignments(agent)} set judge_id = {judge_id}
+    update {access.assignments_to_pass(agent)} set judge_id = {judge_id}
     where id = {assignment.id.value}
     """) catch error.Error { cause: :duplicate(_), .. } {
     fail error.conflict("The substitute already has round {round}.", code: "judge_booked")

@@ -3,7 +3,7 @@ import tasks
 import server/scenarios { Reply }
 import ./scene {
   TestSchool, conflict, director, new_id, new_pool_judge, new_school, new_staff, novice, record,
-  start_round, substitution, varsity, with_long_tournament,
+  slot, start_round, substitution, varsity, with_long_tournament,
 }
 
 with scenarios
@@ -192,5 +192,57 @@ test "a substitute takes the seat too, so they have to be able to judge both div
     expect column(passed, "division_id") == [1, 1, 1, 1, 1, 2]
     expect column(passed, "seated_division_id") == [1, 1, 2, 1, 1, 1]
     expect director().get("/shortages").body == shortages
+  })
+}
+
+// Pat has round 1 for Ash. For Birch, Pat is pledged in round 2 and hired in round 3, in Novice.
+fn schools_sharing_pat() -> (TestSchool, TestSchool) {
+  (ash, birch) = (school_with_judges(), new_school("Birch"))
+  _ = (birch.enter("AB", novice), new_id(ash.pledge(pat, 1)))
+  _ = new_id(director().post("{birch.path}/pledges", slot(pat, 2, novice)))
+  _ = new_id(birch.hire(pat, 3, novice))
+  (ash, birch)
+}
+
+test "a coach's substitution neither shows nor changes the judge's rounds for another school" {
+  with_long_tournament(() => {
+    (ash, birch) = schools_sharing_pat()
+    before = birch.coach.get("{birch.path}/assignments").body
+
+    // Birch's rounds would refuse Kim, who may not judge Novice.
+    expect column(ash.substitute(pat, kim), "round") == [1]
+    expect column(ash.substitute(pat, sam), "round").is_empty()
+
+    // Birch has Pat's rounds, but didn't register Pat.
+    bo = birch.new_judge("Bo")
+    expect birch.substitute(pat, bo).status() == 404
+    expect director().post("{birch.path}/judges/{pat}/substitute", substitution(bo)).status() == 404
+    expect birch.coach.post("{ash.path}/judges/{pat}/substitute", substitution(sam)).status() == 404
+    expect birch.coach.get("{birch.path}/assignments").body == before
+  })
+}
+
+test "staff pass a judge's rounds for every school, and no school's figures change" {
+  with_long_tournament(() => {
+    (_, staff) = (schools_sharing_pat(), new_staff())
+    reports = ["/balances", "/shortages"]
+    before = reports.map(report => staff.get(report).body)
+    path = "/schools/1/judges/{pat}/substitute"
+    expect_refusal(staff.post(path, substitution(kim)), "not_eligible", 2)
+
+    passed = staff.post(path, substitution(sam))
+    expect column(passed, "school_id") == [1, 2, 2] and column(passed, "judge_id") == [2, 2, 2]
+    expect passed.json_at("items.2.is_hired") == "true"
+    expect passed.body == staff.get("/assignments").body
+    expect reports.map(report => staff.get(report).body) == before
+  })
+}
+
+test "a substitute's round for another school is taken, even if it's recorded as missed" {
+  with_long_tournament(() => {
+    ash = school_with_pat()
+    _ = record(new_id(new_school("Birch").hire(sam, 5, novice)), "missed")
+    expect_refusal(ash.substitute(pat, sam), "judge_booked", 5)
+    expect judges_by_round(ash) == List.filled(6, pat)
   })
 }
