@@ -5,7 +5,7 @@ import server/scenarios
 import ./model { Cash, Charge, Model, Outcome, Payment, Round, Team, Terms, Waiver }
 import ./scene {
   TestSchool, conflict, director, new_id, new_pool_judge, new_school, pass_deadline,
-  pass_last_round, record, slot, start_round, with_tournament,
+  pass_last_round, record, slot, start_round, substitution, with_tournament,
 }
 
 with scenarios
@@ -19,10 +19,27 @@ type PerTeams = Int where 1 <= it <= 4
 type Units = Int where 1 <= it <= 4
 type Amount = Cash where 0.01 <= it <= 1000
 
-// Judge 1 is school 1's. Judge 2 is school 2's, and may only judge division 2. Judge 3 is the
-// pool's.
-type JudgeId = Int where 1 <= it <= 3
-const judge_names: List<Text> = ["Pat", "Sam", "Hal"]
+// Pat and Lee are school 1's, Sam and Kim are school 2's, and Hal is the pool's. Lee may only judge
+// division 1, and Sam only division 2.
+type JudgeId = Int where 1 <= it <= 5
+const judge_names: List<Text> = ["Pat", "Sam", "Hal", "Lee", "Kim"]
+
+table school_of(judge: JudgeId) -> Int? {
+  1 or 4 => 1
+  2 or 5 => 2
+  else   => none
+}
+
+// The other judge of the same school. The pool has no other.
+table colleague_of(judge: JudgeId) -> JudgeId {
+  1    => 4
+  4    => 1
+  2    => 5
+  5    => 2
+  else => 3
+}
+
+type Asker = coach | staff
 
 // The usual deadline passes at the first `drop_late`.
 type Deadline = usual | passed | extended
@@ -41,6 +58,7 @@ type Step =
   | correct(u8, Outcome)
   | record_elsewhere(u8, Outcome)
   | remove(u8)
+  | substitute(u8, Asker)
   | move_deadline(DivisionId, Deadline)
   | set_ratio(DivisionId, RoundsOwed, PerTeams)
   | start(RoundNumber)
@@ -65,6 +83,7 @@ data Game {
 fn new_game() -> Game {
   schools: List<TestSchool> = [new_school("Ash"), new_school("Birch")]
   _ = (schools[0].new_judge("Pat"), schools[1].new_judge("Sam", [2]), new_pool_judge("Hal"))
+  _ = (schools[0].new_judge("Lee", [1]), schools[1].new_judge("Kim"))
   novice_terms = `{"judging":{"rounds_owed":3,"per_teams":2},"fees":{"entry_fee":45.01,`
     + `"late_drop_fee":7,"missed_round_fee":3,"hire_fee":19.99,"uncovered_round_fee":31}}`
   expect director().patch("/divisions/2", novice_terms).status() == 200
@@ -105,7 +124,7 @@ fn Game.is_late(self, division: Int) -> Bool {
 }
 
 fn may_judge(judge: Str, division: Int, round: Int) -> Bool {
-  if division == 1 { judge != "Sam" } else { round != 3 }
+  if division == 1 { judge != "Sam" } else { judge != "Lee" and round != 3 }
 }
 
 fn Game.drop(edit self, pick: u8) {
@@ -117,6 +136,40 @@ fn Game.drop(edit self, pick: u8) {
   }
 
   expect @schools[team.school - 1].drop(team.id) == team.status.name
+}
+
+// Sends a judge's colleague in their place.
+fn Game.substitute(edit self, first: JudgeId, asker: Asker) {
+  school = @schools[(school_of(first) else 1) - 1]
+  client = if asker == :staff { director() } else { copy school.coach }
+  reply = client.post("{school.path}/judges/{first}/substitute", substitution(colleague_of(first)))
+  if school_of(first) is none {
+    expect reply.status() == 404
+    return
+  }
+
+  substitute = judge_names[colleague_of(first) - 1]
+  passing = @model.rounds.sorted_by(round => round.round).filter(round => {
+    round.judge == judge_names[first - 1]
+      and round.outcome == :pledged
+      and not @started_rounds.has(round.round)
+      and (asker == :staff or round.school == school.id)
+  })
+
+  for round in passing {
+    is_eligible = [round.division, round.seat].all(id => may_judge(substitute, id, round.round))
+    is_booked = @model.rounds.any(other => other.judge == substitute and other.round == round.round)
+    if is_eligible and not is_booked { continue }
+    expect conflict(reply) == if is_eligible { "judge_booked" } else { "not_eligible" }
+    expect reply.text_at("error").contains("round {round.round}")
+    return
+  }
+
+  expect reply.int_at("items.size") == passing.size
+  for i, round in passing { expect reply.int_at("items.{i}.id") == round.id }
+  for edit round in @model.rounds {
+    if passing.any(passed => passed.id == round.id) { round.judge = substitute }
+  }
 }
 
 fn Game.run(edit self, step: Step) {
@@ -153,7 +206,7 @@ fn Game.run(edit self, step: Step) {
     }
     :assign(school, judge_id, division, round, loan, outcome) => {
       judge = judge_names[judge_id - 1]
-      is_hired = judge_id == 3 or (judge_id != school and loan == :hired)
+      is_hired = judge_id == 3 or (school_of(judge_id) != school and loan == :hired)
       kind = if is_hired { "hires" } else { "pledges" }
       reply = director().post("/schools/{school}/{kind}", slot(judge_id, round, division))
       is_refused = not may_judge(judge, division, round)
@@ -189,6 +242,10 @@ fn Game.run(edit self, step: Step) {
     :remove(pick) => if not @model.rounds.is_empty() {
       round = @model.rounds.remove(Int(pick) % @model.rounds.size)
       expect director().delete("/schools/{round.school}/assignments/{round.id}").status() == 204
+    }
+    :substitute(pick, asker) => if not @model.rounds.is_empty() {
+      judge = @model.rounds[Int(pick) % @model.rounds.size].judge
+      @substitute((judge_names.find(judge) else panic("every judge is listed")) + 1, asker)
     }
     :move_deadline(division, deadline) => {
       day = match deadline {
@@ -346,6 +403,29 @@ test "a busy tournament agrees with the model" {
     :refund(2, 50),
     :refund(2, 12.34),
     :reverse_payment(3),
+    :substitute(0, :coach),
+  ])
+}
+
+test "substitutes for judges who are shared, moved and booked agree with the model" {
+  play([
+    :assign(2, 1, 1, 2, :hired, :pledged),
+    :assign(1, 1, 1, 3, :lent, :pledged),
+    :record_elsewhere(1, :pledged),
+    :substitute(0, :staff),
+    :substitute(0, :coach),
+    :assign(2, 1, 1, 3, :lent, :missed),
+    :substitute(0, :coach),
+    :start(3),
+    :substitute(0, :coach),
+    :record_elsewhere(1, :pledged),
+    :substitute(0, :staff),
+    :assign(1, 2, 2, 1, :lent, :pledged),
+    :assign(2, 2, 2, 2, :lent, :unused),
+    :substitute(4, :coach),
+    :substitute(4, :staff),
+    :assign(1, 3, 1, 1, :hired, :pledged),
+    :substitute(6, :staff),
   ])
 }
 
