@@ -9,7 +9,7 @@ import time
 
 sys.dont_write_bytecode = True
 sys.path.insert(0, os.path.join(os.path.dirname(__file__), "..", "test"))
-from support.tournament import PAST, add_division, call, running, send
+from support.tournament import FUTURE, PAST, add_division, call, running, send
 
 FEE, ROUNDS = 1_000_000, list(range(1, 51))
 CHARGES = ["entry", "late_drop", "missed_round", "hired_round", "uncovered_round"]
@@ -102,3 +102,19 @@ with running():
     bill = timed("POST", f"{path}/bill")
     assert bill["statement"]["total"] == charged
     assert timed("GET", f"{path}/bill") == bill
+
+    # The longest substitution passes all 50 rounds: ten for this school, and forty hires for another.
+    # The substitute gives up their own ten first.
+    call("POST", f"/bills/{bill['id']}/void")
+    for round in ROUNDS:
+        call("PUT", f"/rounds/{round}", {"starts_at": FUTURE})
+    rows = call("GET", f"{path}/assignments?limit=20")["items"]
+    for row in rows[:10]:
+        call("PUT", f"/assignments/{row['id']}/attendance", {"attendance": "pledged"})
+    for row in rows[10:]:
+        call("DELETE", f"{path}/assignments/{row['id']}")
+    for round in ROUNDS[10:]:
+        slot = {"judge_id": judges[0], "division_id": divisions[round - 1], "round": round}
+        call("POST", f"/schools/{schools[1]}/hires", slot)
+    passed = timed("POST", f"{path}/judges/{judges[0]}/substitute", {"judge_id": judges[1]})["items"]
+    assert [(row["round"], row["judge_id"]) for row in passed] == [(round, judges[1]) for round in ROUNDS]

@@ -246,3 +246,64 @@ test "a substitute's round for another school is taken, even if it's recorded as
     expect judges_by_round(ash) == List.filled(6, pat)
   })
 }
+
+// What someone else asks for while Sam is being sent in place of Pat.
+type Rival = hire_sam | pledge_sam | bar_sam | record_round | withdraw_round | send_sam_for_lee
+
+// Each of these is about round 5, which is in Novice. Lee has it too, as assignment 7.
+fn Rival.send(self, ash: TestSchool, birch: TestSchool) -> Reply {
+  match self {
+    :hire_sam => birch.hire(sam, 5)
+    :pledge_sam => ash.pledge(sam, 5)
+    :bar_sam => director().patch("/judges/{sam}", `{"divisions":[1]}`)
+    :record_round => record(2, "missed")
+    :withdraw_round => ash.coach.delete("{ash.path}/assignments/2")
+    :send_sam_for_lee => ash.substitute(lee, sam)
+  }
+}
+
+test "a substitution comes wholly before or after a request that races with it" {
+  set_time_limit(120s)
+  rival = each(Rival.all)
+  with_long_tournament(() => {
+    (ash, birch) = (school_with_pat(first_novice_round: 5), new_school("Birch"))
+    _ = new_id(ash.pledge(lee, 5))
+    (ours, theirs) = simulate(
+      only: [],
+      () => tasks.all(() => ash.substitute(pat, sam), () => rival.send(ash, birch)),
+    )
+
+    // The newest assignments aren't Pat's.
+    after = judges_by_round(ash).last_items(if rival == :withdraw_round { 5 } else { 6 })
+    match rival {
+      :record_round => {
+        has_passed = column(ours, "round").has(5)
+        expect after == [sam, sam, sam, sam, if has_passed { sam } else { pat }, sam]
+        expect theirs.int_at("judge_id") == after[4]
+      }
+      :withdraw_round => {
+        expect column(ours, "round") is [1, 2, 3, 4, 6] | [1, 2, 3, 4, 5, 6]
+        expect theirs.status() == 204 and after == List.filled(5, sam)
+      }
+      else => if ours.status() == 200 {
+        expect conflict(theirs) == if rival == :bar_sam { "in_use" } else { "judge_booked" }
+        expect after == List.filled(6, sam)
+      } else {
+        expect_refusal(ours, if rival == :bar_sam { "not_eligible" } else { "judge_booked" }, 5)
+        expect theirs.status() < 300 and after == List.filled(6, pat)
+      }
+    }
+  })
+}
+
+test "a retry shows the rounds that passed, even if a reply is lost" {
+  set_time_limit(120s)
+  with_long_tournament(() => {
+    ash = school_with_pat()
+    sender = ash.coach.with_header("idempotency-key", "sam")
+    path = "{ash.path}/judges/{pat}/substitute"
+    _ = simulate(only: [:lost_reply], () => sender.post(path, substitution(sam)))
+    expect judges_by_round(ash) is [1, 1, 1, 1, 1, 1] | [2, 2, 2, 2, 2, 2]
+    expect column(sender.post(path, substitution(sam)), "judge_id") == List.filled(6, sam)
+  })
+}

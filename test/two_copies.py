@@ -37,11 +37,38 @@ def post_at_once(paths, body=None):
     return sorted(status for status, _ in replies)
 
 
+def race_substitutes(school):
+    """Several judges are sent in one's place at once, while another school tries to hire the first."""
+    path = f"/schools/{school}"
+    pat = call("GET", f"{path}/judges")["items"][0]["id"]
+    details = [{"name": "Sam", "email": f"{school}-{n}@example.org", "divisions": [division]} for n in range(4)]
+    spares = [call("POST", f"{path}/judges", judge)["id"] for judge in details]
+    other = schools[schools.index(school) - 1]
+    requests = [(f"/schools/{other}/hires", {"judge_id": spares[0], "division_id": division, "round": 3})]
+    requests += [(f"{path}/judges/{pat}/substitute", {"judge_id": spare}) for spare in spares]
+    hire, *replies = pool.map(lambda i: send("POST", *requests[i], port=PORT + i % 2), range(len(requests)))
+
+    outcomes = [len(reply["items"]) if status == 200 else reply["code"] for status, reply in replies]
+    winner = spares[outcomes.index(len(ROUNDS))]
+    assert [row["judge_id"] for row in call("GET", f"{path}/assignments")["items"]] == [winner] * len(ROUNDS)
+    if winner == spares[0]:
+        assert (hire[0], hire[1]["code"], outcomes[1:]) == (409, "judge_booked", [0, 0, 0]), (hire, replies)
+    else:
+        assert hire[0] == 201 and outcomes[0] in (0, "judge_booked"), (hire, replies)
+        assert sorted(outcomes[1:]) == [0, 0, len(ROUNDS)], replies
+        call("DELETE", f"/schools/{other}/assignments/{hire[1]['id']}")
+
+
 with running(), running(PORT + 1), ThreadPoolExecutor(SCHOOLS) as pool:
     set_rounds(FUTURE)
     division = add_division("Open", ROUNDS, rounds_owed=2, fee=10)
     schools = list(pool.map(register, range(SCHOOLS)))
     assert [row["short"] for row in call("GET", "/shortages")["schools"]] == [2] * SCHOOLS
+
+    before = [call("GET", report) for report in ["/shortages", "/balances"]]
+    for school in schools:
+        race_substitutes(school)
+    assert [call("GET", report) for report in ["/shortages", "/balances"]] == before
 
     # Every school wants the pool's one judge, and only one gets each round.
     judge = call("POST", "/judges", {"name": "Hal", "email": "hal@example.org", "divisions": [division]})
