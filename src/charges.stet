@@ -313,6 +313,29 @@ pub proof fn hires_cost_the_same_either_way(one: Activity, other: Activity) {
     == one.duties.count(duty => duty.is_hired and duty.attendance is not :pledged)
 }
 
+// Who holds a round makes no difference to what a school owes or pays.
+pub proof fn substitutes_cost_the_same(before: Activity, after: Activity) {
+  require after.ratio == before.ratio and after.fees == before.fees
+  require after.teams == before.teams and after.waivers == before.waivers
+
+  // Any number of the rounds pass to other judges.
+  require after.duties.size == before.duties.size
+  require every i, duty in before.duties {
+    after.duties[i] == Duty { ..duty, judge: after.duties[i].judge }
+  }
+
+  claim section(after).judging == section(before).judging
+  claim section(after).lines == section(before).lines
+  claim section(after).subtotal == section(before).subtotal
+
+  prove after.duties.count(duty => not duty.is_hired and duty.attendance is :judged | :unused)
+    == before.duties.count(duty => not duty.is_hired and duty.attendance is :judged | :unused)
+  prove after.duties.count(duty => not duty.is_hired and duty.attendance is :missed)
+    == before.duties.count(duty => not duty.is_hired and duty.attendance is :missed)
+  prove after.duties.count(duty => duty.is_hired and duty.attendance is not :pledged)
+    == before.duties.count(duty => duty.is_hired and duty.attendance is not :pledged)
+}
+
 // Whatever is waived, the judging and the usual lines stay, and the school pays no more for it.
 pub proof fn waivers_forgive_only_money(plain: Activity, waived: Activity) {
   require plain.waivers.is_empty()
