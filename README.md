@@ -121,6 +121,8 @@ Statements:
 - Waivers never raise a subtotal, and leave the judging and the usual lines as they were.
 - One more round served by a school's own judge never raises what it pays for that division.
 - A division's lines and subtotal are the same whether a hire is recorded as judged, unused or missed.
+- A division's judging, lines and subtotal are the same whichever judges hold its rounds. That a
+  substitution leaves the shortages and the balance alone, which SQL counts, is only tested.
 
 Obligations and shortages, given true counts of the teams and rounds in each status:
 - The rounds that a school is told it owes are those that its bill counts. The rounds that it's short
@@ -148,6 +150,8 @@ These are checked at run time, on every write, whichever route makes it. They're
   and that division. That each spelling of an email address is the same judge is only tested.
 - A judge is only seated in a division that they may judge, and that debates in that round. That the
   seat changes nothing that a school owes or pays is only tested.
+- An assignment's judge can only change while it's still pledged and its round hasn't started, and
+  nothing else about it changes with them.
 - When a team is dropped, the time has to be the database's own. The drop is free if that's by its
   division's deadline and before any of its rounds starts, and late if not. The deadline and the
   schedule are trusted, since the director may change them.
@@ -163,16 +167,20 @@ These are checked at run time, on every write, whichever route makes it. They're
 ### Only tested
 - **Whole replies.** Generated tournaments compare each statement, bill, balance, list of obligations
   and shortage report with a plain model, in src/model.tests. They have two schools and two divisions,
-  and vary the ratios, the deadlines, which rounds have started, and the waivers, payments and refunds.
+  and vary the ratios, the deadlines, which rounds have started, and the substitutes, waivers,
+  payments and refunds.
 - **Who may see and do what,** including that a coach can't give their school credit, and that no
   route serves a token that has been revoked or replaced.
 - **What a coach can learn.** Rule 6 in NOTES.md lists it: that an address is registered, that their
   own judge's round is taken, the name and id of a judge who serves for them, and what gaps in ids
   show. src/privacy.tests plays two scenes with other schools' data changed, and finds no other
   difference in a coach's replies. It evens out the ids first, and doesn't compare how long replies take.
+- **Substitutions:** which rounds pass, the order of the refusals, and that all pass or none do, even
+  when a pledge, a hire, a record or another substitution races with them.
 - **The routes' own checks:** when a team may be reinstated, a pledge changed or a bill sent, who
   may be hired, and the quotas.
 - **Retries, races and size.** test/two_copies.py races two built servers, and slow/largest.py, which
   takes a few minutes, fills the quotas for the tournament and one school. There the largest bill took
-  about 0.15 s, the longest shortage report about 0.25 s, and `GET /balances` about 0.07 s. With all 1,000
-  schools at their quotas, as in slow/every_school_full.py, `GET /balances` took about 1.5 s.
+  about 0.15 s, the longest shortage report about 0.25 s, and `GET /balances` about 0.07 s. Passing all 50
+  rounds to a substitute took about 0.01 s. With all 1,000 schools at their quotas, as in
+  slow/every_school_full.py, `GET /balances` took about 1.5 s.
