@@ -100,15 +100,17 @@ every judge who is still pledged, so it's what a school should bring, even if it
 
 ### Proved
 The proofs are of the arithmetic, in src/judging.stet, charges.stet, ledger.stet, outlook.stet and
-dues.stet. They cover every call that returns, so they don't rule out a panic.
+dues.stet. Every answer that this code gives keeps the rules below, but a panic isn't ruled out.
 
 What's owed:
-- A school owes judging in proportion to its teams, rounded up to a whole round.
+- In each division, a school owes judging in proportion to its teams, rounded up to a whole round.
+  Teams that were dropped in time don't count.
 - Dropping teams after the deadline, or once debating has started, leaves the judging on its statement
   unchanged, in every division.
-- A judge who was unused gets the same credit as one who judged.
+- A judge who came but wasn't used gets the same credit as one who judged.
 - Each round that's owed is settled once: by the school's own judges, then by hires, or else as
-  uncovered. None is uncovered if its own judges who came and its recorded hires are enough.
+  uncovered. A round is uncovered only if the school's judges who came and its recorded hires are too
+  few. A hire who is recorded as missed still counts.
 
 Statements:
 - There's one section for each division in which the school has a team or a round. It has that
@@ -116,28 +118,28 @@ Statements:
 - No team or round is left out or counted twice, given that each names one of the divisions.
 - Each charge that's due has one line, with the count and the fee that its label names. A line's amount
   is their product, a subtotal is the sum of its lines, and the total is the sum of the subtotals.
-- Each charge that's waived has one more line, at minus the fee, for the sum of its waivers or the units
-  charged, whichever is fewer. So no subtotal is negative. The order of the lines is only tested.
+- Each charge that's waived has one more line, at minus the fee. It forgives as many units as were
+  waived, but no more than were charged, so no subtotal is negative. The lines' order is only tested.
 - Waivers never raise a subtotal, and leave the judging and the usual lines as they were.
 - One more round served by a school's own judge never raises what it pays for that division.
 - A division's lines and subtotal are the same whether a hire is recorded as judged, unused or missed.
-- A division's judging, lines and subtotal are the same whichever judges hold its rounds. That a
-  substitution leaves the shortages and the balance alone, which SQL counts, is only tested.
+- Changing which judges hold a school's rounds doesn't change its judging, lines or subtotals. That a
+  substitution also leaves the shortages and the balance alone is only tested.
 
 Obligations and shortages, given true counts of the teams and rounds in each status:
-- The rounds that a school is told it owes are those that its bill counts. The rounds that it's short
-  are those that its bill leaves uncovered, if each of its own judges who is still pledged comes,
-  whether or not its hires do.
+- A school is told that it owes as many rounds as its bill will count, and that it's short by as many as
+  its bill will leave uncovered. That's if each of its own pledged judges comes, whether or not its
+  hires do, and nothing else changes.
 - A round is short by just enough judges to give one to each pair of teams that are still entered.
 - The report has each shortage of a school or a round once, and nothing else.
 
 Balances, given true counts of a school's records, and true sums of its waivers, payments and refunds:
 - A balance is the charges, less payments, plus refunds. While a bill stands, the charges are its total.
-- Until then, `charged` is what the bill will total, if each of the school's own judges who is still
+- With no bill, `charged` is what the bill will total, if each of the school's own judges who is still
   pledged comes, whether or not its hires do, and nothing else changes.
-- The test of a refund passes just if the credit covers it. Such a refund doesn't leave the school
-  owing, or take its refunds past its payments. That the route applies the test, and that it holds when
-  requests race, is only tested.
+- The rule for refunds allows any amount up to the school's credit, and no more. So just after a refund,
+  the school owes nothing, and hasn't had back more than it paid. A later charge or a reversed payment
+  can change that. That the route applies the rule, even when requests race, is only tested.
 - `due` is the sum of the positive balances, and `credit` is the sum of the credits.
 
 **The proofs stop at the database.** Fetching a school's rows, counting and summing them, leaving out
