@@ -45,3 +45,53 @@ for a late drop, 10 for a missed round, 25 for a hire and 40 for an uncovered ro
 9. **A coach can take another school's judge's address.** Birch registers lee@x.org first, so Ash gets 409
    `email_taken` until staff step in.
 10. **A voided bill's lines can't be read again** through the API, even by the director in a dispute.
+
+## 2027-01-09, at f22d046
+**No bug was found.** This review looked where the one above didn't.
+
+### What was tried
+All of it ran against the built server, on Postgres.
+- 720 payments while the database's connections were cut at random, before and after commits. None that
+  got 201 was lost, none was saved twice, and each that was retried under its key was saved once.
+- Every write that takes a key, sent six times at once and again later. Also one key used for other
+  bodies, schools and accounts.
+- 300 bills, each raced on two servers with changes to teams, records, hires, waivers or terms. Each that
+  was sent matched its statement. Also pledges raced with the loss of a round, two spellings of an
+  address registered at once, and two patches to one division.
+- 200 coaches at once, including drops around a real deadline. Drops, moves and withdrawals that were half
+  sent as the cutoff passed all counted as late.
+- Upgrades from four earlier builds with a tournament under way, and a dump and restore. Standing bills
+  read the same afterward.
+- All 1,000 schools at their quotas of teams, assignments, waivers and payments. `GET /shortages` took 5 s,
+  `GET /balances` 2 s, and the other lists and writes that were timed 0.3 s at most.
+- Paging while staff record, paths and bodies that name another school, years 0 and 10000, repeated JSON
+  names, amounts with exponents, and README.md's example.
+
+### For the owner to decide
+These add to the ten above, on the same terms, and each was seen. README.md or NOTES.md names each,
+apart from 11 and 19. The ones that could hurt most come first.
+
+11. **An older build still starts on today's database, and bills for what was waived.** Ash's two entries
+    are waived, so it's charged 240. The build at b211a7d, from before waivers, is started and sends a bill
+    for 360. Back on today's build, that's Ash's final balance. Should such a build refuse to start?
+12. **Extending the deadline for one school lets any other off.** Birch drops a team late and is charged
+    375. The director extends the deadline to forgive Ash. Birch's coach reinstates the team and drops it
+    again, and is charged 180. Now that there are waivers, should NOTES.md still advise this?
+13. **A change of terms reaches back over rounds already debated.** Ash has served its six rounds and is
+    charged 120. The director changes the ratio to 8 rounds for 2 teams, and it's charged 200.
+14. **A round recorded ahead needs no second look.** Staff record Pat's six rounds as `judged` before any
+    starts. If Pat falls ill, a substitution gives 200 and passes nothing, and the bill can still be sent
+    with all six served.
+15. **A coach decides who is fit to judge.** Ash's coach registers a beginner for Varsity and pledges six
+    rounds, which cuts `charged` to 120. Staff get 409 `in_use` until they remove each pledge.
+16. **Honesty and generosity cost more.** A reported late drop is charged 375, and the same team reinstated
+    and left entered 360, unless staff drop it. A school that serves all six rounds, and whose spare judge
+    misses six more, pays 180 and not 120.
+17. **The shortage report can miss a shortage, or invent one.** With 16 teams, a round with 8 judges isn't
+    listed, even if it's meant to have panels. A final with a panel of 3 is short by 5.
+18. **A coach can fill the disk faster than NOTES.md says.** It gives about 1 KB for each key. Passing 50
+    rounds back and forth between two judges with the longest names kept 30 KB for each, or 2 MB a second
+    from one client.
+19. **A judge from before a315358 can be registered twice, by a rare spelling.** After the upgrade,
+    `ﬁn@x.org`, with a ligature, doesn't block `FIN@X.ORG`. Accents, ß and Greek's final sigma do match.
+20. **`GET /healthz` says `ok` while the database is down,** and `GET /balances` gets 503.
