@@ -7,7 +7,7 @@ import server/scenarios { start }
 import server/test_db
 import ./database { Migrations }
 import ./main
-import ./scene { director, start_round }
+import ./scene { director, start_round, with_server }
 
 with scenarios
 with Keys, keys.KeyChecks = scene.fake_keys()
@@ -47,5 +47,38 @@ test "a build from before waivers won't start once this one has" {
     start([])
     for round in 1..=6 { start_round(round) }
     expect director().post("/schools/1/bill", "").json_at("statement.total") == "240.00"
+  })
+}
+
+// Each of these is a migration that a build may lack and still start, so such a build mustn't
+// misread anything that's stored. A new migration either joins them, or needs `.block_rollback()`.
+const safe_to_lack: List<Text> = [
+  // These only refuse writes that no build's routes send.
+  "payment_is_never_deleted",
+  "payment_is_only_reversed",
+  "judge_changes_only_ahead",
+]
+
+test "a build can only start without the migrations that are known to be safe to lack" {
+  with_server(() => {
+    unguarded = test_db.rows("""
+      select name from st_step
+      where n > (select coalesce(max(n), 0) from st_step where blocks_rollback) order by n
+      """)
+    expect unguarded.filter_map(row => copy row[0]) == safe_to_lack
+  })
+}
+
+// The first build that has payments, which is the oldest that may start.
+type WithPayments {}
+WithPayments is db.Schema { steps = copy Migrations.steps[..46] }
+
+// The first build that stored waivers had these, and left them off its bills.
+type BeforePayments {}
+BeforePayments is db.Schema { steps = copy Migrations.steps[..43] }
+
+test "the oldest build that may start is one that's sure to bill waivers" {
+  with_server(() => {
+    expect not starts<BeforePayments>() and starts<WithPayments>()
   })
 }
