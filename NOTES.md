@@ -36,6 +36,7 @@
 13. A payment or a refund is never edited or deleted. It can only be reversed, and that's for good.
 14. A substitution happens whole or not at all, even if requests race.
 15. A substitution never changes what a school owes, its shortages or its balance.
+16. A build from before waivers can't start on a database where this one has started.
 
 ## Other rules
 - One database holds one tournament, in one currency. A fee is 0 to 1,000,000, with two places.

@@ -16,6 +16,10 @@ Postgres 14 or later has to be installed.
 `HOST` and `PORT` say where it listens, and `HOSTS` lists the names that it answers to.
 `DIRECTOR_TOKEN` is the only token of account 1. To replace it, change it and restart every server.
 
+Once this build has started on a database, a build from before waivers and payments refuses to start there,
+since it would bill for what has been waived. **One that's already running has to be stopped,** as nothing
+else ends it. Later builds still start, but only keep the rules that they had, so stop those too.
+
 ## A small tournament
 
 In a shell that has the same `DIRECTOR_TOKEN`, on an empty database:
@@ -181,6 +185,7 @@ These are checked at run time, on every write, whichever route makes it. They're
   when a pledge, a hire, a record or another substitution races with them.
 - **The routes' own checks:** when a team may be reinstated, a pledge changed or a bill sent, who
   may be hired, and the quotas.
+- **Which older builds may start.** src/older_builds.tests stands in for each with its migrations.
 - **Retries, races and size.** test/two_copies.py races two built servers, and slow/largest.py, which
   takes a few minutes, fills the quotas for the tournament and one school. There the largest bill took
   about 0.15 s, the longest shortage report about 0.25 s, and `GET /balances` about 0.07 s. Passing all 50

@@ -22,7 +22,8 @@ const terms_are_frozen: Literal = "Terms can't change while any school has a fin
 pub type Migrations {}
 
 // At startup the server runs any of these that it hasn't run before. To change a table, add a step
-// at the end, and never edit one that has run.
+// at the end, and never edit one that has run. Only `.block_rollback()` keeps a build that lacks a
+// step from starting, and older_builds.tests lists the steps that do without it.
 pub Migrations is db.Schema {
   steps = [
     db.app_id("c39d1c68de44770f"),
@@ -314,7 +315,7 @@ pub Migrations is db.Schema {
       "assignment",
       "new.division_id = old.division_id",
     ),
-    // This isn't ignorable, since an older build would bill for what has been waived.
+    // An older build would bill for what has been waived, so it mustn't start.
     db.step(
       "create_waiver",
       """
@@ -328,10 +329,11 @@ pub Migrations is db.Schema {
           constraint waiver_forgives_something check (quantity > 0));
         create index waiver_by_school on waiver (school_id, id)
         """,
-    ),
+    ).block_rollback(),
     db_rules.on_insert("billed_waiver_added", "waiver", new_is_unbilled, message: is_billed),
     db_rules.on_delete("billed_waiver_removed", "waiver", old_is_unbilled, message: is_billed),
     db_rules.on_update("waiver_is_never_edited", "waiver", "false"),
+    // This is the first step since waivers reached the bills. A build without it may only store them.
     db.step(
       "create_payment",
       """
@@ -349,7 +351,7 @@ pub Migrations is db.Schema {
         create unique index reference_is_paid_once on payment (school_id, reference)
           where kind = 'payment' and reversed_at is null
         """,
-    ).ignorable(),
+    ).block_rollback(),
     db_rules.on_delete("payment_is_never_deleted", "payment", "false").ignorable(),
     db_rules.on_update(
       "payment_is_only_reversed",
