@@ -111,6 +111,13 @@ pub fn schedule_round(number: Int, starts_at: Str) {
 
 pub fn start_round(number: Int) { schedule_round(number, "2027-03-01T08:00:00Z") }
 
+pub fn put_off_round(number: Int) { schedule_round(number, "2099-03-01T00:00:00Z") }
+
+pub fn set_deadline(deadline: Str, division_id: Int = varsity) {
+  body = json.object().put("drop_deadline", deadline).finish()
+  expect director().patch("/divisions/{division_id}", body).status() == 200
+}
+
 pub fn pass_deadline() { wait(24h) }
 
 pub fn TestSchool.enter(self, name: Str, division_id: Int = varsity) -> Reply {
@@ -121,6 +128,10 @@ pub fn TestSchool.enter(self, name: Str, division_id: Int = varsity) -> Reply {
 // Returns the team's status afterward.
 pub fn TestSchool.drop(self, team: Int) -> Text {
   @coach.post("{@path}/teams/{team}/drop", "").text_at("status")
+}
+
+pub fn TestSchool.reinstate(self, team: Int) -> Reply {
+  @coach.post("{@path}/teams/{team}/reinstate", "")
 }
 
 pub fn TestSchool.statement(self) -> Reply { @coach.get("{@path}/statement") }

@@ -4,7 +4,7 @@ import tasks
 import server/scenarios
 import ./scene {
   conflict, director, named, new_id, new_school, new_staff, novice, pass_deadline, pass_last_round,
-  start_round, varsity, with_long_tournament, with_tournament,
+  put_off_round, set_deadline, start_round, varsity, with_long_tournament, with_tournament,
 }
 
 with scenarios
@@ -177,5 +177,39 @@ test "a drop and a move that race with the start of a round are each judged by o
     listed = ash.coach.get("{ash.path}/teams")
     expect listed.json_at("items.0") == replies[0].body
     expect (replies[1].status(), listed.int_at("items.1.division_id")) is (200, 2) | (409, 1)
+  })
+}
+
+test "once the deadline is extended, only staff undo a late drop" {
+  with_long_tournament(() => {
+    birch = new_school("Birch")
+    (team, _) = (new_id(birch.enter("AB")), birch.enter("CD"))
+    owed = "{birch.path}/obligations"
+    set_deadline("2027-02-01T00:00:00Z")
+    expect birch.drop(team) == "dropped_late" and birch.charged() == "375.00"
+    expect birch.reinstate(team).status() == 200 and birch.charged() == "360.00"
+    expect birch.drop(team) == "dropped_late" and birch.charged() == "375.00"
+
+    set_deadline("2099-01-01T00:00:00Z")
+    expect conflict(birch.reinstate(team)) == "late_drop_stands"
+    expect birch.coach.get(owed).int_at("items.0.owed") == 6 and birch.charged() == "375.00"
+
+    expect new_staff().post("{birch.path}/teams/{team}/reinstate", "").status() == 200
+    expect birch.charged() == "360.00" and birch.drop(team) == "dropped"
+    expect birch.coach.get(owed).int_at("items.0.owed") == 3 and birch.charged() == "180.00"
+    expect birch.reinstate(team).text_at("status") == "entered"
+  })
+}
+
+test "a late drop stands when the round that made it late is put off" {
+  with_long_tournament(() => {
+    birch = new_school("Birch")
+    (team, _) = (new_id(birch.enter("AB")), birch.enter("CD"))
+    start_round(1)
+    expect birch.drop(team) == "dropped_late"
+    expect conflict(birch.reinstate(team)) == "round_started"
+    put_off_round(1)
+    expect conflict(birch.reinstate(team)) == "late_drop_stands"
+    expect birch.charged() == "375.00"
   })
 }
