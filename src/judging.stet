@@ -36,6 +36,23 @@ pub fn TeamStatus.after_drop(self, now: Moment, cutoff: Cutoff) -> TeamStatus {
   }
 }
 
+pub type Reinstating = allowed | round_started | late_drop_stands
+
+// Whether a coach may reinstate a dropped team. Staff always may.
+pub fn TeamStatus.reinstating_by_coach(self, now: Moment, cutoff: Cutoff) -> Reinstating {
+  // Whatever the cutoff has become, a late drop that's undone and made again is still late.
+  claim if self is :dropped_late and result is :allowed {
+    TeamStatus.entered.after_drop(now, cutoff) is :dropped_late
+  }
+
+  claim (result is :round_started) == (now >= cutoff.debating_starts)
+  claim if result is :late_drop_stands { self is :dropped_late and now <= cutoff.deadline }
+
+  // Otherwise a coach could shed a late drop's fee for a team that never debated.
+  if now >= cutoff.debating_starts { return :round_started }
+  :allowed
+}
+
 pub type RoundsOwed = Int where 0 <= it <= 100
 pub type TeamGroup = Int where 1 <= it <= 100
 

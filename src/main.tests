@@ -5,7 +5,7 @@ import server/scenarios
 import ./model { Cash, Charge, Model, Outcome, Payment, Round, Team, Terms, Waiver }
 import ./scene {
   TestSchool, conflict, director, new_id, new_pool_judge, new_school, pass_deadline,
-  pass_last_round, record, slot, start_round, substitution, with_tournament,
+  pass_last_round, record, schedule_round, set_deadline, slot, start_round, substitution, with_tournament,
 }
 
 with scenarios
@@ -52,7 +52,7 @@ type Step =
   | enter(SchoolId, DivisionId)
   | drop(u8)
   | drop_late(u8)
-  | reinstate(u8)
+  | reinstate(u8, Asker)
   | switch_division(u8)
   | assign(SchoolId, JudgeId, DivisionId, RoundNumber, Loan, Outcome)
   | correct(u8, Outcome)
@@ -62,6 +62,7 @@ type Step =
   | move_deadline(DivisionId, Deadline)
   | set_ratio(DivisionId, RoundsOwed, PerTeams)
   | start(RoundNumber)
+  | put_off(RoundNumber)
   | waive(SchoolId, DivisionId, Charge, Units)
   | remove_waiver(u8)
   | pay(SchoolId, Amount)
@@ -138,6 +139,22 @@ fn Game.drop(edit self, pick: u8) {
   expect @schools[team.school - 1].drop(team.id) == team.status.name
 }
 
+fn Game.reinstate(edit self, pick: u8, asker: Asker) {
+  at = Int(pick) % @model.teams.size
+  team = @model.teams[at]
+  school = @schools[team.school - 1]
+  client = if asker == :staff { director() } else { copy school.coach }
+  reply = client.post("{school.path}/teams/{team.id}/reinstate", "")
+  if asker == :coach and team.status != :entered and @has_debated(team.division) {
+    expect conflict(reply) == "round_started"
+  } else if asker == :coach and team.status == :dropped_late and not @is_late(team.division) {
+    expect conflict(reply) == "late_drop_stands"
+  } else {
+    expect reply.status() == 200
+    @model.teams[at].status = :entered
+  }
+}
+
 // Sends a judge's colleague in their place.
 fn Game.substitute(edit self, first: JudgeId, asker: Asker) {
   school = @schools[(school_of(first) else 1) - 1]
@@ -185,15 +202,7 @@ fn Game.run(edit self, step: Step) {
       @has_day_passed = true
       @drop(pick)
     }
-    :reinstate(pick) => {
-      at = Int(pick) % @model.teams.size
-      needs_staff = @has_debated(@model.teams[at].division)
-      edit team = @model.teams[at]
-      school = @schools[team.school - 1]
-      client = if needs_staff { director() } else { copy school.coach }
-      expect client.post("{school.path}/teams/{team.id}/reinstate", "").status() == 200
-      team.status = :entered
-    }
+    :reinstate(pick, asker) => @reinstate(pick, asker)
     :switch_division(pick) => {
       at = Int(pick) % @model.teams.size
       is_late = @is_late(@model.teams[at].division)
@@ -254,8 +263,7 @@ fn Game.run(edit self, step: Step) {
         :extended => "04-01"
       }
 
-      body = json.object().put("drop_deadline", "2027-{day}T00:00:00Z").finish()
-      expect director().patch("/divisions/{division}", body).status() == 200
+      set_deadline("2027-{day}T00:00:00Z", division)
       @deadlines[division - 1] = deadline
     }
     :set_ratio(division, rounds_owed, per_teams) => {
@@ -269,6 +277,10 @@ fn Game.run(edit self, step: Step) {
     :start(round) => {
       start_round(round)
       @started_rounds.push(round)
+    }
+    :put_off(round) => {
+      schedule_round(round, "2027-03-03T18:00:00Z")
+      @started_rounds.retain(started => started != round)
     }
     :waive(school, division, charge, quantity) => {
       id = new_id(@schools[school - 1].waive(quantity, charge.name, division))
@@ -367,7 +379,7 @@ test "a busy tournament agrees with the model" {
     :drop_late(4),
     :switch_division(5),
     :drop(3),
-    :reinstate(3),
+    :reinstate(3, :coach),
     :assign(1, 2, 2, 1, :hired, :unused),
     :assign(1, 2, 2, 2, :lent, :missed),
     :assign(2, 1, 1, 2, :hired, :judged),
@@ -383,7 +395,7 @@ test "a busy tournament agrees with the model" {
     :drop(2),
     :switch_division(0),
     :switch_division(6),
-    :reinstate(2),
+    :reinstate(2, :staff),
     :drop(2),
     :waive(1, 1, :entry, 1),
     :waive(1, 1, :late_drop, 4),
@@ -404,6 +416,8 @@ test "a busy tournament agrees with the model" {
     :refund(2, 12.34),
     :reverse_payment(3),
     :substitute(0, :coach),
+    :put_off(3),
+    :reinstate(2, :coach),
   ])
 }
 

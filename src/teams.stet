@@ -98,17 +98,24 @@ fn reinstate_team(agent: ForSchool, edit tx: Tx, id: Int) -> Team {
   team = find(agent, edit tx, id)
   if team.status is :entered { return team }
 
-  // Otherwise a coach could shed a late drop's fee for a team that never debated.
-  if not agent.is_staff and database.now(edit tx) >= rounds.first_start(edit tx, team.division_id) {
-    fail error.conflict(
-      "Only staff can reinstate a team once debating starts.",
-      code: "round_started",
-    )
-  }
-
+  if not agent.is_staff { check_coach_may_reinstate(edit tx, team) }
   entered = Team { ..copy team, status: :entered, dropped_at: none }
   tx.save(access.teams_of(agent), team, entered)
   entered
+}
+
+fn check_coach_may_reinstate(edit tx: Tx, team: Team) {
+  match team.status.reinstating_by_coach(database.now(edit tx), cutoff_for(edit tx, team)) {
+    :allowed => {}
+    :round_started => fail error.conflict(
+      "Only staff can reinstate a team once debating starts.",
+      code: "round_started",
+    )
+    :late_drop_stands => fail error.conflict(
+      "Only staff can undo a late drop while a drop would be free.",
+      code: "late_drop_stands",
+    )
+  }
 }
 
 fn find(agent: ForSchool, edit tx: Tx, id: Int) -> Team {

@@ -213,3 +213,48 @@ test "a late drop stands when the round that made it late is put off" {
     expect birch.charged() == "375.00"
   })
 }
+
+// What makes a drop free again, after round 3 or the deadline has made one late.
+type Reprieve = deadline_extended | round_put_off | round_taken_away
+
+test "however drops become free again, a coach's requests leave a late one as it was" {
+  reprieve = each(Reprieve.all)
+  with_tournament(() => {
+    ash = new_school("Ash")
+    (late, other) = (new_id(ash.enter("AB")), new_id(ash.enter("CD")))
+    if reprieve == :deadline_extended { pass_deadline() } else { start_round(3) }
+    expect ash.drop(late) == "dropped_late"
+    match reprieve {
+      :deadline_extended => set_deadline("2099-01-01T00:00:00Z")
+      :round_put_off => put_off_round(3)
+      :round_taken_away =>
+        expect director().patch("/divisions/1", `{"rounds":[1,2]}`).status() == 200
+    }
+
+    expect ash.drop(other) == "dropped"
+    before = ash.statement().body
+    expect conflict(ash.reinstate(late)) == "late_drop_stands"
+    expect conflict(ash.coach.patch("{ash.path}/teams/{late}", `{"division_id":2}`))
+      == "team_dropped"
+    expect ash.drop(late) == "dropped_late" and ash.statement().body == before
+  })
+}
+
+test "reinstating that races with an extension is judged by one deadline" {
+  with_tournament(() => {
+    ash = new_school("Ash")
+    team = new_id(ash.enter("AB"))
+    pass_deadline()
+    _ = ash.drop(team)
+    (reply, _) = simulate(only: [], () => {
+      tasks.all(() => ash.reinstate(team), () => set_deadline("2099-01-01T00:00:00Z"))
+    })
+
+    status = ash.coach.get("{ash.path}/teams").text_at("items.0.status")
+    if status == "entered" {
+      expect reply.status() == 200
+    } else {
+      expect conflict(reply) == "late_drop_stands" and status == "dropped_late"
+    }
+  })
+}
