@@ -37,6 +37,7 @@
 14. A substitution happens whole or not at all, even if requests race.
 15. A substitution never changes what a school owes, its shortages or its balance.
 16. A build from before waivers can't start on a database where this one has started.
+17. Whenever a drop would be free, a coach can't undo a late one, however the deadline or schedule changed.
 
 ## Other rules
 - One database holds one tournament, in one currency. A fee is 0 to 1,000,000, with two places.
@@ -48,16 +49,17 @@
 - Whether a division has started goes by the schedule as it stands, so that a delay or a mistyped time
   can be corrected. If every round that had started is put off or taken from the division, the deadline
   decides again until the next one starts.
-- A drop is judged once, by the deadline and the schedule then in force. To forgive a late one, the
-  director extends the deadline, which lets off any other drop too, and the team is reinstated and
-  dropped again. Once debating starts, the director can only waive what it costs.
+- A drop is judged once, by the deadline and the schedule then in force. To forgive one school's late
+  drop, waive what it costs. Don't extend the deadline for that, since any entered team can then drop free.
 - A team that's dropped in time costs nothing. Once a drop would be late, a team may still be entered
   or renamed, but can't leave its division. A dropped team can't change its division at all.
 - A late drop keeps its entry fee, and adds the division's `late_drop_fee`, even if the team was entered
   after the deadline. Staff drop a team that doesn't come, and it pays that fee only if they do.
 - A team's name is unique within its school and division, counting dropped teams. Names are compared
   exactly, so "AB" and "ab" are two teams, and the same goes for schools and divisions.
-- Once a division's first round starts, only staff reinstate its teams.
+- Once a division's first round starts, only staff reinstate its teams (`round_started`). While a drop
+  there would be free, only staff reinstate one that's `dropped_late` (`late_drop_stands`). Once
+  reinstated, a team is like any other, so it drops free if the deadline is extended afterward.
 - Once a round starts, only staff pledge or withdraw judges for it. Only staff ever remove a hire or a
   recorded round. For a judge who wasn't pledged, staff make the pledge and then record it.
 - Staff may record a round before it starts, even as `judged`, and it earns credit at once.

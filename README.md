@@ -58,7 +58,7 @@ reaches only their own school. `…` stands for `/schools/:school_id`.
 |-|-|-|
 | coach | `GET /rounds`, `/divisions`, `/schools` | The schedule, the terms and their school |
 | coach | `GET`, `POST …/teams`, `PATCH …/teams/:id` | `name`, `division_id` |
-| coach | `POST …/teams/:id/drop`, `…/teams/:id/reinstate` | A team is `entered`, `dropped` or `dropped_late` |
+| coach | `POST …/teams/:id/drop`, `…/teams/:id/reinstate` | A team is `entered`, `dropped` or `dropped_late`. While a drop would be free, only staff undo a late one |
 | coach | `GET`, `POST …/judges` | `name`, `email`, `divisions` |
 | coach | `POST …/pledges` | `judge_id`, `division_id`, `round` |
 | coach | `POST …/judges/:id/substitute` | The substitute's `judge_id`. They take all of that judge's rounds that are still pledged and haven't started, or none |
@@ -111,6 +111,8 @@ What's owed:
   Teams that were dropped in time don't count.
 - Dropping teams after the deadline, or once debating has started, leaves the judging on its statement
   unchanged, in every division.
+- The rule for reinstating never lets a coach undo a late drop while a drop would be free. It refuses
+  them only then, or once debating has started. That the route applies the rule is only tested.
 - A judge who came but wasn't used gets the same credit as one who judged.
 - Each round that's owed is settled once: by the school's own judges, then by hires, or else as
   uncovered. A round is uncovered only if the school's judges who came and its recorded hires are too

@@ -50,7 +50,7 @@ pub fn TeamStatus.reinstating_by_coach(self, now: Moment, cutoff: Cutoff) -> Rei
 
   // Otherwise a coach could shed a late drop's fee for a team that never debated.
   if now >= cutoff.debating_starts { return :round_started }
-  :allowed
+  if self is :dropped_late and not is_late(now, cutoff) { :late_drop_stands } else { :allowed }
 }
 
 pub type RoundsOwed = Int where 0 <= it <= 100

@@ -5,7 +5,8 @@ import server/scenarios
 import ./model { Cash, Charge, Model, Outcome, Payment, Round, Team, Terms, Waiver }
 import ./scene {
   TestSchool, conflict, director, new_id, new_pool_judge, new_school, pass_deadline,
-  pass_last_round, record, schedule_round, set_deadline, slot, start_round, substitution, with_tournament,
+  pass_last_round, record, schedule_round, set_deadline, slot, start_round, substitution,
+  with_tournament,
 }
 
 with scenarios
