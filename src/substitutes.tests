@@ -1,6 +1,6 @@
 import keys
 import tasks
-import server/scenarios { Reply }
+import server/scenarios { Reply, kill, start }
 import ./scene {
   TestSchool, conflict, director, new_id, new_pool_judge, new_school, new_staff, novice, record,
   slot, start_round, substitution, varsity, with_long_tournament,
@@ -305,5 +305,68 @@ test "a retry shows the rounds that passed, even if a reply is lost" {
     _ = simulate(only: [:lost_reply], () => sender.post(path, substitution(sam)))
     expect judges_by_round(ash) is [1, 1, 1, 1, 1, 1] | [2, 2, 2, 2, 2, 2]
     expect column(sender.post(path, substitution(sam)), "judge_id") == List.filled(6, sam)
+  })
+}
+
+// Pat has rounds 1 to 3 for Ash. For Birch, Pat is hired in round 6, and pledged in 5 and then 4.
+// So Birch's round n is assignment 10 - n.
+fn pat_lent_to_birch() -> (TestSchool, TestSchool) {
+  (ash, birch) = (school_with_judges(), new_school("Birch"))
+  _ = (birch.enter("AB"), birch.enter("CD"))
+  for round in 1..=3 { _ = new_id(ash.pledge(pat, round)) }
+  _ = new_id(birch.hire(pat, 6))
+  for round in [5, 4] {
+    _ = new_id(director().post("{birch.path}/pledges", slot(pat, round)))
+  }
+
+  (ash, birch)
+}
+
+fn to_confirm(field: Str = "round") -> List<Int> {
+  report = director().get("/shortages")
+  List.filled_by(report.int_at("to_confirm.size"), i => report.int_at("to_confirm.{i}.{field}"))
+}
+
+test "staff are shown the rounds that a coach's substitution leaves behind, until they deal with them" {
+  with_long_tournament(() => {
+    ((ash, birch), staff) = (pat_lent_to_birch(), new_staff())
+    (report, listed) = (staff.get("/shortages"), birch.coach.get("{birch.path}/assignments"))
+    expect to_confirm().is_empty() and birch.charged() == "265.00"
+
+    expect column(ash.substitute(pat, sam), "round") == [1, 2, 3]
+    expect to_confirm() == [4, 5, 6]
+    kill()
+    start([])
+    left = [2, 1, 0].map(i => listed.json_at("items.{i}")).join(",")
+    expect staff.get("/shortages").body
+      == report.body.replace(`"to_confirm":[]`, `"to_confirm":[` + left + "]")
+    expect birch.coach.get("{birch.path}/assignments").body == listed.body
+    expect birch.charged() == "265.00"
+
+    expect staff.put("/assignments/6/attendance", `{"attendance":"pledged"}`).status() == 200
+    expect to_confirm() == [5, 6]
+    passed = staff.post("{ash.path}/judges/{pat}/substitute", substitution(sam))
+    expect column(passed, "round") == [4, 5, 6] and to_confirm().is_empty()
+  })
+}
+
+test "a substitution that passes nothing lists each round once, and one that's refused lists none" {
+  with_long_tournament(() => {
+    (ash, birch) = pat_lent_to_birch()
+    _ = new_id(ash.pledge(lee, 1))
+    expect conflict(ash.substitute(pat, lee)) == "judge_booked" and to_confirm().is_empty()
+
+    for id in 1..=3 {
+      expect ash.coach.delete("{ash.path}/assignments/{id}").status() == 204
+    }
+
+    for _ in 0..2 { expect column(ash.substitute(pat, lee), "id").is_empty() }
+    expect to_confirm() == [4, 5, 6]
+    start_round(4)
+    expect to_confirm() == [4, 5, 6]
+
+    expect record(6, "missed").status() == 200
+    expect birch.coach.delete("{birch.path}/assignments/5").status() == 204
+    expect to_confirm() == [6]
   })
 }
