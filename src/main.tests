@@ -167,12 +167,13 @@ fn Game.substitute(edit self, first: JudgeId, asker: Asker) {
   }
 
   substitute = judge_names[colleague_of(first) - 1]
-  passing = @model.rounds.sorted_by(round => round.round).filter(round => {
+  ahead = @model.rounds.sorted_by(round => round.round).filter(round => {
     round.judge == judge_names[first - 1]
       and round.outcome == :pledged
       and not @started_rounds.has(round.round)
-      and (asker == :staff or round.school == school.id)
   })
+
+  passing = ahead.filter(round => asker == :staff or round.school == school.id)
 
   for round in passing {
     is_eligible = [round.division, round.seat].all(id => may_judge(substitute, id, round.round))
@@ -186,7 +187,16 @@ fn Game.substitute(edit self, first: JudgeId, asker: Asker) {
   expect reply.int_at("items.size") == passing.size
   for i, round in passing { expect reply.int_at("items.{i}.id") == round.id }
   for edit round in @model.rounds {
-    if passing.any(passed => passed.id == round.id) { round.judge = substitute }
+    if passing.any(passed => passed.id == round.id) {
+      round = Round {
+        ..copy round,
+        judge_id: colleague_of(first),
+        judge: substitute,
+        is_in_doubt: false,
+      }
+    } else if ahead.any(left => left.id == round.id) {
+      round.is_in_doubt = true
+    }
   }
 }
 
@@ -231,6 +241,7 @@ fn Game.run(edit self, step: Step) {
         division,
         seat: division,
         round,
+        judge_id,
         judge,
         is_hired,
         outcome,
@@ -239,7 +250,7 @@ fn Game.run(edit self, step: Step) {
     :correct(pick, outcome) => if not @model.rounds.is_empty() {
       edit round = @model.rounds[Int(pick) % @model.rounds.size]
       expect record(round.id, outcome.name).status() == 200
-      round.outcome = outcome
+      round = Round { ..copy round, outcome, is_in_doubt: false }
     }
     :record_elsewhere(pick, outcome) => if not @model.rounds.is_empty() {
       edit round = @model.rounds[Int(pick) % @model.rounds.size]
@@ -247,7 +258,9 @@ fn Game.run(edit self, step: Step) {
       body = json.object().put("attendance", outcome.name).put("division_id", seat).finish()
       status = director().put("/assignments/{round.id}/attendance", body).status()
       expect status == if may_judge(round.judge, seat, round.round) { 200 } else { 409 }
-      if status == 200 { round = Round { ..copy round, seat, outcome } }
+      if status == 200 {
+        round = Round { ..copy round, seat, outcome, is_in_doubt: false }
+      }
     }
     :remove(pick) => if not @model.rounds.is_empty() {
       round = @model.rounds.remove(Int(pick) % @model.rounds.size)
@@ -323,7 +336,14 @@ const opening: List<Step> = [
 fn play(steps: [Step]) {
   with_tournament(() => {
     var game = new_game()
-    for step in opening + steps { game.run(step) }
+    for step in opening + steps {
+      game.run(step)
+
+      // A later step could take a round off the list before it had been seen there.
+      if step is :substitute(_, _) or game.model.rounds.any(round => round.is_in_doubt) {
+        expect director().get("/shortages").body == game.model.shortages()
+      }
+    }
 
     shortages = director().get("/shortages").body
     expect shortages == game.model.shortages()
@@ -441,6 +461,28 @@ test "substitutes for judges who are shared, moved and booked agree with the mod
     :substitute(4, :staff),
     :assign(1, 3, 1, 1, :hired, :pledged),
     :substitute(6, :staff),
+  ])
+}
+
+test "the rounds that coaches' substitutions leave behind agree with the model" {
+  play([
+    :assign(1, 5, 1, 2, :lent, :pledged),
+    :assign(2, 1, 2, 2, :hired, :pledged),
+    :assign(2, 1, 1, 3, :lent, :pledged),
+    :assign(1, 5, 2, 1, :hired, :unused),
+    :assign(1, 5, 1, 3, :lent, :pledged),
+    :start(3),
+    :substitute(0, :coach),
+    :substitute(1, :coach),
+    :put_off(3),
+    :substitute(2, :coach),
+    :substitute(2, :staff),
+    :record_elsewhere(3, :judged),
+    :record_elsewhere(2, :pledged),
+    :substitute(2, :coach),
+    :start(3),
+    :substitute(2, :staff),
+    :remove(1),
   ])
 }
 

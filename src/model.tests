@@ -26,9 +26,11 @@ pub data Round {
   division: Int,
   seat: Int,
   round: Int,
+  judge_id: Int,
   judge: Text,
   is_hired: Bool,
   outcome: Outcome = :pledged,
+  is_in_doubt: Bool = false,
 }
 
 pub data Waiver { id: Int, school: Int, division: Int, charge: Charge, quantity: Int }
@@ -219,7 +221,24 @@ data Obligation is Json {
 }
 
 data ShortRound { division_id: Int, round: Int, debates: Int, judges: Int, short: Int }
-data Shortages is Json { rounds: List<ShortRound> = [], schools: List<Obligation> = [] }
+
+data DoubtfulRound {
+  id: Int,
+  school_id: Int,
+  judge_id: Int,
+  judge: Text,
+  division_id: Int,
+  seated_division_id: Int,
+  round: Int,
+  is_hired: Bool,
+  attendance: Outcome,
+}
+
+data Shortages is Json {
+  rounds: List<ShortRound> = [],
+  schools: List<Obligation> = [],
+  to_confirm: List<DoubtfulRound> = [],
+}
 
 fn Model.owed_by(self, school_id: Int) -> List<Obligation> {
   var rows = List<Obligation>()
@@ -250,6 +269,21 @@ pub fn Model.shortages(self) -> Text {
       if judges >= debates { continue }
       short = debates - judges
       report.rounds.push(ShortRound { division_id: terms.id, round, debates, judges, short })
+    }
+
+    // `rounds` is in order of id.
+    for doubtful in @rounds.filter(each => each.round == round and each.is_in_doubt) {
+      report.to_confirm.push(DoubtfulRound {
+        id: doubtful.id,
+        school_id: doubtful.school,
+        judge_id: doubtful.judge_id,
+        judge: doubtful.judge,
+        division_id: doubtful.division,
+        seated_division_id: doubtful.seat,
+        round,
+        is_hired: doubtful.is_hired,
+        attendance: doubtful.outcome,
+      })
     }
   }
 

@@ -370,3 +370,33 @@ test "a substitution that passes nothing lists each round once, and one that's r
     expect to_confirm() == [6]
   })
 }
+
+test "neither school's coach can tell that a round is listed" {
+  with_long_tournament(() => {
+    (ash, birch) = pat_lent_to_birch()
+    _ = ash.substitute(pat, sam)
+    paths = [ash, birch].flat_map(school => {
+      ["assignments", "judges", "obligations", "statement", "balance"].map(name => (copy school, name))
+    })
+
+    listed = paths.map(((school, name)) => school.coach.get("{school.path}/{name}").body)
+    expect to_confirm() == [4, 5, 6]
+    for id in to_confirm("id") { _ = record(id, "pledged") }
+    expect to_confirm().is_empty()
+    expect paths.map(((school, name)) => school.coach.get("{school.path}/{name}").body) == listed
+  })
+}
+
+test "rounds that are dealt with while a coach sends a substitute don't stay listed" {
+  with_long_tournament(() => {
+    (ash, birch) = pat_lent_to_birch()
+    statuses = simulate(only: [], () => tasks.map_index(4, i => match i {
+      0 => ash.substitute(pat, sam).status()
+      1 => record(6, "missed").status()
+      2 => birch.coach.delete("{birch.path}/assignments/5").status()
+      else => ash.substitute(pat, lee).status()
+    }))
+
+    expect statuses == [200, 200, 204, 200] and to_confirm() == [6]
+  })
+}
