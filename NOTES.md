@@ -1,10 +1,9 @@
 # Notes
 
 ## Open questions
-- What should a substitution do with rounds that the first judge has for another school, where staff
-  pledged or hired them? The ticket passes every assignment, but rule 6 keeps a coach out of other
-  schools. So a coach's request leaves those rounds alone, and doesn't mention them. The same request
-  from staff passes them too. Until staff send it, the other school still counts on the first judge.
+- Should every older build be kept from starting? Only those from before waivers and payments are, as
+  asked, so that it's still possible to go back one release. That release reads today's data rightly,
+  but doesn't keep the rules after 16 while it runs.
 
 ## Rules that must always hold
 1. A judge's round counts for one school, and only in a division that they may judge.
@@ -14,8 +13,8 @@
 4. Each round that a school owes is settled once: served, hired or uncovered. It never pays for a
    round that it covered, or didn't owe.
 5. A bill's total is the sum of its lines, and a final bill never changes once it's sent.
-6. A coach sees and changes only their own school, and can't give it credit for a round. Their replies
-   tell them just these things about other schools and the pool:
+6. A coach sees and changes only their own school, apart from the list in rule 18, and can't give it
+   credit for a round. Their replies tell them just these things about other schools and the pool:
    - That an email address is registered, when they try to register it. Not who has it.
    - That one of their own judges is taken for a round, when they try to pledge them, directly or as a
      substitute. Not by whom.
@@ -38,6 +37,8 @@
 15. A substitution never changes what a school owes, its shortages or its balance.
 16. A build from before waivers can't start on a database where this one has started.
 17. Whenever a drop would be free, a coach can't undo a late one, however the deadline or schedule changed.
+18. If a coach's substitution leaves a judge's rounds behind, staff see each until it's dealt with. No
+    coach's reply shows that it's listed.
 
 ## Other rules
 - One database holds one tournament, in one currency. A fee is 0 to 1,000,000, with two places.
@@ -83,6 +84,10 @@
   Only its judge changes. Rounds that have started or been recorded stay, whoever asks.
 - A coach's substitution covers only their own school's assignments (rule 6). One by staff also covers
   those that the judge has for other schools, hires included.
+- When a coach's substitution gets 200, even with no items, each assignment that would also have passed
+  for staff joins `to_confirm`, once, whether or not the substitute could take it. It counts as before.
+- An assignment stays in `to_confirm`, even after its round starts, until it passes to a substitute, is
+  removed, or has any attendance recorded. A later substitution by the coach lists a confirmed one again.
 - Both judges in a substitution have to be the school's own, even for staff. Any other gets 404, even
   if they're named twice. One of the school's own who is named twice gets 400.
 - A substitute who may not judge an assignment's division, or the one where it's seated (rule 8), is

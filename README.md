@@ -73,7 +73,7 @@ reaches only their own school. `…` stands for `/schools/:school_id`.
 | staff | `POST …/hires` | As for a pledge |
 | staff | `GET /assignments` | Takes `round`, `attendance` and `division_id`, which goes by the seat |
 | staff | `PUT /assignments/:id/attendance` | `attendance` (`judged`, `unused`, `missed` or `pledged`), and optionally a `division_id` to seat the judge in |
-| staff | `GET /shortages` | The rounds that lack judges, and the schools that are short |
+| staff | `GET /shortages` | The `rounds` that lack judges, the `schools` that are short, and the assignments `to_confirm` |
 | staff | `POST …/payments` | `amount` (0.01 to 1,000,000), and optionally a `reference`, such as a check number |
 | staff | `GET /balances` | Every school's balance, with the total `due` and the total `credit` |
 | director | `PUT /rounds/:number` | `starts_at` |
@@ -93,6 +93,8 @@ with the same `idempotency-key` header is done once, apart from issuing a token.
 
 If staff have pledged or hired a school's judge for another school, those rounds pass to a substitute only
 when staff ask. A refusal is `not_eligible` or `judge_booked`, and names the first round that fails.
+When a coach asks, those rounds are listed in `to_confirm`, by round and then id. Staff then send a
+substitute, remove the assignment, or record it as `pledged` to confirm that the judge is still coming.
 
 A waiver forgives up to `quantity` units of a charge. A statement shows that as a line such as
 `waived_entry`, at minus the fee.
@@ -137,7 +139,7 @@ Obligations and shortages, given true counts of the teams and rounds in each sta
   its bill will leave uncovered. That's if each of its own pledged judges comes, whether or not its
   hires do, and nothing else changes.
 - A round is short by just enough judges to give one to each pair of teams that are still entered.
-- The report has each shortage of a school or a round once, and nothing else.
+- The report's `schools` and `rounds` have each shortage once, and nothing else.
 
 Balances, given true counts of a school's records, and true sums of its waivers, payments and refunds:
 - A balance is the charges, less payments, plus refunds. While a bill stands, the charges are its total.
@@ -159,7 +161,7 @@ These are checked at run time, on every write, whichever route makes it. They're
 - A judge is only seated in a division that they may judge, and that debates in that round. That the
   seat changes nothing that a school owes or pays is only tested.
 - An assignment's judge can only change while it's still pledged and its round hasn't started, and
-  nothing else about it changes with them.
+  nothing else that it shows changes with them.
 - When a team is dropped, the time has to be the database's own. The drop is free if that's by its
   division's deadline and before any of its rounds starts, and late if not. The deadline and the
   schedule are trusted, since the director may change them.
@@ -184,7 +186,8 @@ These are checked at run time, on every write, whichever route makes it. They're
   show. src/privacy.tests plays two scenes with other schools' data changed, and finds no other
   difference in a coach's replies. It evens out the ids first, and doesn't compare how long replies take.
 - **Substitutions:** which rounds pass, the order of the refusals, and that all pass or none do, even
-  when a pledge, a hire, a record or another substitution races with them.
+  when a pledge, a hire, a record or another substitution races with them. Also which rounds are listed
+  in `to_confirm`, and when they leave it.
 - **The routes' own checks:** when a team may be reinstated, a pledge changed or a bill sent, who
   may be hired, and the quotas.
 - **Which older builds may start.** src/older_builds.tests stands in for each with its migrations.

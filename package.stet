@@ -12,3 +12,6 @@ limits src/main.stet
   // These two read other schools' judges for a coach. NOTES.md says what that gives away.
   only src/judges may use src/access.is_email_taken
   only src/assignments may use src/access.judge_names
+
+  // This is a coach's only write to other schools' rows, and only staff see what it changes.
+  only src/substitutes may use src/access.mark_unconfirmed

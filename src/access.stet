@@ -280,6 +280,26 @@ pub fn assignments_to_pass(agent: ForSchool) -> sql.Writable<Assignments, sql.Ev
   if agent.is_staff { Assignments.rows() } else { editable_assignments(agent) }
 }
 
+// Picks out the rounds that a substitute for this judge would take.
+pub fn still_ahead(
+  rows: sql.Writable<Assignments, sql.Everyone>,
+  judge_id: Int,
+) -> sql.Writable<Assignments, sql.Everyone> {
+  rows.where("""
+    judge_id = {judge_id} and attendance = 'pledged'
+      and round in (select round.number from {rounds()} where round.starts_at > now())
+    """)
+}
+
+// Asks staff to confirm each round that one of the school's judges still has ahead, for any school.
+// It returns nothing, so a coach can't tell whether there were any.
+pub fn mark_unconfirmed(agent: ForSchool, edit tx: Tx, judge_id: Int) {
+  tx.execute("""
+    update {still_ahead(Assignments.rows(), judge_id)} set is_unconfirmed = true
+    where not is_unconfirmed and judge_id in (select judge.id from {judges_of(agent)})
+    """)
+}
+
 pub fn all_assignments(_: Staff) -> sql.Writable<Assignments, sql.Everyone> { Assignments.rows() }
 
 // ## Bills

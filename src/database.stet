@@ -333,7 +333,8 @@ pub Migrations is db.Schema {
     db_rules.on_insert("billed_waiver_added", "waiver", new_is_unbilled, message: is_billed),
     db_rules.on_delete("billed_waiver_removed", "waiver", old_is_unbilled, message: is_billed),
     db_rules.on_update("waiver_is_never_edited", "waiver", "false"),
-    // This is the first step since waivers reached the bills. A build without it may only store them.
+    // This is the first step since waivers reached the bills. A build without it may only store
+    // them.
     db.step(
       "create_payment",
       """
@@ -373,5 +374,18 @@ pub Migrations is db.Schema {
             is not distinct from (old.id, old.round, old.is_hired, old.attendance, old.moved_to))
         """,
     ).ignorable(),
+    // Whether a coach's substitution has left this round behind, and staff have yet to deal with
+    // it.
+    db.step(
+      "add_assignment_is_unconfirmed",
+      "alter table assignment add column is_unconfirmed boolean not null default false",
+    ),
+    db.step(
+      "index_unconfirmed",
+      """
+        create index concurrently if not exists assignment_to_confirm on assignment (round, id)
+          where is_unconfirmed
+        """,
+    ),
   ]
 }

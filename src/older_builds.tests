@@ -57,6 +57,10 @@ const safe_to_lack: List<Text> = [
   "payment_is_never_deleted",
   "payment_is_only_reversed",
   "judge_changes_only_ahead",
+  // Without these, a build leaves the list of rounds to confirm as it is, and no figure goes by
+  // that.
+  "add_assignment_is_unconfirmed",
+  "index_unconfirmed",
 ]
 
 test "a build can only start without the migrations that are known to be safe to lack" {

@@ -31,7 +31,8 @@ fn list_expected(staff: Staff, edit tx: Tx, filter: Filter, paging: Paging) -> P
 // A `division_id` seats the judge there. The round still counts where it was pledged or hired.
 data Report is Json { attendance: Attendance, division_id: Int? }
 
-// A later report replaces an earlier one, so that staff can correct a mistake.
+// A later report replaces an earlier one, so that staff can correct a mistake. Any report, even
+// `pledged`, takes the round off the list to confirm.
 fn record_attendance(staff: Staff, edit tx: Tx, id: Int, report: Report) -> Assignment {
   rows = access.all_assignments(staff)
   before = assignments.find(edit tx, rows.read_only(), id)
@@ -42,7 +43,8 @@ fn record_attendance(staff: Staff, edit tx: Tx, id: Int, report: Report) -> Assi
   }
 
   tx.must_change("""
-    update {rows} set attendance = {report.attendance}, moved_to = nullif({seat}, division_id)
+    update {rows}
+    set attendance = {report.attendance}, moved_to = nullif({seat}, division_id), is_unconfirmed = false
     where id = {id}
     """)
   Assignment { ..before, attendance: report.attendance, seated_division_id: seat }

@@ -7,7 +7,7 @@ import server/db { Tx }
 import server/http
 import server/verbs { Verbs }
 import ./access { Assignments, Bearer, ForSchool, Staff, Teams }
-import ./assignments { seat }
+import ./assignments { Assignment, seat }
 import ./divisions
 import ./fields { Items }
 import ./judging { Ratio }
@@ -75,8 +75,19 @@ fn turnouts(staff: Staff, edit tx: Tx) -> List<Turnout> {
 // ## The director's report
 
 data SchoolShortage is Json { school: Text, outlook: format.Flat<Outlook> }
-data Shortages is Json { rounds: List<RoundOutlook>, schools: List<SchoolShortage> }
 data SchoolName is Row { id: Int, name: Text }
+
+data Shortages is Json {
+  rounds: List<RoundOutlook>,
+  schools: List<SchoolShortage>,
+  to_confirm: List<Assignment>,
+}
+
+// The rounds that coaches' substitutions have left with a judge who may not be coming.
+fn unconfirmed(staff: Staff, edit tx: Tx) -> List<Assignment> {
+  rows = access.all_assignments(staff).where("is_unconfirmed").read_only()
+  tx.all<Assignment>("select * from {assignments.with_judges(rows)} order by round, id")
+}
 
 fn show_shortages(staff: Staff, edit tx: Tx) -> Shortages {
   names = Map.of(
@@ -89,5 +100,9 @@ fn show_shortages(staff: Staff, edit tx: Tx) -> Shortages {
     SchoolShortage { school: names[short.school_id], outlook: format.Flat(short) }
   })
 
-  Shortages { rounds: outlook.short_rounds(turnouts(staff, edit tx)), schools }
+  Shortages {
+    rounds: outlook.short_rounds(turnouts(staff, edit tx)),
+    schools,
+    to_confirm: unconfirmed(staff, edit tx),
+  }
 }

@@ -48,7 +48,7 @@ test "the director sees which rounds and which schools are short" {
 
 test "an empty tournament is short of nothing" {
   with_tournament(() => {
-    expect director().get("/shortages").body == `{"rounds":[],"schools":[]}`
+    expect director().get("/shortages").body == `{"rounds":[],"schools":[],"to_confirm":[]}`
   })
 }
 

@@ -24,13 +24,13 @@ fn send_substitute(agent: ForSchool, edit tx: Tx, id: Int, choice: Choice) -> It
     fail error.bad_request("A judge can't be their own substitute.")
   }
 
-  ahead = tx.all<Assignment>("""
-    select * from {assignments.with_judges(access.assignments_to_pass(agent).read_only())}
-    where judge_id = {id} and attendance = 'pledged'
-      and round in (select number from {access.rounds()} where starts_at > now())
-    order by round
-    """)
-  Items { items: ahead.map(assignment => pass(agent, edit tx, assignment, substitute)) }
+  rows = access.still_ahead(access.assignments_to_pass(agent), id).read_only()
+  ahead = tx.all<Assignment>("select * from {assignments.with_judges(rows)} order by round")
+  passed = ahead.map(assignment => pass(agent, edit tx, assignment, substitute))
+
+  // Whatever the judge still has ahead is another school's, which only staff may pass.
+  access.mark_unconfirmed(agent, edit tx, id)
+  Items { items: passed }
 }
 
 fn pass(agent: ForSchool, edit tx: Tx, assignment: Assignment, substitute: Judge) -> Assignment {
@@ -52,7 +52,7 @@ fn pass(agent: ForSchool, edit tx: Tx, assignment: Assignment, substitute: Judge
   // The table's key also knows of other schools' rounds, and of those that a race has just taken.
   judge_id = substitute.id.value
   _ = tx.try_execute("""
-    update {access.assignments_to_pass(agent)} set judge_id = {judge_id}
+    update {access.assignments_to_pass(agent)} set judge_id = {judge_id}, is_unconfirmed = false
     where id = {assignment.id.value}
     """) catch error.Error { cause: :duplicate(_), .. } {
     fail error.conflict("The substitute already has round {round}.", code: "judge_booked")

@@ -376,7 +376,9 @@ test "neither school's coach can tell that a round is listed" {
     (ash, birch) = pat_lent_to_birch()
     _ = ash.substitute(pat, sam)
     paths = [ash, birch].flat_map(school => {
-      ["assignments", "judges", "obligations", "statement", "balance"].map(name => (copy school, name))
+      ["assignments", "judges", "obligations", "statement", "balance"].map(
+        name => (copy school, name)
+      )
     })
 
     listed = paths.map(((school, name)) => school.coach.get("{school.path}/{name}").body)
