@@ -534,3 +534,35 @@ test "a school is charged its standing bill's total, whatever its records come t
     expect ash.total() == "0.00" and ash.charged() == "200.50"
   })
 }
+
+// Each was entered twice, when only a payment's exact reference was compared.
+const steps_before_repeats_were_refused = 47
+const repeated_references: Sql = """
+  insert into school (name) values ('Ash');
+  insert into payment (school_id, kind, amount, reference, recorded_at) values
+    (1, 'payment', 100, 'CHK 7', '2027-02-01Z'), (1, 'payment', 100, 'chk 7', '2027-02-01Z'),
+    (1, 'refund', 50, 'R1', '2027-02-01Z'), (1, 'refund', 50, 'R1', '2027-02-01Z')
+  """
+
+test "after an upgrade, each stored repeat still counts, and blocks a new one until it's reversed" {
+  steps = Migrations.steps[..steps_before_repeats_were_refused]
+  test_db.run(main.main, steps, inserts: [repeated_references], scene: () => {
+    ash = scene.TestSchool { id: 1, path: "/schools/1", coach: scene.director() }
+    listed = ash.payments()
+    for i, reference in ["CHK 7", "chk 7", "R1", "R1"] {
+      (kind, amount) = if i < 2 { ("payment", 100) } else { ("refund", 50) }
+      expect listed.json_at("items.{i}")
+        == "\{\"id\":{i + 1},\"kind\":\"{kind}\",\"amount\":{amount}.00,\"reference\":\"{reference}\","
+          + `"recorded_at":"2027-02-01T00:00:00.000Z"}`
+    }
+
+    expect ash.balance().json_at("paid") == "100.00"
+    expect scene.conflict(ash.refund("10", "r1")) == "duplicate_refund"
+    for id in [1, 2] {
+      expect scene.conflict(ash.pay("100", "Chk 7")) == "duplicate_payment"
+      expect ash.reverse_payment(id).status() == 200
+    }
+
+    expect ash.pay("100", "Chk 7").status() == 201
+  })
+}

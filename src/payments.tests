@@ -143,12 +143,38 @@ test "only the director refunds, from the credit that the balance shows before t
   })
 }
 
-test "a refund's reference clashes with nothing" {
+test "a refund and a payment may share a reference" {
   with_tournament(() => {
     ash = new_school("Ash")
     _ = new_id(ash.pay("50", "7"))
-    for reference in ["7", "8", "8"] { _ = new_id(ash.refund("1", reference)) }
+    for reference in ["7", "8"] { _ = new_id(ash.refund("1", reference)) }
     _ = new_id(ash.pay("50", "8"))
+  })
+}
+
+test "money isn't recorded twice, whatever the case or the spaces in its reference" {
+  with_long_tournament(() => {
+    (ash, birch) = (new_school("Ash"), new_school("Birch"))
+    expect ash.pay("100", "CHK 7").text_at("reference") == "CHK 7"
+    for reference in ["chk 7", "Chk7"] {
+      expect conflict(ash.pay("100", reference)) == "duplicate_payment"
+      expect birch.reverse_payment(new_id(birch.pay("100", reference))).status() == 200
+    }
+
+    refund = new_id(ash.refund("50", "chk 7"))
+    for amount in ["50", "60"] {
+      expect conflict(ash.refund(amount, "CHK 7")) == "duplicate_refund"
+    }
+
+    expect ash.balance().json_at("paid") == "50.00"
+
+    expect ash.reverse_payment(refund).status() == 200
+    replies = simulate(only: [], () => tasks.map(["R1", "r 1"], typed => ash.refund("50", typed)))
+    sorted = replies.sorted_by(reply => reply.status())
+    expect sorted[0].status() == 201 and conflict(sorted[1]) == "duplicate_refund"
+
+    for _ in 0..2 { _ = new_id(ash.refund("10")) }
+    expect ash.balance().json_at("paid") == "30.00"
   })
 }
 
