@@ -1,5 +1,6 @@
 import keys
 import tasks
+import unicode
 import server/scenarios { wait }
 import ./scene {
   billed_school, fully_pledged_school, record, with_long_tournament, conflict, director, new_id,
@@ -198,5 +199,103 @@ test "a refund that races with a bill is paid from the same credit either way" {
 
     expect statuses.sorted() == [201, 201, 409]
     expect ash.balance().body == `{"charged":80.00,"is_final":true,"paid":80.00,"balance":0.00}`
+  })
+}
+
+// Each is a different reference. The test knows them by their place here, and never compares text.
+const references: List<Text> = ["chk7", "chk-7", "chke7", "chk\u{e9}7", "straße", "οδος"]
+const gaps: List<Text> = [" ", "   ", "\t", "\u{a0}", "\u{3000}"]
+
+type ReferenceNumber = Int where 0 <= it <= 5
+type GapNumber = Int where 0 <= it <= 4
+
+// Each bit of `capitals` and `spaces` goes with one character.
+data Spelling { capitals: u8, spaces: u8, gap: GapNumber }
+
+fn Spelling.of_reference(self, number: ReferenceNumber) -> Text {
+  var typed = ""
+  for i, character in references[number].char_list() {
+    if i > 0 and ((@spaces >> i) & 1) == 1 { typed.add(gaps[@gap]) }
+    typed.add(
+      if ((@capitals >> i) & 1) == 1 { unicode.upper("{character}") } else { "{character}" }
+    )
+  }
+
+  typed
+}
+
+data Slip { is_for_birch: Bool, is_refund: Bool, reference: ReferenceNumber }
+type Entry = enter(Slip, Spelling) | enter_again(u8, Spelling) | reverse_one(u8)
+type Entries = List<Entry> where it.size <= 20
+
+fn expect_each_counted_once(entries: [Entry]) {
+  with_tournament(() => {
+    schools = [new_school("Ash"), new_school("Birch")]
+    for school in schools { _ = new_id(school.pay("1000")) }
+    var tried = List<Slip>(), standing = List<(Int, Slip)>()
+    for entry in entries {
+      (slip, spelling) = match entry {
+        :enter(new, spelled) => (new, spelled)
+        :enter_again(pick, spelled) if not tried.is_empty() =>
+          (tried[Int(pick) % tried.size], spelled)
+        :reverse_one(pick) if not standing.is_empty() => {
+          (id, undone) = standing.remove(Int(pick) % standing.size)
+          expect schools[if undone.is_for_birch { 1 } else { 0 }].reverse_payment(id).status()
+            == 200
+          continue
+        }
+        else => continue
+      }
+
+      tried.push(slip)
+      (school, typed) =
+        (schools[if slip.is_for_birch { 1 } else { 0 }], spelling.of_reference(slip.reference))
+      reply = if slip.is_refund { school.refund("1", typed) } else { school.pay("1", typed) }
+      if standing.any(((_, other)) => other == slip) {
+        expect conflict(reply)
+          == if slip.is_refund { "duplicate_refund" } else { "duplicate_payment" }
+      } else {
+        standing.push((new_id(reply), slip))
+        expect reply.text_at("reference") == typed
+      }
+    }
+  })
+}
+
+test "a record is refused just if the school has an unreversed one of its kind and reference" (
+  entries: Entries,
+) {
+  set_time_limit(120s)
+  expect_each_counted_once(entries)
+}
+
+// A quick run draws only a few lists, so this one has every reference and every kind of space.
+test "each reference is the same in capitals and with spaces, and differs from the others" {
+  is_refund = each(false, true)
+  var entries = List<Entry>()
+  for reference in 0..references.size {
+    slip = Slip { is_for_birch: false, is_refund, reference }
+    entries.push(:enter(slip, Spelling { capitals: 0b101, spaces: 0b10, gap: 0 }))
+    entries.push(:enter(slip, Spelling { capitals: 0, spaces: 0, gap: 0 }))
+    entries.push(:enter(slip, Spelling { capitals: 255, spaces: 255, gap: reference % gaps.size }))
+  }
+
+  expect_each_counted_once(entries)
+}
+
+test "of several records that race under one reference, one of each kind is accepted" {
+  set_time_limit(120s)
+  with_tournament(() => {
+    ash = new_school("Ash")
+    _ = new_id(ash.pay("100"))
+    spellings = ["CHK 7", "CHK 7", "chk7"]
+    replies = simulate(only: [], () => tasks.map_index(6, i => {
+      if i < 3 { ash.pay("5", spellings[i]) } else { ash.refund("1", spellings[i - 3]) }
+    }))
+
+    codes = replies.filter(reply => reply.status() != 201).map(reply => conflict(reply))
+    expect codes
+      == ["duplicate_payment", "duplicate_payment", "duplicate_refund", "duplicate_refund"]
+    expect ash.balance().json_at("paid") == "104.00"
   })
 }
