@@ -39,6 +39,8 @@
 17. Whenever a drop would be free, a coach can't undo a late one, however the deadline or schedule changed.
 18. If a coach's substitution leaves a judge's rounds behind, staff see each until it's dealt with. No
     coach's reply shows that it's listed.
+19. No payment or refund is accepted under a reference that the school already has for an unreversed one
+    of that kind, even if requests race.
 
 ## Other rules
 - One database holds one tournament, in one currency. A fee is 0 to 1,000,000, with two places.
@@ -111,8 +113,12 @@
 - While a school's bill stands, its waivers can't be added or removed. A coach reads their reasons.
 - Payments and refunds are on no bill or statement. They can be recorded and reversed while a bill
   stands, and outlast voiding it.
-- A payment can't repeat the reference of an unreversed payment by that school. References are compared
-  exactly, and a refund's is never compared. A payment may be more than the school owes.
+- Two references are the same if they differ only in case, in white space of any kind, or in how an
+  accent was typed. Case goes by Unicode's default rules, so Turkish ı and İ don't match I and i. Each is
+  shown as typed. Records with none are never compared, and a refund may share a payment's.
+- A repeat is `duplicate_payment` or `duplicate_refund`, which comes after `over_quota` and ahead of
+  `over_credit`. Repeats that are already stored still count, and each blocks a new one until it's reversed.
+- A payment may be more than the school owes.
 - Either kind may be reversed, even if refunds then exceed payments.
 - `charged` is the standing bill's total. Without one, it's what the statement would total if every
   assignment that's still pledged, hires included, were judged. A refund goes by that figure too, so a

@@ -74,7 +74,7 @@ reaches only their own school. `…` stands for `/schools/:school_id`.
 | staff | `GET /assignments` | Takes `round`, `attendance` and `division_id`, which goes by the seat |
 | staff | `PUT /assignments/:id/attendance` | `attendance` (`judged`, `unused`, `missed` or `pledged`), and optionally a `division_id` to seat the judge in |
 | staff | `GET /shortages` | The `rounds` that lack judges, the `schools` that are short, and the assignments `to_confirm` |
-| staff | `POST …/payments` | `amount` (0.01 to 1,000,000), and optionally a `reference`, such as a check number |
+| staff | `POST …/payments` | `amount` (0.01 to 1,000,000), and optionally a `reference`, such as a check number. It can't repeat an unreversed payment's, whatever its case or spaces |
 | staff | `GET /balances` | Every school's balance, with the total `due` and the total `credit` |
 | director | `PUT /rounds/:number` | `starts_at` |
 | director | `POST /divisions`, `PATCH /divisions/:id` | As in the example |
@@ -83,7 +83,7 @@ reaches only their own school. `…` stands for `/schools/:school_id`.
 | director | `POST`, `DELETE /accounts/:id/token` | Issues or revokes the token of any account but the first |
 | director | `POST …/bill`, `GET /bills`, `POST /bills/:id/void` | Sends, lists and voids final bills |
 | director | `POST …/waivers`, `DELETE …/waivers/:id` | `division_id`, `charge`, `quantity` (1 to 100,000), `reason`. A charge is `entry`, `late_drop`, `missed_round`, `hired_round` or `uncovered_round` |
-| director | `POST …/refunds` | As for a payment, up to the school's credit |
+| director | `POST …/refunds` | As for a payment, up to the school's credit. Its `reference` can't repeat an unreversed refund's |
 | director | `POST …/payments/:id/reverse` | Makes a payment or a refund stop counting |
 | anyone | `GET /healthz` | Whether the server is up. It doesn't try the database |
 
@@ -172,7 +172,7 @@ These are checked at run time, on every write, whichever route makes it. They're
 - A school has one standing bill at most. It can only be voided, and while it stands, the school's
   teams, rounds and waivers can't change, and nor can any division's terms, including its rounds.
 - A payment or a refund can't be edited or deleted, and stays reversed once it is. No two unreversed
-  payments by one school have the same reference.
+  payments by one school have exactly the same reference.
 
 ### Only tested
 - **Whole replies.** Generated tournaments compare each statement, bill, balance, list of obligations
@@ -188,6 +188,8 @@ These are checked at run time, on every write, whichever route makes it. They're
 - **Substitutions:** which rounds pass, the order of the refusals, and that all pass or none do, even
   when a pledge, a hire, a record or another substitution races with them. Also which rounds are listed
   in `to_confirm`, and when they leave it.
+- **Repeated references:** that a payment or a refund is refused if the school has an unreversed one of
+  that kind whose reference differs only in case or spaces, even when requests race.
 - **The routes' own checks:** when a team may be reinstated, a pledge changed or a bill sent, who
   may be hired, and the quotas.
 - **Which older builds may start.** src/older_builds.tests stands in for each with its migrations.

@@ -3,6 +3,7 @@
 import error
 import json { Json }
 import sql { Row }
+import unicode
 import server/db { Tx }
 import server/http { Created }
 import server/row
@@ -45,18 +46,14 @@ fn list_payments(agent: ForSchool, edit tx: Tx) -> Items<Payment> {
 fn record_payment(staff: Staff, edit tx: Tx, school_id: Int, paid: Transfer) -> Created<Payment> {
   agent = access.staff_for_school(staff, edit tx, school_id)
   check_quota(agent, edit tx)
-  Created(
-    tx.execute_one<Payment>("""
-      insert into {access.receivable_payments(staff, agent)} (school_id, kind, amount, reference)
-      values ({school_id}, {Kind.payment}, {paid.amount}, {paid.reference})
-      on conflict (school_id, reference) where kind = 'payment' and reversed_at is null do nothing
-      returning *
-      """)
-      else fail error.conflict(
-        "That school has a payment with that reference.",
-        code: "duplicate_payment",
-      )
-  )
+  if is_repeat(agent, edit tx, :payment, paid.reference) {
+    fail error.conflict("That school has a payment with that reference.", code: "duplicate_payment")
+  }
+
+  Created(row.required(tx.execute_one<Payment>("""
+    insert into {access.receivable_payments(staff, agent)} (school_id, kind, amount, reference)
+    values ({school_id}, {Kind.payment}, {paid.amount}, {paid.reference}) returning *
+    """)))
 }
 
 // The credit is read in the refund's own transaction, so whatever races with it comes before or
@@ -69,6 +66,10 @@ fn record_refund(
 ) -> Created<Payment> {
   agent = access.director_for_school(director, edit tx, school_id)
   check_quota(agent, edit tx)
+  if is_repeat(agent, edit tx, :refund, refund.reference) {
+    fail error.conflict("That school has a refund with that reference.", code: "duplicate_refund")
+  }
+
   balance = balances.current(agent, edit tx)
   if not balance.may_refund(refund.amount) {
     fail error.conflict("That's more than the school's credit.", code: "over_credit")
@@ -79,6 +80,21 @@ fn record_refund(
     values ({school_id}, {Kind.refund}, {refund.amount}, {refund.reference}) returning *
     """)))
 }
+
+// The references are compared here and not by an index, since SQL's idea of case depends on its
+// locale, and some stored records are repeats already. The quota keeps them few, and the
+// transaction's level keeps the answer true until it commits.
+fn is_repeat(agent: ForSchool, edit tx: Tx, kind: Kind, reference: Name?) -> Bool {
+  key = reference_key(reference else return false)
+  in_use = tx.all<Text>("""
+    select reference from {access.payments_of(agent)}
+    where kind = {kind} and reversed_at is null and reference is not null
+    """)
+  in_use.any(other => reference_key(other) == key)
+}
+
+// References that differ only in case or spaces have the same key.
+fn reference_key(reference: Str) -> Text { unicode.name_key(unicode.words(reference).join("")) }
 
 fn check_quota(agent: ForSchool, edit tx: Tx) {
   if row.required(tx.one<Int>("select count(*) from {access.payments_of(agent)}")) >= max_payments {

@@ -100,3 +100,14 @@ with running(), running(PORT + 1), ThreadPoolExecutor(SCHOOLS) as pool:
     assert post_at_once([f"/schools/{schools[0]}/payments"] * SCHOOLS, {"amount": 1}) == [201] * SCHOOLS
     balances = call("GET", "/balances")
     assert (balances["due"], balances["credit"]) == (0, 40 * SCHOOLS - 3 * 30 + SCHOOLS), balances
+
+    # One reference is entered many times at once, in three spellings. It counts once for each kind.
+    spellings = ["CHK 8", "chk 8", "Chk8"]
+    for school in schools:
+        for kind in ["payment", "refund"]:
+            path = f"/schools/{school}/{kind}s"
+            bodies = [{"amount": 1, "reference": spellings[i % 3]} for i in range(SCHOOLS)]
+            replies = pool.map(lambda i: send("POST", path, bodies[i], port=PORT + i % 2), range(SCHOOLS))
+            refusals = [(status, reply.get("code")) for status, reply in replies if status != 201]
+            assert refusals == [(409, f"duplicate_{kind}")] * (SCHOOLS - 1), refusals
+    assert call("GET", "/balances") == balances
