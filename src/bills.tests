@@ -4,7 +4,7 @@ import tasks
 import server/scenarios { kill, start }
 import ./scene {
   TestSchool, conflict, director, division_terms, new_id, new_school, new_staff, pass_last_round,
-  record, set_rounds, slot, with_server, with_tournament,
+  record, set_rounds, slot, start_round, with_long_tournament, with_server, with_tournament,
 }
 
 with scenarios
@@ -189,5 +189,33 @@ test "whatever the schedule, a bill is sent just once its last debates have star
     debates = plan.filter(round => round.has_debates)
     is_over = debates.any(round => round.has_started) and debates.all(round => round.has_started)
     expect new_school("Ash").send_bill().status() == if is_over { 201 } else { 409 }
+  })
+}
+
+test "only the director reads a voided bill, and the one that replaced it" {
+  with_long_tournament(() => {
+    (ash, staff) = (new_school("Ash"), new_staff())
+    _ = (ash.enter("AB"), ash.enter("CD"))
+    for round in 1..=6 { start_round(round) }
+    first = new_id(ash.send_bill())
+    voided = director().post("/bills/{first}/void", "")
+    _ = new_id(ash.waive(1, "entry"))
+    second = new_id(ash.send_bill())
+
+    shown = director().get("/bills/{first}")
+    expect shown.status() == 200 and shown.json_at("statement.total") == "360.00"
+    expect shown.json_at("statement.sections.0.lines")
+      == `[{"charge":"entry","quantity":2,"unit_price":60.00,"amount":120.00},`
+        + `{"charge":"uncovered_round","quantity":6,"unit_price":40.00,"amount":240.00}]`
+    expect shown.text_at("voided_at") == voided.text_at("voided_at")
+
+    standing = director().get("/bills/{second}")
+    expect standing.json_at("statement.total") == "300.00" and not standing.contains("voided_at")
+    expect standing.body == ash.coach.get("{ash.path}/bill").body
+    for client in [copy ash.coach, staff] {
+      for id in [first, second, 99] { expect client.get("/bills/{id}").status() == 403 }
+    }
+
+    expect director().get("/bills/99").status() == 404
   })
 }
