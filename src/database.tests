@@ -376,6 +376,7 @@ test "the newer rules take over a tournament that's under way" {
     expect director.post("/bills/1/void", "").status() == 200
     expect director.patch("/schools/1/teams/1", `{"name":"AC"}`).status() == 200
     expect director.post("/schools/1/bill", "").json_at("statement.total") == "75.00"
+    expect director.get("/bills/1").text_at("statement.sections.0.teams.0.name") == "AB"
   })
 }
 

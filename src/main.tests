@@ -5,7 +5,7 @@ import server/scenarios
 import ./model { Cash, Charge, Model, Outcome, Payment, Round, Team, Terms, Waiver }
 import ./scene {
   TestSchool, conflict, director, new_id, new_pool_judge, new_school, pass_deadline,
-  pass_last_round, record, schedule_round, set_deadline, slot, start_round, substitution,
+  pass_last_round, record, schedule_round, set_deadline, slot, start_round, substitution, void_bill,
   with_tournament,
 }
 
@@ -333,6 +333,13 @@ const opening: List<Step> = [
   :assign(1, 1, 1, 1, :lent, :pledged),
 ]
 
+const corrections: List<Step> = [
+  :enter(1, 1),
+  :correct(0, :missed),
+  :set_ratio(2, 5, 1),
+  :waive(2, 2, :entry, 1),
+]
+
 fn play(steps: [Step]) {
   with_tournament(() => {
     var game = new_game()
@@ -364,8 +371,10 @@ fn play(steps: [Step]) {
     }
 
     short_schools = json.parse(shortages).at("schools").items().list()
+    var sent = List<scenarios.Reply>()
     for school in game.schools {
-      bill = school.send_bill().json_at("statement")
+      sent.push(school.send_bill())
+      bill = sent[school.id - 1].json_at("statement")
       expect bill == game.model.statement(school.id)
       expect json.parse(bill).at("total").json() == foretold[school.id - 1]
       expect school.balance().body == json.encode(game.model.balance(school.id, is_final: true))
@@ -377,6 +386,15 @@ fn play(steps: [Step]) {
       expect short.sum(row => row.at("short").int())
         == sections.sum(part => part.at("judging").at("uncovered").int())
     }
+
+    // Each bill reads as it was sent, even once it's voided and the records have moved on.
+    for bill in sent {
+      expect director().get("/bills/{new_id(bill)}").body == bill.body
+    }
+
+    voided = sent.map(bill => void_bill(bill))
+    for step in corrections { game.run(step) }
+    expect sent.map(bill => director().get("/bills/{new_id(bill)}").body) == voided
   })
 }
 

@@ -181,6 +181,12 @@ pub fn pass_last_round() { wait(72h) }
 
 pub fn TestSchool.send_bill(self) -> Reply { director().post("{@path}/bill", "") }
 
+// Voids the bill that was sent with this reply, and returns how it should read from then on.
+pub fn void_bill(sent: Reply) -> Text {
+  voided_at = director().post("/bills/{new_id(sent)}/void", "").json_at("voided_at")
+  "{sent.body[..sent.body.size - 1]},\"voided_at\":{voided_at}}"
+}
+
 pub fn waiver(
   quantity: Int,
   charge: Str,
