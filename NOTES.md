@@ -102,7 +102,7 @@
 - A bill can be sent once the last round in which any division debates has started, and all of that
   school's rounds are recorded.
 - Sending a bill stores it, and the school's coaches read it from the API. No mail goes out. Once it's
-  voided, the API shows only its total, to the director.
+  voided, only the director can read it.
 - The director may change a division's terms, including its rounds, only while no school's bill stands.
   A new division may still be added then, and a round's starting time may still change.
 - Waivers of one charge in one division add up. They forgive that many units, or as many as are charged

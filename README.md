@@ -82,6 +82,7 @@ reaches only their own school. `…` stands for `/schools/:school_id`.
 | director | `GET`, `POST /accounts` | `name`, `role`, and a coach's `school_id` |
 | director | `POST`, `DELETE /accounts/:id/token` | Issues or revokes the token of any account but the first |
 | director | `POST …/bill`, `GET /bills`, `POST /bills/:id/void` | Sends, lists and voids final bills |
+| director | `GET /bills/:id` | Any bill as it was sent, with `voided_at` too once it's voided |
 | director | `POST …/waivers`, `DELETE …/waivers/:id` | `division_id`, `charge`, `quantity` (1 to 100,000), `reason`. A charge is `entry`, `late_drop`, `missed_round`, `hired_round` or `uncovered_round` |
 | director | `POST …/refunds` | As for a payment, up to the school's credit. Its `reference` can't repeat an unreversed refund's |
 | director | `POST …/payments/:id/reverse` | Makes a payment or a refund stop counting |
@@ -178,7 +179,7 @@ These are checked at run time, on every write, whichever route makes it. They're
 - **Whole replies.** Generated tournaments compare each statement, bill, balance, list of obligations
   and shortage report with a plain model, in src/model.tests. They have two schools and two divisions,
   and vary the ratios, the deadlines, which rounds have started, and the substitutes, waivers,
-  payments and refunds.
+  payments and refunds. Each bill is then voided, and has to read as it was sent.
 - **Who may see and do what,** including that a coach can't give their school credit, and that no
   route serves a token that has been revoked or replaced.
 - **What a coach can learn.** Rule 6 in NOTES.md lists it: that an address is registered, that their

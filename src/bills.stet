@@ -20,6 +20,7 @@ pub fn add_routes(edit router: http.Router<Bearer>) {
   router.query("GET /schools/:school_id/bill", show_bill)
   router.change("POST /bills/:id/void", void_bill)
   router.query("GET /bills", list_bills)
+  router.query("GET /bills/:id", show_any_bill)
 }
 
 data Bill is Json, Row {
@@ -28,6 +29,7 @@ data Bill is Json, Row {
   school: Text,
   sent_at: Moment,
   statement: json.AsText<Statement>,
+  voided_at: Moment?,
 }
 
 Bill is row_ids.Searchable { skip statement }
@@ -96,4 +98,9 @@ fn void_bill(director: Director, edit tx: Tx, id: Int) -> Summary {
 
 fn list_bills(director: Director, edit tx: Tx, paging: Paging) -> Page<Summary> {
   tx.page<Summary>(access.editable_bills(director), "id", paging.page())
+}
+
+fn show_any_bill(director: Director, edit tx: Tx, id: Int) -> Bill {
+  tx.find<Bill>(access.editable_bills(director), id)
+    else fail error.not_found("There's no such bill.")
 }
