@@ -198,4 +198,5 @@ These are checked at run time, on every write, whichever route makes it. They're
   takes a few minutes, fills the quotas for the tournament and one school. There the largest bill took
   about 0.15 s, the longest shortage report about 0.25 s, and `GET /balances` about 0.07 s. Passing all 50
   rounds to a substitute took about 0.01 s. With all 1,000 schools at their quotas, as in
-  slow/every_school_full.py, `GET /balances` took about 1.5 s.
+  slow/every_school_full.py, `GET /balances` took about 1.5 s. `to_confirm` is sent whole. 10,000 entries
+  added about 0.05 s to the report and 300,000 about 0.8 s, but with 500,000 the report failed.

@@ -19,9 +19,9 @@ def longest(number):
     return str(number).rjust(100, "\N{SCROLL}")
 
 
-def timed(method, path, body=None):
+def timed(method, path, body=None, **options):
     start = time.monotonic()
-    reply = call(method, path, body)
+    reply = call(method, path, body, **options)
     print(f"{method} {path}: {time.monotonic() - start:.2f} s", flush=True)
     return reply
 
@@ -76,9 +76,9 @@ with running():
 
     for n in range(999):
         call("POST", f"{path}/payments", {"amount": FEE, "reference": longest(n)})
-    status, reply = send("POST", f"{path}/refunds", {"amount": 1})
+    status, reply = send("POST", f"{path}/refunds", {"amount": 1, "reference": longest(0)})
     assert (status, reply["code"]) == (409, "over_credit"), (status, reply)
-    payment = timed("POST", f"{path}/payments", {"amount": FEE})
+    payment = timed("POST", f"{path}/payments", {"amount": FEE, "reference": longest(999)})
     timed("POST", f"{path}/payments/{payment['id']}/reverse")
     expect_full(f"{path}/payments", {"amount": 1})
     expect_full(f"{path}/refunds", {"amount": 1})
@@ -92,6 +92,9 @@ with running():
 
     team = f"{path}/teams/{call('GET', f'{path}/teams')['items'][0]['id']}"
     assert timed("POST", f"{team}/drop")["status"] == "dropped_late"
+    account = call("POST", "/accounts", {"name": "Coach", "role": "coach", "school_id": schools[0]})
+    coach = call("POST", f"/accounts/{account['id']}/token")["token"]
+    assert send("POST", f"{team}/reinstate", token=coach)[1]["code"] == "round_started"
     timed("POST", f"{team}/reinstate")
 
     # 1,000 entries, and 100,000 rounds owed, of which 10,000 were served. 200 entries and
@@ -105,7 +108,8 @@ with running():
 
     # The longest substitution passes all 50 rounds: ten for this school, and forty hires for another.
     # The substitute gives up their own ten first.
-    call("POST", f"/bills/{bill['id']}/void")
+    voided_at = call("POST", f"/bills/{bill['id']}/void")["voided_at"]
+    assert timed("GET", f"/bills/{bill['id']}") == dict(bill, voided_at=voided_at)
     for round in ROUNDS:
         call("PUT", f"/rounds/{round}", {"starts_at": FUTURE})
     rows = call("GET", f"{path}/assignments?limit=20")["items"]
@@ -118,3 +122,14 @@ with running():
         call("POST", f"/schools/{schools[1]}/hires", slot)
     passed = timed("POST", f"{path}/judges/{judges[0]}/substitute", {"judge_id": judges[1]})["items"]
     assert [(row["round"], row["judge_id"]) for row in passed] == [(round, judges[1]) for round in ROUNDS]
+
+    # Staff hire out the forty spare rounds of 250 more judges, which fills another school's quota of
+    # assignments. The coach then sends a substitute for each, and leaves all those rounds to confirm.
+    for judge in judges[2:252]:
+        for round in ROUNDS[10:]:
+            slot = {"judge_id": judge, "division_id": divisions[round - 1], "round": round}
+            call("POST", f"/schools/{schools[2]}/hires", slot)
+        post = timed if judge == judges[251] else call
+        assert post("POST", f"{path}/judges/{judge}/substitute", {"judge_id": judges[0]}, token=coach)["items"] == []
+    listed = [(row["round"], row["id"]) for row in timed("GET", "/shortages")["to_confirm"]]
+    assert len(listed) == 10_000 and listed == sorted(listed)
