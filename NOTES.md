@@ -3,7 +3,7 @@
 ## Open questions
 - Should every older build be kept from starting? Only those from before waivers and payments are, as
   asked, so that it's still possible to go back one release. That release reads today's data rightly,
-  but doesn't keep the rules after 16 while it runs.
+  but doesn't keep rules 17 to 19 while it runs.
 
 ## Rules that must always hold
 1. A judge's round counts for one school, and only in a division that they may judge.
@@ -90,6 +90,7 @@
   for staff joins `to_confirm`, once, whether or not the substitute could take it. It counts as before.
 - An assignment stays in `to_confirm`, even after its round starts, until it passes to a substitute, is
   removed, or has any attendance recorded. A later substitution by the coach lists a confirmed one again.
+  Substitutions that were made by a build without the list left no record, so they list nothing.
 - Both judges in a substitution have to be the school's own, even for staff. Any other gets 404, even
   if they're named twice. One of the school's own who is named twice gets 400.
 - A substitute who may not judge an assignment's division, or the one where it's seated (rule 8), is

@@ -333,8 +333,7 @@ pub Migrations is db.Schema {
     db_rules.on_insert("billed_waiver_added", "waiver", new_is_unbilled, message: is_billed),
     db_rules.on_delete("billed_waiver_removed", "waiver", old_is_unbilled, message: is_billed),
     db_rules.on_update("waiver_is_never_edited", "waiver", "false"),
-    // This is the first step since waivers reached the bills. A build without it may only store
-    // them.
+    // A build without this step may store waivers, and still leave them off its bills.
     db.step(
       "create_payment",
       """
@@ -374,8 +373,7 @@ pub Migrations is db.Schema {
             is not distinct from (old.id, old.round, old.is_hired, old.attendance, old.moved_to))
         """,
     ).ignorable(),
-    // Whether a coach's substitution has left this round behind, and staff have yet to deal with
-    // it.
+    // This is true from when a coach's substitution leaves a round behind until staff deal with it.
     db.step(
       "add_assignment_is_unconfirmed",
       "alter table assignment add column is_unconfirmed boolean not null default false",

@@ -57,8 +57,7 @@ const safe_to_lack: List<Text> = [
   "payment_is_never_deleted",
   "payment_is_only_reversed",
   "judge_changes_only_ahead",
-  // Without these, a build leaves the list of rounds to confirm as it is, and no figure goes by
-  // that.
+  // A build without these doesn't keep the list of rounds to confirm, but no figure goes by it.
   "add_assignment_is_unconfirmed",
   "index_unconfirmed",
 ]
