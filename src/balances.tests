@@ -2,8 +2,8 @@ import keys
 import tasks
 import server/scenarios
 import ./scene {
-  billed_school, conflict, director, fully_pledged_school, new_id, new_school, new_staff, record,
-  start_round, transfer, with_long_tournament,
+  billed_school, conflict, director, fully_pledged_school, new_id, new_pool_judge, new_school,
+  new_staff, record, start_round, transfer, with_long_tournament,
 }
 
 with scenarios
@@ -25,6 +25,19 @@ test "a balance counts on the judges who are pledged, and the bill bears it out"
     for round in 2..=6 { _ = record(round, "judged") }
     expect ash.send_bill().json_at("statement.total") == "170.00"
     expect ash.balance().body == `{"charged":170.00,"is_final":true,"paid":100.00,"balance":70.00}`
+  })
+}
+
+test "a missed hire and their replacement both count, until staff remove the first" {
+  with_long_tournament(() => {
+    ash = new_school("Ash")
+    _ = (ash.enter("AB"), ash.enter("CD"))
+    missed = new_id(ash.hire(new_pool_judge("Hal"), 1))
+    expect record(missed, "missed").status() == 200 and ash.charged() == "345.00"
+    replacement = new_id(ash.hire(new_pool_judge("Ida"), 1))
+    expect record(replacement, "judged").status() == 200 and ash.charged() == "330.00"
+    expect director().delete("{ash.path}/assignments/{missed}").status() == 204
+    expect ash.charged() == "345.00"
   })
 }
 

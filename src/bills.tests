@@ -4,7 +4,8 @@ import tasks
 import server/scenarios { kill, start }
 import ./scene {
   TestSchool, conflict, director, division_terms, new_id, new_school, new_staff, pass_last_round,
-  record, set_rounds, slot, start_round, with_long_tournament, with_server, with_tournament,
+  put_off_round, record, set_rounds, slot, start_round, with_long_tournament, with_server,
+  with_tournament,
 }
 
 with scenarios
@@ -99,6 +100,19 @@ test "a division can be added while a bill stands, and is then frozen too" {
     _ = new_id(school_after_the_event().send_bill())
     added = new_id(director().post("/divisions", division_terms("Open", "[1,2]")))
     expect director().patch("/divisions/{added}", `{"rounds":[1,2,3]}`).status() == 409
+  })
+}
+
+test "putting off the last round leaves a bill standing, and holds back the others" {
+  with_long_tournament(() => {
+    (ash, birch) = (new_school("Ash"), new_school("Birch"))
+    for school in [ash, birch] { _ = (school.enter("AB"), school.enter("CD")) }
+    for round in 1..=6 { start_round(round) }
+    _ = new_id(ash.send_bill())
+    put_off_round(6)
+    expect ash.charged() == "360.00" and ash.balance().json_at("is_final") == "true"
+    expect conflict(ash.send_bill()) == "already_billed"
+    expect conflict(birch.send_bill()) == "rounds_remain"
   })
 }
 

@@ -4,8 +4,8 @@ import tasks
 import unicode
 import server/scenarios
 import ./scene {
-  conflict, director, judge_details, new_id, new_pool_judge, new_school, new_staff, novice,
-  with_tournament,
+  column, conflict, director, judge_details, new_id, new_pool_judge, new_school, new_staff, novice,
+  with_long_tournament, with_tournament,
 }
 
 with scenarios
@@ -21,6 +21,19 @@ test "a coach sees their own judges, and staff see all" {
     expect staff.get("/judges").int_at("items.size") == 3
     expect staff.get("/judges?in_pool=true").json_at("items")
       == `[{"id":3,"name":"Hal","email":"hal@example.org","divisions":[1,2]}]`
+  })
+}
+
+test "judges are listed a page at a time, and staff can leave out the pool" {
+  with_long_tournament(() => {
+    ash = new_school("Ash")
+    judges = ["Pat", "Sam", "Lee"].map(name => ash.new_judge(name))
+    _ = new_pool_judge("Hal")
+    first = ash.coach.get("{ash.path}/judges?limit=2")
+    expect column(first, "id") == judges[..2]
+    rest = ash.coach.get("{ash.path}/judges?limit=2&after={first.text_at("next")}")
+    expect column(rest, "id") == judges[2..] and not rest.body.contains(`"next"`)
+    expect column(new_staff().get("/judges?in_pool=false"), "id") == judges
   })
 }
 

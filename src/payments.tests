@@ -144,6 +144,20 @@ test "only the director refunds, from the credit that the balance shows before t
   })
 }
 
+test "a school that has been refunded owes again if it withdraws its pledges" {
+  with_long_tournament(() => {
+    ash = fully_pledged_school()
+    _ = new_id(ash.pay("360"))
+    expect ash.refund("240").status() == 201 and ash.due() == "0.00"
+    for id in 1..=6 {
+      expect ash.coach.delete("{ash.path}/assignments/{id}").status() == 204
+    }
+
+    expect ash.balance().body
+      == `{"charged":360.00,"is_final":false,"paid":120.00,"balance":240.00}`
+  })
+}
+
 test "a refund and a payment may share a reference" {
   with_tournament(() => {
     ash = new_school("Ash")
@@ -176,6 +190,15 @@ test "money isn't recorded twice, whatever the case or the spaces in its referen
 
     for _ in 0..2 { _ = new_id(ash.refund("10")) }
     expect ash.balance().json_at("paid") == "30.00"
+  })
+}
+
+test "an accent in a reference counts, however it's typed" {
+  with_long_tournament(() => {
+    ash = new_school("Ash")
+    _ = new_id(ash.pay("5", "caf\u{e9}"))
+    expect conflict(ash.pay("5", "cafe\u{301}")) == "duplicate_payment"
+    expect ash.pay("5", "cafe").status() == 201 and ash.balance().json_at("paid") == "10.00"
   })
 }
 

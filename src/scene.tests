@@ -38,6 +38,12 @@ pub fn new_id(reply: Reply) -> Int {
   reply.int_at("id")
 }
 
+// One field of each item.
+pub fn column(reply: Reply, field: Str) -> List<Int> {
+  expect reply.status() == 200
+  List.filled_by(reply.int_at("items.size"), i => reply.int_at("items.{i}.{field}"))
+}
+
 fn new_account(name: Str, role: Str, school_id: Int?) -> TestClient {
   body = json.object().put("name", name).put("role", role).put("school_id", school_id).finish()
   id = new_id(director().post("/accounts", body))

@@ -28,3 +28,13 @@ test "staff see every school, and a coach only their own" {
     expect birch.coach.get("/schools").json_at("items") == `[{"id":2,"name":"Birch"}]`
   })
 }
+
+test "a page has 1 to 200 items, and follows an earlier page" {
+  with_server(() => {
+    _ = new_school("Ash")
+    expect director().get("/schools?limit=200").status() == 200
+    for query in ["limit=201", "limit=0", "after=x"] {
+      expect director().get("/schools?{query}").status() == 400
+    }
+  })
+}

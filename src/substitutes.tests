@@ -2,8 +2,8 @@ import keys
 import tasks
 import server/scenarios { Reply, kill, start }
 import ./scene {
-  TestSchool, conflict, director, new_id, new_pool_judge, new_school, new_staff, novice, record,
-  slot, start_round, substitution, varsity, with_long_tournament,
+  TestSchool, column, conflict, director, new_id, new_pool_judge, new_school, new_staff, novice,
+  record, slot, start_round, substitution, varsity, with_long_tournament,
 }
 
 with scenarios
@@ -31,12 +31,6 @@ fn school_with_pat(first_novice_round: Int = 7) -> TestSchool {
   }
 
   ash
-}
-
-// One field of each item.
-fn column(reply: Reply, field: Str) -> List<Int> {
-  expect reply.status() == 200
-  List.filled_by(reply.int_at("items.size"), i => reply.int_at("items.{i}.{field}"))
 }
 
 // The judge of each assignment, newest first, which puts Pat's six in order of round.

@@ -25,6 +25,17 @@ test "a coach enters, renames and moves a team" {
   })
 }
 
+test "a dropped team keeps its name, which is compared exactly" {
+  with_long_tournament(() => {
+    ash = new_school("Ash")
+    (team, _) = (new_id(ash.enter("AB")), ash.enter("CD"))
+    expect ash.drop(team) == "dropped" and ash.charged() == "180.00"
+    again = ash.enter("AB")
+    expect conflict(again) == "name_taken" and again.text_at("error").contains("Team {team} ")
+    expect ash.enter("ab").status() == 201 and ash.charged() == "360.00"
+  })
+}
+
 test "staff act for any school, and a coach only for their own" {
   with_tournament(() => {
     (ash, birch) = (new_school("Ash"), new_school("Birch"))
