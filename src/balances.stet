@@ -7,9 +7,8 @@ import server/db { Tx }
 import server/http
 import server/verbs { Verbs }
 import ./access { Assignments, Bearer, Bills, ForSchool, Payments, Schools, Staff, Teams, Waivers }
+import ./divisions
 import ./dues { Balance, Counts, Outstanding, Totals }
-import ./ledger { Terms }
-import ./statements
 
 pub fn add_routes(edit router: http.Router<Bearer>) {
   router.query("GET /schools/:school_id/balance", current)
@@ -68,10 +67,6 @@ fn add_up_money(
     """)
 }
 
-fn terms_by_id(edit tx: Tx) -> Map<Int, Terms> {
-  Map.of(statements.all_terms(edit tx), terms => (terms.id, copy terms))
-}
-
 pub fn current(agent: ForSchool, edit tx: Tx) -> Balance {
   counts = count_records(
     edit tx,
@@ -86,7 +81,7 @@ pub fn current(agent: ForSchool, edit tx: Tx) -> Balance {
     access.bills_of(agent),
     access.payments_of(agent),
   )
-  dues.balance(schools[0].totals, counts, terms_by_id(edit tx))
+  dues.balance(schools[0].totals, counts, divisions.terms_by_id(edit tx))
 }
 
 // ## The registration table
@@ -108,7 +103,7 @@ fn list_balances(staff: Staff, edit tx: Tx) -> Register {
     access.all_bills(staff),
     access.all_payments(staff),
   )
-  terms = terms_by_id(edit tx)
+  terms = divisions.terms_by_id(edit tx)
   items = schools.map(row => SchoolBalance {
     school_id: row.school_id,
     school: row.school,

@@ -11,6 +11,7 @@ import ./access { Bearer, Director, Divisions, Member }
 import ./charges { Fees }
 import ./fields { Items, Name }
 import ./judging { Ratio }
+import ./ledger { Terms }
 import ./rounds { RoundNumber }
 
 pub fn add_routes(edit router: http.Router<Bearer>) {
@@ -23,7 +24,8 @@ const max_divisions = 50
 
 type RoundNumbers = Set<RoundNumber> where not it.is_empty(), "needs at least one round"
 
-data Terms is Json {
+// All that the director sets.
+data Details is Json {
   name: Name,
   rounds: RoundNumbers,
   drop_deadline: Moment,
@@ -40,10 +42,10 @@ pub data Division is Json, Row {
   fees: Fees,
 }
 
-// The part of the terms that's kept in the division's own row.
+// The part of the details that's kept in the division's own row.
 data Columns is Row { name: Text, drop_deadline: Moment, judging: Ratio, fees: Fees }
 
-fn Terms.columns(self) -> Columns {
+fn Details.columns(self) -> Columns {
   Columns { name: @name, drop_deadline: @drop_deadline, judging: @judging, fees: @fees }
 }
 
@@ -55,34 +57,43 @@ fn with_rounds() -> sql.Rows<Division> {
     """
 }
 
-pub fn all(edit tx: Tx) -> List<Division> {
-  tx.all<Division>("select * from {with_rounds()} order by id")
+// What statements, obligations and balances are worked out on, in order of id.
+pub fn terms_by_id(edit tx: Tx) -> Map<Int, Terms> {
+  all = tx.all<Terms>("select * from {access.divisions()} order by id")
+  Map.of(all, terms => (terms.id, copy terms))
 }
 
 pub fn find(edit tx: Tx, id: Int) -> Division {
   tx.find<Division>(with_rounds(), id) else fail error.not_found("There's no such division.")
 }
 
-fn list_divisions(_: Member, edit tx: Tx) -> Items<Division> { Items { items: all(edit tx) } }
+fn list_divisions(_: Member, edit tx: Tx) -> Items<Division> {
+  Items { items: tx.all<Division>("select * from {with_rounds()} order by id") }
+}
 
-fn add_division(director: Director, edit tx: Tx, terms: Terms) -> Created<Division> {
+fn add_division(director: Director, edit tx: Tx, new: Details) -> Created<Division> {
   divisions = access.editable_divisions(director)
   if row.required(tx.one<Int>("select count(*) from {divisions}")) >= max_divisions {
     fail error.conflict("A tournament can have {max_divisions} divisions.", code: "over_quota")
   }
 
-  check_name_is_free(edit tx, terms.name)
-  tx.insert(divisions, terms.columns())
-  id = row.required(tx.one<Int>("select id from {divisions} where name = {terms.name}"))
-  set_schedule(director, edit tx, id, terms.rounds.keys())
+  check_name_is_free(edit tx, new.name)
+  tx.insert(divisions, new.columns())
+  id = row.required(tx.one<Int>("select id from {divisions} where name = {new.name}"))
+  set_schedule(director, edit tx, id, new.rounds.keys())
   Created(find(edit tx, id))
 }
 
 data Stored is Row { id: Int, columns: Columns }
 
-fn change_division(director: Director, edit tx: Tx, id: Int, patch: http.Patch<Terms>) -> Division {
+fn change_division(
+  director: Director,
+  edit tx: Tx,
+  id: Int,
+  patch: http.Patch<Details>,
+) -> Division {
   Division { name, rounds, drop_deadline, judging, fees, .. } = find(edit tx, id)
-  before = Terms { name, rounds, drop_deadline, judging, fees }
+  before = Details { name, rounds, drop_deadline, judging, fees }
   after = patch.applied_to(before)
   if after.name != before.name { check_name_is_free(edit tx, after.name) }
 

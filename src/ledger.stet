@@ -4,7 +4,9 @@ import sql { Row }
 import ./charges { Activity, Fees, Section, Statement, Waiver }
 import ./judging { Cutoff, Duty, Ratio, Team }
 
-pub data Terms { id: Int, name: Text, ratio: Ratio, fees: Fees }
+// The part of a division that decides what a school owes and pays there.
+pub data Terms is Row { id: Int, name: Text, ratio: Ratio, fees: Fees }
+
 pub data TeamRow is Row { division_id: Int, team: Team }
 pub data DutyRow is Row { division_id: Int, duty: Duty }
 pub data WaiverRow is Row { division_id: Int, waiver: Waiver }

@@ -3,6 +3,7 @@
 import json { Json }
 import sql { Row }
 import ./judging { Duty, Ratio, Team }
+import ./ledger { Terms }
 
 // The database counts every status, so that only this module says which of them matter.
 pub data TeamCounts is Row { entered: Size, dropped: Size, dropped_late: Size }
@@ -61,31 +62,32 @@ fn Tally.outlook(self, ratio: Ratio) -> Outlook {
   }
 }
 
-// `ratios` has each division's, by its id.
-pub fn obligations(tallies: [Tally], ratios: Map<Int, Ratio>) -> List<Outlook> {
+// `terms` has each division's, by its id.
+pub fn obligations(tallies: [Tally], terms: Map<Int, Terms>) -> List<Outlook> {
   claim result == tallies
-    .map(tally => tally.outlook(ratios[tally.division_id]))
+    .map(tally => tally.outlook(terms[tally.division_id].ratio))
     .filter(outlook => outlook.teams + outlook.pledged > 0)
 
-  outlooks = tallies.map(tally => tally.outlook(ratios[tally.division_id]))
+  outlooks = tallies.map(tally => tally.outlook(terms[tally.division_id].ratio))
   outlooks.filter(outlook => outlook.teams + outlook.pledged > 0)
 }
 
-pub fn short_schools(tallies: [Tally], ratios: Map<Int, Ratio>) -> List<Outlook> {
+pub fn short_schools(tallies: [Tally], terms: Map<Int, Terms>) -> List<Outlook> {
   // Nobody is listed who isn't short, and nobody who is short is left out.
   claim every outlook in result {
-    outlook.short > 0 and obligations(tallies, ratios).has(outlook)
+    outlook.short > 0 and obligations(tallies, terms).has(outlook)
   }
 
   claim every tally in tallies {
-    outlook = tally.outlook(ratios[tally.division_id])
+    outlook = tally.outlook(terms[tally.division_id].ratio)
     if outlook.short > 0 { result.has(outlook) }
   }
 
   // Nor is a shortage listed twice.
-  claim result.size == tallies.count(tally => tally.outlook(ratios[tally.division_id]).short > 0)
+  claim result.size
+    == tallies.count(tally => tally.outlook(terms[tally.division_id].ratio).short > 0)
 
-  obligations(tallies, ratios).filter(outlook => outlook.short > 0)
+  obligations(tallies, terms).filter(outlook => outlook.short > 0)
 }
 
 // ## Rounds

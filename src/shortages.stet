@@ -10,7 +10,6 @@ import ./access { Assignments, Bearer, ForSchool, Staff, Teams }
 import ./assignments { Assignment, seat }
 import ./divisions
 import ./fields { Items }
-import ./judging { Ratio }
 import ./outlook { Outlook, RoundOutlook, Tally, Turnout }
 
 pub fn add_routes(edit router: http.Router<Bearer>) {
@@ -45,13 +44,9 @@ fn tallies(edit tx: Tx, teams: sql.Rows<Teams>, assignments: sql.Rows<Assignment
     """)
 }
 
-fn ratios(edit tx: Tx) -> Map<Int, Ratio> {
-  Map.of(divisions.all(edit tx), division => (division.id.value, division.judging))
-}
-
 fn list_obligations(agent: ForSchool, edit tx: Tx) -> Items<Outlook> {
   counted = tallies(edit tx, access.teams_of(agent).read_only(), access.assignments_of(agent))
-  Items { items: outlook.obligations(counted, ratios(edit tx)) }
+  Items { items: outlook.obligations(counted, divisions.terms_by_id(edit tx)) }
 }
 
 // ## Rounds
@@ -96,7 +91,7 @@ fn show_shortages(staff: Staff, edit tx: Tx) -> Shortages {
   )
 
   everyone = tallies(edit tx, access.all_teams(staff), access.all_assignments(staff).read_only())
-  schools = outlook.short_schools(everyone, ratios(edit tx)).map(short => {
+  schools = outlook.short_schools(everyone, divisions.terms_by_id(edit tx)).map(short => {
     SchoolShortage { school: names[short.school_id], outlook: format.Flat(short) }
   })
 

@@ -6,7 +6,7 @@ import ./access { Bearer, ForSchool }
 import ./assignments
 import ./charges { Statement }
 import ./divisions
-import ./ledger { DutyRow, Ledger, TeamRow, Terms, WaiverRow }
+import ./ledger { DutyRow, Ledger, TeamRow, WaiverRow }
 
 pub fn add_routes(edit router: http.Router<Bearer>) {
   router.query("GET /schools/:school_id/statement", current)
@@ -20,14 +20,5 @@ pub fn current(agent: ForSchool, edit tx: Tx) -> Statement {
 
   waivers =
     tx.all<WaiverRow>("select division_id, charge, quantity from {access.waivers_of(agent)}")
-  Ledger { divisions: all_terms(edit tx), teams, duties, waivers }.statement()
-}
-
-pub fn all_terms(edit tx: Tx) -> List<Terms> {
-  divisions.all(edit tx).map(division => Terms {
-    id: division.id.value,
-    name: division.name,
-    ratio: division.judging,
-    fees: division.fees,
-  })
+  Ledger { divisions: divisions.terms_by_id(edit tx).values(), teams, duties, waivers }.statement()
 }
