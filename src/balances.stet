@@ -6,42 +6,36 @@ import sql { Row }
 import server/db { Tx }
 import server/http
 import server/verbs { Verbs }
-import ./access { Assignments, Bearer, Bills, ForSchool, Payments, Schools, Staff, Teams, Waivers }
+import ./access { Bearer, Bills, ForSchool, Payments, Schools, Staff, Waivers }
 import ./divisions
-import ./dues { Balance, Counts, Outstanding, Totals }
+import ./dues { Balance, Billable, Outstanding, Totals }
+import ./outlook { Tally }
+import ./tallies
 
 pub fn add_routes(edit router: http.Router<Bearer>) {
   router.query("GET /schools/:school_id/balance", current)
   router.query("GET /balances", list_balances)
 }
 
-fn count_records(
+// A division where a school has only waivers is left out, since there's nothing for them to
+// forgive.
+fn add_waivers(
   edit tx: Tx,
-  teams: sql.Rows<Teams>,
-  assignments: sql.Rows<Assignments>,
+  counted: sql.Rows<Tally>,
   waivers: sql.Rows<Waivers>,
-) -> List<Counts> {
-  tx.all<Counts>("""
-    select school_id, division_id,
-      count(*) filter (where status <> 'dropped') as liable_teams,
-      count(*) filter (where status = 'dropped_late') as late_drops,
-      count(*) filter (where not is_hired and attendance <> 'missed') as expected,
-      count(*) filter (where not is_hired and attendance = 'missed') as missed,
-      count(*) filter (where is_hired) as hires,
-      coalesce(sum(quantity) filter (where charge = 'entry'), 0) as entry,
-      coalesce(sum(quantity) filter (where charge = 'late_drop'), 0) as late_drop,
-      coalesce(sum(quantity) filter (where charge = 'missed_round'), 0) as missed_round,
-      coalesce(sum(quantity) filter (where charge = 'hired_round'), 0) as hired_round,
-      coalesce(sum(quantity) filter (where charge = 'uncovered_round'), 0) as uncovered_round
-    from (
-      select school_id, division_id, status,
-        null as attendance, null::boolean as is_hired, null as charge, null::integer as quantity
-      from {teams}
-      union all
-      select school_id, division_id, null, attendance, is_hired, null, null from {assignments}
-      union all
-      select school_id, division_id, null, null, null, charge, quantity from {waivers}) counted
-    group by school_id, division_id
+) -> List<Billable> {
+  tx.all<Billable>("""
+    select tally.*, coalesce(entry, 0) as entry, coalesce(late_drop, 0) as late_drop,
+      coalesce(missed_round, 0) as missed_round, coalesce(hired_round, 0) as hired_round,
+      coalesce(uncovered_round, 0) as uncovered_round
+    from {counted} tally left join (
+      select school_id, division_id,
+        sum(quantity) filter (where charge = 'entry') as entry,
+        sum(quantity) filter (where charge = 'late_drop') as late_drop,
+        sum(quantity) filter (where charge = 'missed_round') as missed_round,
+        sum(quantity) filter (where charge = 'hired_round') as hired_round,
+        sum(quantity) filter (where charge = 'uncovered_round') as uncovered_round
+      from {waivers} group by school_id, division_id) granted using (school_id, division_id)
     """)
 }
 
@@ -68,20 +62,15 @@ fn add_up_money(
 }
 
 pub fn current(agent: ForSchool, edit tx: Tx) -> Balance {
-  counts = count_records(
-    edit tx,
-    access.teams_of(agent).read_only(),
-    access.assignments_of(agent),
-    access.waivers_of(agent),
-  )
-
+  counted = tallies.by_school(access.teams_of(agent).read_only(), access.assignments_of(agent))
+  parts = add_waivers(edit tx, counted, access.waivers_of(agent))
   schools = add_up_money(
     edit tx,
     access.school_of(agent),
     access.bills_of(agent),
     access.payments_of(agent),
   )
-  dues.balance(schools[0].totals, counts, divisions.terms_by_id(edit tx))
+  dues.balance(schools[0].totals, parts, divisions.terms_by_id(edit tx))
 }
 
 // ## The registration table
@@ -90,12 +79,9 @@ data SchoolBalance is Json { school_id: Int, school: Text, balance: format.Flat<
 data Register is Json { items: List<SchoolBalance>, outstanding: format.Flat<Outstanding> }
 
 fn list_balances(staff: Staff, edit tx: Tx) -> Register {
-  counts = count_records(
-    edit tx,
-    access.all_teams(staff),
-    access.all_assignments(staff).read_only(),
-    access.all_waivers(staff),
-  ).group_by(part => part.school_id)
+  counted = tallies.by_school(access.all_teams(staff), access.all_assignments(staff).read_only())
+  parts =
+    add_waivers(edit tx, counted, access.all_waivers(staff)).group_by(part => part.tally.school_id)
 
   schools = add_up_money(
     edit tx,
@@ -107,7 +93,7 @@ fn list_balances(staff: Staff, edit tx: Tx) -> Register {
   items = schools.map(row => SchoolBalance {
     school_id: row.school_id,
     school: row.school,
-    balance: format.Flat(dues.balance(row.totals, counts.get(row.school_id) else [], terms)),
+    balance: format.Flat(dues.balance(row.totals, parts.get(row.school_id) else [], terms)),
   })
 
   outstanding = dues.outstanding(items.map(item => item.balance.value))

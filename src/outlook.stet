@@ -1,41 +1,58 @@
-// Works out who is short of judging, from counts of teams and rounds. A round that's pledged is
-// expected to be served. Nothing here reads the database or the clock.
+// Works out what counts of teams and rounds come to: who is short of judging, and what a school
+// will be charged for. A round that's pledged is expected to be served. Nothing here reads the
+// database or the clock.
 import json { Json }
 import sql { Row }
-import ./judging { Duty, Ratio, Team }
+import ./charges { Units }
+import ./judging { Duty, Obligation, Ratio, Team }
 import ./ledger { Terms }
 
 // The database counts every status, so that only this module says which of them matter.
 pub data TeamCounts is Row { entered: Size, dropped: Size, dropped_late: Size }
 
-pub data DutyCounts is Row {
-  pledged: Size,
-  judged: Size,
-  unused: Size,
-  missed_own: Size,
-  missed_hires: Size,
-}
+pub data DutyCounts is Row { pledged: Size, judged: Size, unused: Size, missed: Size }
 
+fn TeamCounts.liable(self) -> Int { @entered + @dropped_late }
 fn DutyCounts.expected(self) -> Int { @pledged + @judged + @unused }
-
-spec fn counts_teams(counts: TeamCounts, teams: [Team]) -> Bool {
-  counts.entered == teams.count(team => team.status is :entered)
-    and counts.dropped == teams.count(team => team.status is :dropped)
-    and counts.dropped_late == teams.count(team => team.status is :dropped_late)
-}
-
-spec fn counts_duties(counts: DutyCounts, duties: [Duty]) -> Bool {
-  counts.pledged == duties.count(duty => duty.attendance is :pledged)
-    and counts.judged == duties.count(duty => duty.attendance is :judged)
-    and counts.unused == duties.count(duty => duty.attendance is :unused)
-    and counts.missed_own == duties.count(duty => duty.attendance is :missed and not duty.is_hired)
-    and counts.missed_hires == duties.count(duty => duty.attendance is :missed and duty.is_hired)
-}
 
 // ## Schools
 
-// What one school has in one division.
-pub data Tally is Row { school_id: Int, division_id: Int, teams: TeamCounts, duties: DutyCounts }
+// What one school has in one division. `own` is its own judges' rounds. Its hires are one number,
+// since each will settle a round however it's recorded.
+pub data Tally is Row {
+  school_id: Int,
+  division_id: Int,
+  teams: TeamCounts,
+  own: DutyCounts,
+  hires: Size,
+}
+
+pub spec fn is_tally_of(tally: Tally, teams: [Team], duties: [Duty]) -> Bool {
+  tally.teams.entered == teams.count(team => team.status is :entered)
+    and tally.teams.dropped == teams.count(team => team.status is :dropped)
+    and tally.teams.dropped_late == teams.count(team => team.status is :dropped_late)
+    and tally.own.pledged == duties.count(duty => not duty.is_hired and duty.attendance is :pledged)
+    and tally.own.judged == duties.count(duty => not duty.is_hired and duty.attendance is :judged)
+    and tally.own.unused == duties.count(duty => not duty.is_hired and duty.attendance is :unused)
+    and tally.own.missed == duties.count(duty => not duty.is_hired and duty.attendance is :missed)
+    and tally.hires == duties.count(duty => duty.is_hired)
+}
+
+// Obligations, shortages and balances all go by this.
+fn Tally.forecast(self, ratio: Ratio) -> Obligation {
+  judging.cover(ratio.owed_for(@teams.liable()), @own.expected(), @hires)
+}
+
+pub fn Tally.units_charged(self, ratio: Ratio) -> Units {
+  settled = @forecast(ratio)
+  Units {
+    entry: @teams.liable(),
+    late_drop: @teams.dropped_late,
+    missed_round: @own.missed,
+    hired_round: settled.hired,
+    uncovered_round: settled.uncovered,
+  }
+}
 
 // `pledged` includes hires, even those who didn't come.
 pub data Outlook is Json {
@@ -50,15 +67,14 @@ pub data Outlook is Json {
 fn Tally.outlook(self, ratio: Ratio) -> Outlook {
   claim result.school_id == @school_id and result.division_id == @division_id
 
-  teams = @teams.entered + @teams.dropped_late
-  (owed, pledged) = (ratio.owed_for(teams), @duties.expected() + @duties.missed_hires)
+  settled = @forecast(ratio)
   Outlook {
     school_id: @school_id,
     division_id: @division_id,
-    teams,
-    owed,
-    pledged,
-    short: max(owed - pledged, 0),
+    teams: @teams.liable(),
+    owed: settled.owed,
+    pledged: @own.expected() + @hires,
+    short: settled.uncovered,
   }
 }
 
@@ -92,7 +108,7 @@ pub fn short_schools(tallies: [Tally], terms: Map<Int, Terms>) -> List<Outlook> 
 
 // ## Rounds
 
-// A division's teams from every school, and the judges who are seated there in one round.
+// A division's teams from every school, and the judges seated there in one round, hired or not.
 pub data Turnout is Row { division_id: Int, round: Int, teams: TeamCounts, duties: DutyCounts }
 
 pub data RoundOutlook is Json {
@@ -140,6 +156,19 @@ pub fn short_rounds(turnouts: [Turnout]) -> List<RoundOutlook> {
 
 // ## What must never happen
 
+// Each of a school's own judges who is still pledged comes, and each hire is recorded, in any way.
+pub spec fn goes_as_planned(planned: [Duty], recorded: [Duty]) -> Bool {
+  recorded.size == planned.size and every i, duty in planned {
+    recorded[i].is_hired == duty.is_hired
+      and if duty.attendance is :pledged {
+        recorded[i].attendance is :judged | :unused
+          or (recorded[i].attendance is :missed and duty.is_hired)
+      } else {
+        recorded[i].attendance == duty.attendance
+      }
+  }
+}
+
 // A school is never told one thing before the event, and billed on another afterward.
 pub proof fn outlook_foretells_the_bill(
   tally: Tally,
@@ -148,19 +177,7 @@ pub proof fn outlook_foretells_the_bill(
   planned: [Duty],
   recorded: [Duty],
 ) {
-  require counts_teams(tally.teams, teams) and counts_duties(tally.duties, planned)
-
-  // Each of its own judges who is still pledged comes, and each hire is recorded, in any way.
-  require recorded.size == planned.size
-  require every i, duty in planned { recorded[i].is_hired == duty.is_hired }
-  require every i, duty in planned {
-    if duty.attendance is :pledged {
-      recorded[i].attendance is :judged | :unused
-        or (recorded[i].attendance is :missed and duty.is_hired)
-    } else {
-      recorded[i].attendance == duty.attendance
-    }
-  }
+  require is_tally_of(tally, teams, planned) and goes_as_planned(planned, recorded)
 
   claim tally.outlook(ratio).teams == teams.count(team => team.status is not :dropped)
   claim tally.outlook(ratio).pledged
@@ -168,8 +185,24 @@ pub proof fn outlook_foretells_the_bill(
   claim tally.outlook(ratio).owed == judging.settle(ratio, teams, recorded).owed
   claim tally.outlook(ratio).short == judging.settle(ratio, teams, recorded).uncovered
 
+  tally_foretells_the_records(tally, teams, planned, recorded)
+}
+
+pub proof fn tally_foretells_the_records(
+  tally: Tally,
+  teams: [Team],
+  planned: [Duty],
+  recorded: [Duty],
+) {
+  require is_tally_of(tally, teams, planned) and goes_as_planned(planned, recorded)
+
+  claim teams.count(team => team.status is not :dropped)
+    == tally.teams.entered + tally.teams.dropped_late
+  claim recorded.count(duty => not duty.is_hired and duty.attendance is :judged | :unused)
+    == tally.own.pledged + tally.own.judged + tally.own.unused
+  claim recorded.count(duty => not duty.is_hired and duty.attendance is :missed) == tally.own.missed
+  claim recorded.count(duty => duty.is_hired and duty.attendance is not :pledged) == tally.hires
+
   prove recorded.count(duty => not duty.is_hired and duty.attendance is :judged | :unused)
     == planned.count(duty => not duty.is_hired and duty.attendance is not :missed)
-  prove recorded.count(duty => duty.is_hired and duty.attendance is not :pledged)
-    == planned.count(duty => duty.is_hired)
 }
