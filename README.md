@@ -193,7 +193,7 @@ These are checked at run time, on every write, whichever route makes it. They're
   that kind whose reference differs only in case or spaces, even when requests race.
 - **The routes' own checks:** when a team may be reinstated, a pledge changed or a bill sent, who
   may be hired, and the quotas.
-- **Which older builds may start.** src/older_builds.tests stands in for each with its migrations.
+- **Which older builds may start.** src/upgrades.tests stands in for each with its migrations.
 - **Retries, races and size.** test/two_copies.py races two built servers, and slow/largest.py, which
   takes a few minutes, fills the quotas for the tournament and one school. There the largest bill took
   about 0.15 s, the longest shortage report about 0.25 s, and `GET /balances` about 0.07 s. Passing all 50

@@ -3,7 +3,7 @@ import tasks
 import server/scenarios
 import ./scene {
   billed_school, conflict, director, fully_pledged_school, new_id, new_pool_judge, new_school,
-  new_staff, record, start_round, transfer, with_long_tournament,
+  new_staff, record, run_sql, start_round, transfer, with_long_tournament,
 }
 
 with scenarios
@@ -56,6 +56,20 @@ test "payments outlast a voided bill, and a waiver lowers the next one" {
     expect ash.coach.get("{ash.path}/bill").body == bill.body
     expect ash.due() == "60.00"
     expect ash.remove_waiver(waiver).status() == 409
+  })
+}
+
+// A bill that was sent under older rules can differ from the statement.
+test "a school is charged its standing bill's total, whatever its records come to now" {
+  with_long_tournament(() => {
+    ash = new_school("Ash")
+    statement = `{"total":200.50,"sections":[{"subtotal":200.50,"lines":[`
+      + `{"quantity":1,"unit_price":200.50,"amount":200.50}]}]}`
+    run_sql("""
+      insert into bill (school_id, school, total, statement)
+      values (1, 'Ash', 200.50, {statement}::text::jsonb)
+      """)
+    expect ash.total() == "0.00" and ash.charged() == "200.50"
   })
 }
 

@@ -23,7 +23,7 @@ pub type Migrations {}
 
 // At startup the server runs any of these that it hasn't run before. To change a table, add a step
 // at the end, and never edit one that has run. Only `.block_rollback()` keeps a build that lacks a
-// step from starting, and older_builds.tests lists the steps that do without it.
+// step from starting, and upgrades.tests lists the steps that do without it.
 pub Migrations is db.Schema {
   steps = [
     db.app_id("c39d1c68de44770f"),

@@ -4,25 +4,13 @@ import sql
 import server/scenarios
 import server/test_db
 import ./charges { Money }
-import ./main
 import ./scene {
-  new_id, new_school, novice, pass_deadline, pass_last_round, record, varsity, with_tournament,
+  expect_refused, new_id, new_school, novice, pass_deadline, pass_last_round, record, varsity,
+  with_tournament,
 }
 
 with scenarios
 with Keys, keys.KeyChecks = scene.fake_keys()
-
-// A refusal has the rule's message, or else its name.
-fn expect_refused(statement: sql.Statement, rule: Str) {
-  with db.Pool = db.new_pool(), db.Db = test_db.of_scene() {
-    _ = db.execute(statement) catch refusal {
-      expect refusal.detail().contains(rule)
-      return
-    }
-  }
-
-  panic("the database accepted a write that breaks a rule")
-}
 
 fn expect_accepted(statement: sql.Statement) {
   with db.Pool = db.new_pool(), db.Db = test_db.of_scene() { expect db.execute(statement) == 1 }
@@ -348,222 +336,5 @@ test "the database refuses a second standing bill, and a coach who has no school
 
     // access.stet takes an account that has no school to be staff.
     expect_refused("update account set school_id = null", "only_coaches_have_a_school")
-  })
-}
-
-// A tournament as the first release left it, with a late drop and a standing bill.
-const first_release_steps = 20
-const first_release_rows: Sql = """
-  insert into school (name) values ('Ash');
-  insert into round values (1, '2027-02-01'), (2, '2027-02-02');
-  insert into division values (1, 'Open', '2027-01-01', 0, 1, 60, 15, 0, 0, 0);
-  insert into division_round values (1, 1);
-  insert into team values (1, 1, 1, 'AB', 'dropped_late', '2027-01-05');
-  insert into bill (school_id, school, total, statement) values (1, 'Ash', 75, '\{"total":75.00,
-    "sections":[\{"division":"Open","teams":[\{"name":"AB","status":"dropped_late"}],"rounds":[],
-    "judging":\{"owed":0,"served":0,"hired":0,"uncovered":0},"subtotal":75.00,"lines":[
-    \{"charge":"entry","quantity":1,"unit_price":60.00,"amount":60.00},
-    \{"charge":"late_drop","quantity":1,"unit_price":15.00,"amount":15.00}]}]}')
-  """
-
-test "the newer rules take over a tournament that's under way" {
-  steps = Migrations.steps[..first_release_steps]
-  test_db.run(main.main, steps, inserts: [first_release_rows], scene: () => {
-    director = scene.director()
-    expect director.get("/schools/1/bill").json_at("statement")
-      == director.get("/schools/1/statement").body
-    expect director.patch("/divisions/1", `{"rounds":[1,2]}`).status() == 409
-    expect director.post("/bills/1/void", "").status() == 200
-    expect director.patch("/schools/1/teams/1", `{"name":"AC"}`).status() == 200
-    expect director.post("/schools/1/bill", "").json_at("statement.total") == "75.00"
-    expect director.get("/bills/1").text_at("statement.sections.0.teams.0.name") == "AB"
-  })
-}
-
-const stored_tokens: Sql = """
-  insert into account (name, role) values ('Second', 'director');
-  update account set token_hash = sha256(convert_to(repeat(id::text, 32), 'utf8'))
-  """
-
-test "an upgrade ends a token that was stored for the first director, and no other" {
-  steps = Migrations.steps[..first_release_steps]
-  test_db.run(main.main, steps, inserts: [stored_tokens], scene: () => {
-    expect scene.with_token("first", "1".repeat(32)).get("/accounts").status() == 401
-    expect scene.with_token("second", "2".repeat(32)).get("/accounts").status() == 200
-    expect_refused(
-      "update account set token_hash = 'x' where id = 1",
-      "first_director_has_no_stored_token",
-    )
-  })
-}
-
-// Judges 1 and 2 are one person.
-const stored_judges: Sql = """
-  insert into judge (name, email) values
-    ('Nikos', 'νικος.παπας@example.gr'), ('Nikos', 'νικοσ.παπας@example.gr'),
-    ('José', 'jose\u{301}@example.org'), ('Strauß', 'strauß@example.org'), ('Mu', 'µ@example.org')
-  """
-
-test "an upgrade keeps the judges so far, and their addresses stay taken" {
-  steps = Migrations.steps[..first_release_steps]
-  test_db.run(main.main, steps, inserts: [stored_judges], scene: () => {
-    director = scene.director()
-    for email in [
-      "ΝΙΚΟΣ.ΠΑΠΑΣ@example.gr",
-      "jos\u{e9}@example.org",
-      "STRAUSS@example.org",
-      "µ@example.org",
-    ] {
-      body = `{"name":"Pat","divisions":[],"email":"` + email + `"}`
-      expect scene.conflict(director.post("/judges", body)) == "email_taken"
-    }
-
-    for id in 1..=5 {
-      expect director.patch("/judges/{id}", scene.named("Pat")).status() == 200
-    }
-
-    expect_refused("update judge set email_key = 'one key'", "judge_email_key_key")
-  })
-}
-
-// Pat was recorded in Novice for all six rounds, when that moved the credit too.
-const steps_before_seats = 34
-const moved_judge_rows: Sql = """
-  insert into school (name) values ('Ash');
-  insert into round select number, '2027-02-01' from generate_series(1, 7) number;
-  insert into division values
-    (1, 'Varsity', '2099-01-01', 6, 2, 60, 15, 10, 25, 40),
-    (2, 'Novice', '2099-01-01', 6, 2, 60, 15, 10, 25, 40);
-  insert into division_round select id, number from division, round where number <= 6;
-  insert into team (school_id, division_id, name) values (1, 1, 'AB'), (1, 2, 'CD');
-  insert into judge (school_id, name, email) values (1, 'Pat', 'pat@example.org');
-  insert into eligibility values (1, 1), (1, 2);
-  insert into assignment (school_id, judge_id, division_id, round, is_hired, attendance)
-    select 1, 1, 2, number, false, 'judged' from generate_series(1, 6) number
-  """
-
-const moved_judge_statement: Str = """
-  \{"sections":[\{"division":"Varsity","teams":[\{"name":"AB","status":"entered"}],"rounds":[],
-  "judging":\{"owed":3,"served":0,"hired":0,"uncovered":3},"lines":[
-  \{"charge":"entry","quantity":1,"unit_price":60.00,"amount":60.00},
-  \{"charge":"uncovered_round","quantity":3,"unit_price":40.00,"amount":120.00}],"subtotal":180.00},
-  \{"division":"Novice","teams":[\{"name":"CD","status":"entered"}],"rounds":[
-  \{"round":1,"judge":"Pat","is_hired":false,"attendance":"judged"},
-  \{"round":2,"judge":"Pat","is_hired":false,"attendance":"judged"},
-  \{"round":3,"judge":"Pat","is_hired":false,"attendance":"judged"},
-  \{"round":4,"judge":"Pat","is_hired":false,"attendance":"judged"},
-  \{"round":5,"judge":"Pat","is_hired":false,"attendance":"judged"},
-  \{"round":6,"judge":"Pat","is_hired":false,"attendance":"judged"}],
-  "judging":\{"owed":3,"served":3,"hired":0,"uncovered":0},"lines":[
-  \{"charge":"entry","quantity":1,"unit_price":60.00,"amount":60.00}],"subtotal":60.00}],
-  "total":240.00}
-  """
-
-test "an upgrade seats each judge in their present division, and leaves a bill as it was sent" {
-  steps = Migrations.steps[..steps_before_seats]
-  bill: Sql = """
-    insert into bill (school_id, school, total, statement)
-    values (1, 'Ash', 240, {moved_judge_statement}::text::jsonb)
-    """
-
-  test_db.run(main.main, steps, inserts: [moved_judge_rows, bill], scene: () => {
-    director = scene.director()
-    expect director.get("/schools/1/bill").json_at("statement")
-      == moved_judge_statement.replace("\n", "")
-    listed = director.get("/assignments")
-    for i in 0..6 {
-      expect listed.int_at("items.{i}.division_id") == novice
-      expect listed.int_at("items.{i}.seated_division_id") == novice
-    }
-
-    moved = director.put("/assignments/1/attendance", `{"attendance":"judged","division_id":1}`)
-    expect moved.status() == 409 and moved.contains("final bill")
-  })
-}
-
-// Ash has two teams, and its judge missed the first of six rounds.
-const steps_before_payments = 39
-const missed_round_rows: Sql = """
-  insert into school (name) values ('Ash');
-  insert into round select number, '2027-02-01' from generate_series(1, 6) number;
-  insert into division values (1, 'Varsity', '2099-01-01', 6, 2, 60, 15, 10, 25, 40);
-  insert into division_round select 1, number from round;
-  insert into team (school_id, division_id, name) values (1, 1, 'AB'), (1, 1, 'CD');
-  insert into judge (school_id, name, email) values (1, 'Pat', 'pat@example.org');
-  insert into eligibility values (1, 1);
-  insert into assignment (school_id, judge_id, division_id, round, is_hired, attendance)
-    select 1, 1, 1, number, false, case when number = 1 then 'missed' else 'judged' end from round
-  """
-
-const missed_round_statement: Str = """
-  \{"sections":[\{"division":"Varsity",
-  "teams":[\{"name":"AB","status":"entered"},\{"name":"CD","status":"entered"}],"rounds":[
-  \{"round":1,"judge":"Pat","is_hired":false,"attendance":"missed"},
-  \{"round":2,"judge":"Pat","is_hired":false,"attendance":"judged"},
-  \{"round":3,"judge":"Pat","is_hired":false,"attendance":"judged"},
-  \{"round":4,"judge":"Pat","is_hired":false,"attendance":"judged"},
-  \{"round":5,"judge":"Pat","is_hired":false,"attendance":"judged"},
-  \{"round":6,"judge":"Pat","is_hired":false,"attendance":"judged"}],
-  "judging":\{"owed":6,"served":5,"hired":0,"uncovered":1},"lines":[
-  \{"charge":"entry","quantity":2,"unit_price":60.00,"amount":120.00},
-  \{"charge":"missed_round","quantity":1,"unit_price":10.00,"amount":10.00},
-  \{"charge":"uncovered_round","quantity":1,"unit_price":40.00,"amount":40.00}],"subtotal":170.00}],
-  "total":170.00}
-  """
-
-test "an upgrade leaves a bill as it was sent, and the whole of it to pay" {
-  steps = Migrations.steps[..steps_before_payments]
-  bill: Sql = """
-    insert into bill (school_id, school, total, statement)
-    values (1, 'Ash', 170, {missed_round_statement}::text::jsonb)
-    """
-
-  test_db.run(main.main, steps, inserts: [missed_round_rows, bill], scene: () => {
-    director = scene.director()
-    expect director.get("/schools/1/bill").json_at("statement")
-      == missed_round_statement.replace("\n", "")
-    expect director.get("/schools/1/balance").body
-      == `{"charged":170.00,"is_final":true,"paid":0.00,"balance":170.00}`
-  })
-}
-
-// A bill that was sent under older rules can differ from the statement.
-test "a school is charged its standing bill's total, whatever its records come to now" {
-  with_tournament(() => {
-    ash = new_school("Ash")
-    expect_accepted(insert_bill(200.50, sound_statement))
-    expect ash.total() == "0.00" and ash.charged() == "200.50"
-  })
-}
-
-// Each was entered twice, when only a payment's exact reference was compared.
-const steps_before_repeats_were_refused = 47
-const repeated_references: Sql = """
-  insert into school (name) values ('Ash');
-  insert into payment (school_id, kind, amount, reference, recorded_at) values
-    (1, 'payment', 100, 'CHK 7', '2027-02-01Z'), (1, 'payment', 100, 'chk 7', '2027-02-01Z'),
-    (1, 'refund', 50, 'R1', '2027-02-01Z'), (1, 'refund', 50, 'R1', '2027-02-01Z')
-  """
-
-test "after an upgrade, each stored repeat still counts, and blocks a new one until it's reversed" {
-  steps = Migrations.steps[..steps_before_repeats_were_refused]
-  test_db.run(main.main, steps, inserts: [repeated_references], scene: () => {
-    ash = scene.TestSchool { id: 1, path: "/schools/1", coach: scene.director() }
-    listed = ash.payments()
-    for i, reference in ["CHK 7", "chk 7", "R1", "R1"] {
-      (kind, amount) = if i < 2 { ("payment", 100) } else { ("refund", 50) }
-      expect listed.json_at("items.{i}")
-        == "\{\"id\":{i + 1},\"kind\":\"{kind}\",\"amount\":{amount}.00,\"reference\":\"{reference}\","
-          + `"recorded_at":"2027-02-01T00:00:00.000Z"}`
-    }
-
-    expect ash.balance().json_at("paid") == "100.00"
-    expect scene.conflict(ash.refund("10", "r1")) == "duplicate_refund"
-    for id in [1, 2] {
-      expect scene.conflict(ash.pay("100", "Chk 7")) == "duplicate_payment"
-      expect ash.reverse_payment(id).status() == 200
-    }
-
-    expect ash.pay("100", "Chk 7").status() == 201
   })
 }

@@ -220,6 +220,18 @@ pub fn run_sql(statement: sql.Statement) {
   with db.Pool = db.new_pool(), db.Db = test_db.of_scene() { _ = db.execute(statement) }
 }
 
+// A refusal has the rule's message, or else its name.
+pub fn expect_refused(statement: sql.Statement, rule: Str) {
+  with db.Pool = db.new_pool(), db.Db = test_db.of_scene() {
+    _ = db.execute(statement) catch refusal {
+      expect refusal.detail().contains(rule)
+      return
+    }
+  }
+
+  panic("the database accepted a write that breaks a rule")
+}
+
 pub fn TestSchool.total(self) -> Text { @statement().json_at("total") }
 
 // The amount is sent as it's written, so that a test can send a bad one.
