@@ -65,7 +65,7 @@ test "a school is charged its standing bill's total, whatever its records come t
     ash = new_school("Ash")
     statement = `{"total":200.50,"sections":[{"subtotal":200.50,"lines":[`
       + `{"quantity":1,"unit_price":200.50,"amount":200.50}]}]}`
-    run_sql("""
+    _ = run_sql("""
       insert into bill (school_id, school, total, statement)
       values (1, 'Ash', 200.50, {statement}::text::jsonb)
       """)

@@ -2,19 +2,16 @@
 import keys
 import sql
 import server/scenarios
-import server/test_db
 import ./charges { Money }
 import ./scene {
-  expect_refused, new_id, new_school, novice, pass_deadline, pass_last_round, record, varsity,
-  with_tournament,
+  expect_refused, new_id, new_school, novice, pass_deadline, pass_last_round, record, run_sql,
+  varsity, with_tournament,
 }
 
 with scenarios
 with Keys, keys.KeyChecks = scene.fake_keys()
 
-fn expect_accepted(statement: sql.Statement) {
-  with db.Pool = db.new_pool(), db.Db = test_db.of_scene() { expect db.execute(statement) == 1 }
-}
+fn expect_accepted(statement: sql.Statement) { expect run_sql(statement) == 1 }
 
 test "the database refuses a round that counts twice, or where the judge may not judge" {
   with_tournament(() => {

@@ -94,7 +94,7 @@ test "a retry records one payment, even if a reply is lost" {
 test "a school may have 1,000 payments and refunds together, counting those reversed" {
   with_tournament(() => {
     (ash, birch) = (new_school("Ash"), new_school("Birch"))
-    run_sql("""
+    _ = run_sql("""
       insert into payment (school_id, kind, amount)
       select 1, case when n <= 900 then 'payment' else 'refund' end, 1 from generate_series(1, 999) n
       """)

@@ -1,13 +1,11 @@
 // What a coach can learn of other schools, which NOTES.md lists. two_worlds plays a scene twice,
 // with different secrets, and fails if any route sends Ash's coach anything different.
 import keys
-import server/db
 import server/scenarios { Reply, anonymous }
-import server/test_db
 import server/two_worlds
 import ./scene {
   TestSchool, conflict, director, judge_details, new_id, new_pool_judge, new_school, novice, record,
-  set_rounds, slot, with_tournament,
+  run_sql, set_rounds, slot, with_tournament,
 }
 
 with scenarios
@@ -16,12 +14,10 @@ with Keys, keys.KeyChecks = scene.fake_keys()
 // All schools' ids come from the same counters, so a gap shows that others have added rows. This
 // makes the gaps the same in both worlds, which leaves every other difference to be found.
 fn even_out_ids() {
-  with db.Pool = db.new_pool(), db.Db = test_db.of_scene() {
-    _ = db.execute("""
-      select setval(name || '_id_seq', 100)
-      from unnest(array['school', 'account', 'team', 'judge', 'assignment', 'bill', 'waiver', 'payment']) name
-      """)
-  }
+  _ = run_sql("""
+    select setval(name || '_id_seq', 100)
+    from unnest(array['school', 'account', 'team', 'judge', 'assignment', 'bill', 'waiver', 'payment']) name
+    """)
 }
 
 // Every school's teams have the same names, so that a clash between schools would show.

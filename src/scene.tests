@@ -1,5 +1,6 @@
 // Helpers for tests that run the real server beside an empty database, on a simulated network and
-// clock. The clock starts on 2027-03-01, just after 09:00 UTC.
+// clock. The clock starts on 2027-03-01, just after 09:00 UTC. They come in the order in which a
+// tournament needs them.
 import json
 import keys { FakeKeys }
 import sql
@@ -8,6 +9,8 @@ import server/scenarios { Reply, TestClient, as_user, wait }
 import server/test_db
 import ./database
 import ./main
+
+// ## The server and its callers
 
 const director_token: Str = "the director's token for tests"
 
@@ -24,26 +27,6 @@ pub fn with_token(name: Str, token: Str) -> TestClient {
 
 pub fn director() -> TestClient { with_token("director", director_token) }
 
-pub fn named(name: Str) -> Text { json.object().put("name", name).finish() }
-
-// The code of a 409, which says what the request conflicts with.
-pub fn conflict(reply: Reply) -> Text {
-  expect reply.status() == 409
-  reply.text_at("code")
-}
-
-// The id of what a request has just created.
-pub fn new_id(reply: Reply) -> Int {
-  expect reply.status() == 201
-  reply.int_at("id")
-}
-
-// One field of each item.
-pub fn column(reply: Reply, field: Str) -> List<Int> {
-  expect reply.status() == 200
-  List.filled_by(reply.int_at("items.size"), i => reply.int_at("items.{i}.{field}"))
-}
-
 fn new_account(name: Str, role: Str, school_id: Int?) -> TestClient {
   body = json.object().put("name", name).put("role", role).put("school_id", school_id).finish()
   id = new_id(director().post("/accounts", body))
@@ -53,33 +36,74 @@ fn new_account(name: Str, role: Str, school_id: Int?) -> TestClient {
 pub fn new_staff(name: Str = "staff") -> TestClient { new_account(name, "staff", none) }
 pub fn new_director() -> TestClient { new_account("second director", "director", none) }
 
-pub data TestSchool { id: Int, path: Text, coach: TestClient }
+// ## Replies
 
-pub fn new_school(name: Str) -> TestSchool {
-  id = new_id(director().post("/schools", named(name)))
-  TestSchool { id, path: "/schools/{id}", coach: new_account("{name} coach", "coach", id) }
+// The id of what a request has just created.
+pub fn new_id(reply: Reply) -> Int {
+  expect reply.status() == 201
+  reply.int_at("id")
 }
+
+// The code of a 409, which says what the request conflicts with.
+pub fn conflict(reply: Reply) -> Text {
+  expect reply.status() == 409
+  reply.text_at("code")
+}
+
+// One field of each item.
+pub fn column(reply: Reply, field: Str) -> List<Int> {
+  expect reply.status() == 200
+  List.filled_by(reply.int_at("items.size"), i => reply.int_at("items.{i}.{field}"))
+}
+
+// ## Rounds and deadlines
+
+pub fn schedule_round(number: Int, starts_at: Str) {
+  body = json.object().put("starts_at", starts_at).finish()
+  expect director().put("/rounds/{number}", body).status() == 200
+}
+
+pub fn start_round(number: Int) { schedule_round(number, "2027-03-01T08:00:00Z") }
+pub fn put_off_round(number: Int) { schedule_round(number, "2099-03-01T00:00:00Z") }
 
 // Rounds 1 to 3 start at 10:00, 12:00 and 14:00 on the scene's third day.
 pub fn set_rounds() {
-  for number in 1..=3 {
-    body = json.object().put("starts_at", "2027-03-03T{8 + 2 * number}:00:00Z").finish()
-    expect director().put("/rounds/{number}", body).status() == 200
-  }
+  for number in 1..=3 { schedule_round(number, "2027-03-03T{8 + 2 * number}:00:00Z") }
 }
 
-// Each team owes two rounds, and the drop deadline is at midnight after the scene's first day.
-pub fn division_terms(name: Str, rounds: Str = "[1,2,3]") -> Text {
-  """
-    \{"name":"{name}","rounds":{rounds},"drop_deadline":"2027-03-02T00:00:00Z",
-    "judging":\{"rounds_owed":2,"per_teams":1},
-    "fees":\{"entry_fee":60,"late_drop_fee":15,"missed_round_fee":10,"hire_fee":25.50,
-    "uncovered_round_fee":40}}
-    """
+// This waits until all of those have started.
+pub fn pass_last_round() { wait(72h) }
+
+pub fn set_deadline(deadline: Str, division_id: Int = varsity) {
+  body = json.object().put("drop_deadline", deadline).finish()
+  expect director().patch("/divisions/{division_id}", body).status() == 200
 }
+
+// This waits until the usual deadline has passed.
+pub fn pass_deadline() { wait(24h) }
+
+// ## Tournaments
 
 pub const varsity = 1
 pub const novice = 2
+
+// Unless it's told otherwise, each team owes two rounds, and the drop deadline is at midnight after
+// the scene's first day.
+pub fn division_terms(
+  name: Str,
+  rounds: Str = "[1,2,3]",
+  deadline: Str = "2027-03-02T00:00:00Z",
+  rounds_owed: Int = 2,
+  per_teams: Int = 1,
+  hire_fee: Str = "25.50",
+) -> Text {
+  """
+    \{"name":"{name}","rounds":{rounds},"drop_deadline":"{deadline}",
+    "judging":\{"rounds_owed":{rounds_owed},"per_teams":{per_teams}},
+    "fees":\{"entry_fee":60,"late_drop_fee":15,"missed_round_fee":10,"hire_fee":{hire_fee},
+    "uncovered_round_fee":40}}
+    """
+}
 
 // Starts a server where Varsity debates in rounds 1 to 3, and Novice in rounds 1 and 2.
 pub fn with_tournament(scene: fn()) {
@@ -95,14 +119,16 @@ pub fn with_tournament(scene: fn()) {
 // rounds and the deadlines are far ahead. Two teams owe six rounds, and a hire costs 25.
 pub fn with_long_tournament(scene: fn()) {
   with_server(() => {
-    for number in 1..=7 { schedule_round(number, "2099-03-01T00:00:00Z") }
+    for number in 1..=7 { put_off_round(number) }
     for name in ["Varsity", "Novice"] {
-      terms = """
-        \{"name":"{name}","rounds":[1,2,3,4,5,6],"drop_deadline":"2099-01-01T00:00:00Z",
-        "judging":\{"rounds_owed":6,"per_teams":2},
-        "fees":\{"entry_fee":60,"late_drop_fee":15,"missed_round_fee":10,"hire_fee":25,
-        "uncovered_round_fee":40}}
-        """
+      terms = division_terms(
+        name,
+        rounds: "[1,2,3,4,5,6]",
+        deadline: "2099-01-01T00:00:00Z",
+        rounds_owed: 6,
+        per_teams: 2,
+        hire_fee: "25",
+      )
       _ = new_id(director().post("/divisions", terms))
     }
 
@@ -110,21 +136,16 @@ pub fn with_long_tournament(scene: fn()) {
   })
 }
 
-pub fn schedule_round(number: Int, starts_at: Str) {
-  body = json.object().put("starts_at", starts_at).finish()
-  expect director().put("/rounds/{number}", body).status() == 200
+// ## Schools and teams
+
+pub data TestSchool { id: Int, path: Text, coach: TestClient }
+
+pub fn named(name: Str) -> Text { json.object().put("name", name).finish() }
+
+pub fn new_school(name: Str) -> TestSchool {
+  id = new_id(director().post("/schools", named(name)))
+  TestSchool { id, path: "/schools/{id}", coach: new_account("{name} coach", "coach", id) }
 }
-
-pub fn start_round(number: Int) { schedule_round(number, "2027-03-01T08:00:00Z") }
-
-pub fn put_off_round(number: Int) { schedule_round(number, "2099-03-01T00:00:00Z") }
-
-pub fn set_deadline(deadline: Str, division_id: Int = varsity) {
-  body = json.object().put("drop_deadline", deadline).finish()
-  expect director().patch("/divisions/{division_id}", body).status() == 200
-}
-
-pub fn pass_deadline() { wait(24h) }
 
 pub fn TestSchool.enter(self, name: Str, division_id: Int = varsity) -> Reply {
   body = json.object().put("name", name).put("division_id", division_id).finish()
@@ -140,7 +161,7 @@ pub fn TestSchool.reinstate(self, team: Int) -> Reply {
   @coach.post("{@path}/teams/{team}/reinstate", "")
 }
 
-pub fn TestSchool.statement(self) -> Reply { @coach.get("{@path}/statement") }
+// ## Judges and their rounds
 
 pub fn judge_details(name: Str, divisions: List<Int> = [varsity, novice]) -> Text {
   json.object()
@@ -183,15 +204,10 @@ pub fn record(assignment: Int, attendance: Str) -> Reply {
   director().put("/assignments/{assignment}/attendance", body)
 }
 
-pub fn pass_last_round() { wait(72h) }
+// ## Statements, waivers and bills
 
-pub fn TestSchool.send_bill(self) -> Reply { director().post("{@path}/bill", "") }
-
-// Voids the bill that was sent with this reply, and returns how it should read from then on.
-pub fn void_bill(sent: Reply) -> Text {
-  voided_at = director().post("/bills/{new_id(sent)}/void", "").json_at("voided_at")
-  "{sent.body[..sent.body.size - 1]},\"voided_at\":{voided_at}}"
-}
+pub fn TestSchool.statement(self) -> Reply { @coach.get("{@path}/statement") }
+pub fn TestSchool.total(self) -> Text { @statement().json_at("total") }
 
 pub fn waiver(
   quantity: Int,
@@ -215,24 +231,15 @@ pub fn TestSchool.remove_waiver(self, id: Int) -> Reply {
   director().delete("{@path}/waivers/{id}")
 }
 
-// Writes straight to the scene's database.
-pub fn run_sql(statement: sql.Statement) {
-  with db.Pool = db.new_pool(), db.Db = test_db.of_scene() { _ = db.execute(statement) }
+pub fn TestSchool.send_bill(self) -> Reply { director().post("{@path}/bill", "") }
+
+// Voids the bill that was sent with this reply, and returns how it should read from then on.
+pub fn void_bill(sent: Reply) -> Text {
+  voided_at = director().post("/bills/{new_id(sent)}/void", "").json_at("voided_at")
+  "{sent.body[..sent.body.size - 1]},\"voided_at\":{voided_at}}"
 }
 
-// A refusal has the rule's message, or else its name.
-pub fn expect_refused(statement: sql.Statement, rule: Str) {
-  with db.Pool = db.new_pool(), db.Db = test_db.of_scene() {
-    _ = db.execute(statement) catch refusal {
-      expect refusal.detail().contains(rule)
-      return
-    }
-  }
-
-  panic("the database accepted a write that breaks a rule")
-}
-
-pub fn TestSchool.total(self) -> Text { @statement().json_at("total") }
+// ## Payments and balances
 
 // The amount is sent as it's written, so that a test can send a bad one.
 pub fn transfer(amount: Str, reference: Str? = none) -> Text {
@@ -258,6 +265,8 @@ pub fn TestSchool.balance(self) -> Reply { @coach.get("{@path}/balance") }
 pub fn TestSchool.charged(self) -> Text { @balance().json_at("charged") }
 pub fn TestSchool.due(self) -> Text { @balance().json_at("balance") }
 
+// ## Schools that are under way
+
 // For the long tournament. Ash has two teams, and Pat is pledged for all six rounds that they owe,
 // as assignments 1 to 6.
 pub fn fully_pledged_school() -> TestSchool {
@@ -279,4 +288,21 @@ pub fn billed_school() -> TestSchool {
 
   expect ash.send_bill().json_at("statement.total") == "170.00"
   ash
+}
+
+// ## The database
+
+// Writes straight to the scene's database, and returns how many rows that changed.
+pub fn run_sql(statement: sql.Statement) -> Int {
+  with db.Pool = db.new_pool(), db.Db = test_db.of_scene() { db.execute(statement) }
+}
+
+// A refusal has the rule's message, or else its name.
+pub fn expect_refused(statement: sql.Statement, rule: Str) {
+  _ = run_sql(statement) catch refusal {
+    expect refusal.detail().contains(rule)
+    return
+  }
+
+  panic("the database accepted a write that breaks a rule")
 }

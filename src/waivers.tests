@@ -75,7 +75,7 @@ test "a school's waivers are frozen while its bill stands" {
 test "a school may have 1,000 waivers, even if two race for the last" {
   with_tournament(() => {
     (ash, birch) = (new_school("Ash"), new_school("Birch"))
-    run_sql("""
+    _ = run_sql("""
       insert into waiver (school_id, division_id, charge, quantity, reason)
       select 1, 1, 'entry', 1, 'Snow' from generate_series(1, 999)
       """)
