@@ -3,7 +3,8 @@ import server/access_test { Customer }
 import server/scenarios
 import server/test_db
 import ./scene {
-  director, new_id, new_pool_judge, new_school, new_staff, novice, record, waiver, with_tournament,
+  director, new_id, new_pool_judge, new_school, new_staff, novice, record, start_rounds, void,
+  waiver, with_tournament,
 }
 
 with scenarios
@@ -89,10 +90,7 @@ test "each route keeps schools apart" {
 
 fn after_the_event(scene: fn()) {
   with_tournament(() => {
-    for number in 1..=3 {
-      _ = director().put("/rounds/{number}", `{"starts_at":"2027-02-01T00:00:00Z"}`)
-    }
-
+    start_rounds(through: 3)
     scene()
   })
 }
@@ -100,7 +98,7 @@ fn after_the_event(scene: fn()) {
 fn set_up_billed_school(name: Str) -> Customer {
   (school, staff) = (new_school(name), new_staff("{name} staff"))
   _ = (new_id(school.enter(name)), new_id(school.pay("{name.bytes.sum(letter => Int(letter))}")))
-  _ = director().post("/bills/{new_id(school.send_bill())}/void", "")
+  _ = void(new_id(school.send_bill()))
   _ = new_id(school.send_bill())
   Customer {
     people: [copy school.coach],

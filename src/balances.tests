@@ -3,7 +3,7 @@ import tasks
 import server/scenarios
 import ./scene {
   billed_school, conflict, director, fully_pledged_school, new_id, new_pool_judge, new_school,
-  new_staff, record, run_sql, start_round, transfer, with_long_tournament,
+  new_staff, record, run_sql, start_round, start_rounds, transfer, void, with_long_tournament,
 }
 
 with scenarios
@@ -21,7 +21,7 @@ test "a balance counts on the judges who are pledged, and the bill bears it out"
     _ = record(1, "missed")
     expect ash.charged() == "170.00" and ash.due() == "70.00"
 
-    for round in 1..=6 { start_round(round) }
+    start_rounds(through: 6)
     for round in 2..=6 { _ = record(round, "judged") }
     expect ash.send_bill().json_at("statement.total") == "170.00"
     expect ash.balance().body == `{"charged":170.00,"is_final":true,"paid":100.00,"balance":70.00}`
@@ -45,7 +45,7 @@ test "payments outlast a voided bill, and a waiver lowers the next one" {
   with_long_tournament(() => {
     ash = billed_school()
     expect ash.waive(1, "missed_round").status() == 409
-    expect director().post("/bills/1/void", "").status() == 200
+    expect void(1).status() == 200
     expect ash.balance().body == `{"charged":170.00,"is_final":false,"paid":100.00,"balance":70.00}`
 
     waiver = new_id(ash.waive(1, "missed_round"))
@@ -114,11 +114,7 @@ test "staff see every school's balance, with what's due and the credit kept apar
 test "the list has a school once, however many of its bills were voided" {
   with_long_tournament(() => {
     ash = billed_school()
-    _ = (
-      director().post("/bills/1/void", ""),
-      new_id(ash.waive(1, "entry")),
-      new_id(ash.send_bill()),
-    )
+    _ = (void(1), new_id(ash.waive(1, "entry")), new_id(ash.send_bill()))
     expect director().get("/balances").json_at("items")
       == `[{"school_id":1,"school":"Ash","charged":110.00,"is_final":true,"paid":100.00,"balance":10.00}]`
   })

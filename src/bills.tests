@@ -1,11 +1,10 @@
-import json
 import keys
 import tasks
 import server/scenarios { kill, start }
 import ./scene {
   TestSchool, conflict, director, division_terms, new_id, new_school, new_staff, pass_last_round,
-  put_off_round, record, set_rounds, slot, start_round, with_long_tournament, with_server,
-  with_tournament,
+  put_off_round, record, set_rounds, slot, start_round, start_rounds, void, with_long_tournament,
+  with_server, with_tournament,
 }
 
 with scenarios
@@ -86,7 +85,7 @@ test "no part of a division's terms changes until every bill is voided" {
 
       expect director().patch("/divisions/2", `{"rounds":[2,1]}`).status() == 200
       expect director().get("/divisions").body == terms
-      expect director().post("/bills/{bill}/void", "").status() == 200
+      expect void(bill).status() == 200
     }
 
     for change in changes {
@@ -107,7 +106,7 @@ test "putting off the last round leaves a bill standing, and holds back the othe
   with_long_tournament(() => {
     (ash, birch) = (new_school("Ash"), new_school("Birch"))
     for school in [ash, birch] { _ = (school.enter("AB"), school.enter("CD")) }
-    for round in 1..=6 { start_round(round) }
+    start_rounds(through: 6)
     _ = new_id(ash.send_bill())
     put_off_round(6)
     expect ash.charged() == "360.00" and ash.balance().json_at("is_final") == "true"
@@ -119,15 +118,15 @@ test "putting off the last round leaves a bill standing, and holds back the othe
 test "a wrong bill is voided, kept, and replaced" {
   with_tournament(() => {
     ash = school_after_the_event()
-    void = "/bills/{new_id(ash.send_bill())}/void"
-    expect ash.coach.post(void, "").status() == 403
-    voided = director().post(void, "")
+    wrong = new_id(ash.send_bill())
+    expect void(wrong, asker: ash.coach).status() == 403
+    voided = void(wrong)
     expect ash.coach.get("{ash.path}/bill").status() == 404
     expect record(1, "judged").status() == 200
     expect ash.send_bill().status() == 201
 
     // Voiding the old bill again doesn't touch the new one.
-    expect director().post(void, "").body == voided.body
+    expect void(wrong).body == voided.body
     expect ash.coach.get("{ash.path}/bill").json_at("statement.total") == "100.00"
     listed = director().get("/bills")
     expect listed.json_at("items.0") == voided.body and voided.json_at("total") == "150.00"
@@ -151,7 +150,7 @@ test "a correction that races with billing is either in the one bill or refused"
 test "a round that's added as a bill is sent either holds the bill back or is refused" {
   with_tournament(() => {
     ash = school_after_the_event()
-    expect director().put("/rounds/4", `{"starts_at":"2099-01-01T00:00:00Z"}`).status() == 200
+    put_off_round(4)
     statuses = simulate(only: [], () => tasks.map_index(2, i => {
       if i == 0 {
         ash.send_bill().status()
@@ -192,9 +191,7 @@ test "whatever the schedule, a bill is sent just once its last debates have star
   plan = List.filled_by(each(0..=2), _ => any_planned_round())
   with_server(() => {
     for i, round in plan {
-      year = if round.has_started { 2020 } else { 2099 }
-      body = json.object().put("starts_at", "{year}-01-01T00:00:00Z").finish()
-      expect director().put("/rounds/{i + 1}", body).status() == 200
+      if round.has_started { start_round(i + 1) } else { put_off_round(i + 1) }
       if round.has_debates {
         _ = new_id(director().post("/divisions", division_terms("Open {i}", "[{i + 1}]")))
       }
@@ -210,9 +207,9 @@ test "only the director reads a voided bill, and the one that replaced it" {
   with_long_tournament(() => {
     (ash, staff) = (new_school("Ash"), new_staff())
     _ = (ash.enter("AB"), ash.enter("CD"))
-    for round in 1..=6 { start_round(round) }
+    start_rounds(through: 6)
     first = new_id(ash.send_bill())
-    voided = director().post("/bills/{first}/void", "")
+    voided = void(first)
     _ = new_id(ash.waive(1, "entry"))
     second = new_id(ash.send_bill())
 

@@ -5,7 +5,7 @@ import server/scenarios
 import ./charges { Money }
 import ./scene {
   expect_refused, new_id, new_school, novice, pass_deadline, pass_last_round, record, run_sql,
-  varsity, with_tournament,
+  set_deadline, varsity, void, with_tournament,
 }
 
 with scenarios
@@ -86,7 +86,7 @@ test "the database refuses to call a drop late that was on time" {
     )
 
     // An earlier deadline doesn't reopen a drop that has been judged.
-    expect_accepted("update division set drop_deadline = '2027-01-01' where id = 1")
+    set_deadline("2027-01-01T00:00:00Z")
     expect_refused(
       "update team set status = 'dropped_late' where id = 1",
       "late_drop_is_past_cutoff",
@@ -102,7 +102,7 @@ test "the database keeps a team in its division once it's dropped or the deadlin
     expect_refused("update team set division_id = 2 where id = 1", "team_moves_only_in_time")
 
     // The deadline that counts is that of the division which the team leaves.
-    expect_accepted("update division set drop_deadline = '2099-01-01' where id = 2")
+    set_deadline("2099-01-01T00:00:00Z", novice)
     pass_deadline()
     expect_refused("update team set division_id = 2 where id = 2", "team_moves_only_in_time")
     expect_accepted("update team set division_id = 1 where id = 3")
@@ -220,7 +220,7 @@ test "the database refuses to edit, revive or delete a bill" {
       "bill_is_only_voided",
     )
     expect_refused("delete from bill", "bill_is_never_deleted")
-    expect scene.director().post("/bills/1/void", "").status() == 200
+    expect void(1).status() == 200
     expect_refused("update bill set voided_at = null", "bill_is_only_voided")
   })
 }

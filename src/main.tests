@@ -5,8 +5,8 @@ import server/scenarios
 import ./model { Cash, Charge, Model, Outcome, Payment, Round, Team, Terms, Waiver }
 import ./scene {
   TestSchool, conflict, director, new_id, new_pool_judge, new_school, pass_deadline,
-  pass_last_round, record, schedule_round, set_deadline, slot, start_round, substitution, void_bill,
-  with_tournament,
+  pass_last_round, record, record_in, schedule_round, set_deadline, slot, start_round, substitution,
+  void, with_tournament,
 }
 
 with scenarios
@@ -255,8 +255,7 @@ fn Game.run(edit self, step: Step) {
     :record_elsewhere(pick, outcome) => if not @model.rounds.is_empty() {
       edit round = @model.rounds[Int(pick) % @model.rounds.size]
       seat = 3 - round.seat
-      body = json.object().put("attendance", outcome.name).put("division_id", seat).finish()
-      status = director().put("/assignments/{round.id}/attendance", body).status()
+      status = record_in(seat, round.id, outcome.name).status()
       expect status == if may_judge(round.judge, seat, round.round) { 200 } else { 409 }
       if status == 200 {
         round = Round { ..copy round, seat, outcome, is_in_doubt: false }
@@ -340,6 +339,12 @@ const corrections: List<Step> = [
   :waive(2, 2, :entry, 1),
 ]
 
+// Voids the bill that was sent with this reply, and returns how it should read from then on.
+fn void_and_foresee(sent: scenarios.Reply) -> Text {
+  voided_at = void(new_id(sent)).json_at("voided_at")
+  "{sent.body[..sent.body.size - 1]},\"voided_at\":{voided_at}}"
+}
+
 fn play(steps: [Step]) {
   with_tournament(() => {
     var game = new_game()
@@ -392,7 +397,7 @@ fn play(steps: [Step]) {
       expect director().get("/bills/{new_id(bill)}").body == bill.body
     }
 
-    voided = sent.map(bill => void_bill(bill))
+    voided = sent.map(bill => void_and_foresee(bill))
     for step in corrections { game.run(step) }
     expect sent.map(bill => director().get("/bills/{new_id(bill)}").body) == voided
   })

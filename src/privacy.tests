@@ -5,7 +5,7 @@ import server/scenarios { Reply, anonymous }
 import server/two_worlds
 import ./scene {
   TestSchool, conflict, director, judge_details, new_id, new_pool_judge, new_school, novice, record,
-  run_sql, set_rounds, slot, with_tournament,
+  run_sql, set_rounds, slot, start_rounds, void, with_tournament,
 }
 
 with scenarios
@@ -34,10 +34,7 @@ fn busy_school(name: Str) -> TestSchool {
 
 // Leaves the rounds still to come, so that coaches can go on pledging.
 fn bill_early(school: TestSchool) -> Reply {
-  for number in 1..=3 {
-    _ = director().put("/rounds/{number}", `{"starts_at":"2027-02-01T00:00:00Z"}`)
-  }
-
+  start_rounds(through: 3)
   sent = school.send_bill()
   expect sent.status() == 201
   set_rounds()
@@ -56,7 +53,7 @@ test "a coach can't tell that another school has entered, judged and been billed
     _ = ash.coach.post("/schools/{bill.int_at("school_id")}/bill", "")
     own_bill = new_id(bill_early(ash))
     expect ash.coach.get("{ash.path}/bill").status() == 200
-    expect director().post("/bills/{own_bill}/void", "").status() == 200
+    expect void(own_bill).status() == 200
     _ = new_id(ash.pledge(ash.new_judge("Pat"), 2))
   })
 }

@@ -2,7 +2,7 @@ import keys
 import tasks
 import server/scenarios
 import ./scene {
-  TestSchool, conflict, director, new_id, new_school, new_staff, novice, record, varsity,
+  TestSchool, conflict, director, new_id, new_school, new_staff, novice, record, record_in, varsity,
   with_long_tournament, with_tournament,
 }
 
@@ -13,11 +13,10 @@ test "only staff record attendance, and a coach can't erase it" {
   with_tournament(() => {
     (ash, staff) = (new_school("Ash"), new_staff())
     id = new_id(ash.pledge(ash.new_judge("Pat"), 1))
-    path = "/assignments/{id}/attendance"
-    expect ash.coach.put(path, `{"attendance":"judged"}`).status() == 403
-    expect staff.put(path, `{"attendance":"missed"}`).text_at("attendance") == "missed"
+    expect record(id, "judged", asker: ash.coach).status() == 403
+    expect record(id, "missed", asker: staff).text_at("attendance") == "missed"
     expect ash.coach.delete("{ash.path}/assignments/{id}").status() == 403
-    expect staff.put(path, `{"attendance":"unused"}`).status() == 200
+    expect record(id, "unused", asker: staff).status() == 200
     expect ash.coach.get("{ash.path}/assignments").text_at("items.0.attendance") == "unused"
     expect record(9, "judged").status() == 404
   })
@@ -29,13 +28,11 @@ test "a round is only moved to a division that the judge may judge then" {
     (pat, sam) = (ash.new_judge("Pat", [varsity]), ash.new_judge("Sam"))
     for (judge, round) in [(pat, 1), (sam, 3), (sam, 1)] { _ = new_id(ash.pledge(judge, round)) }
 
-    moved = `{"attendance":"judged","division_id":2}`
-    expect conflict(staff.put("/assignments/1/attendance", moved)) == "not_eligible"
-    expect conflict(staff.put("/assignments/2/attendance", moved)) == "no_such_round"
-    expect staff.put("/assignments/3/attendance", moved).status() == 200
+    expect conflict(record_in(novice, 1, "judged", asker: staff)) == "not_eligible"
+    expect conflict(record_in(novice, 2, "judged", asker: staff)) == "no_such_round"
+    expect record_in(novice, 3, "judged", asker: staff).status() == 200
     expect staff.get("/assignments").int_at("items.2.seated_division_id") == novice
-    unknown = `{"attendance":"judged","division_id":9}`
-    expect staff.put("/assignments/3/attendance", unknown).status() == 404
+    expect record_in(9, 3, "judged", asker: staff).status() == 404
   })
 }
 
@@ -59,8 +56,7 @@ test "a school's rounds count where it pledged them, though staff seat its judge
     pat = ash.new_judge("Pat")
     for round in 1..=6 {
       id = new_id(ash.pledge(pat, round, if round <= 3 { varsity } else { novice }))
-      moved = `{"attendance":"judged","division_id":2}`
-      expect staff.put("/assignments/{id}/attendance", moved).status() == 200
+      expect record_in(novice, id, "judged", asker: staff).status() == 200
     }
 
     shown = ash.statement()
@@ -82,7 +78,7 @@ fn school_with_a_moved_judge() -> TestSchool {
   ash = new_school("Ash")
   for name in ["AB", "CD"] { _ = (ash.enter(name), ash.enter(name, novice)) }
   _ = new_id(ash.pledge(ash.new_judge("Lee"), 1))
-  moved = director().put("/assignments/1/attendance", `{"attendance":"pledged","division_id":2}`)
+  moved = record_in(novice, 1, "pledged")
   expect moved.body == director().get("/assignments").json_at("items.0")
   ash
 }
@@ -108,7 +104,7 @@ test "a moved judge uses both divisions, until they're seated back" {
       expect conflict(director().patch("/divisions/{id}", `{"rounds":[2,3,4,5,6]}`)) == "in_use"
     }
 
-    back = director().put("/assignments/1/attendance", `{"attendance":"judged","division_id":1}`)
+    back = record_in(varsity, 1, "judged")
     expect back.int_at("seated_division_id") == varsity
     expect director().patch("/judges/1", `{"divisions":[1]}`).status() == 200
     expect director().patch("/divisions/2", `{"rounds":[2,3,4,5,6]}`).status() == 200
@@ -126,8 +122,7 @@ test "a moved judge keeps their seat, and is fined where they were pledged" {
     kim = new_id(ash.pledge(ash.new_judge("Kim", [varsity]), 2))
     listed = director().get("/assignments")
     expect listed.int_at("items.0.seated_division_id") == novice
-    moved = `{"attendance":"judged","division_id":2}`
-    expect conflict(director().put("/assignments/{kim}/attendance", moved)) == "not_eligible"
+    expect conflict(record_in(novice, kim, "judged")) == "not_eligible"
     expect director().get("/assignments").body == listed.body
   })
 }
@@ -138,9 +133,7 @@ test "a judge is either seated in a division or loses it, if both are asked at o
     _ = new_id(ash.pledge(ash.new_judge("Pat"), 1))
     statuses = simulate(only: [], () => tasks.map_index(2, i => {
       if i == 0 {
-        director()
-          .put("/assignments/1/attendance", `{"attendance":"judged","division_id":2}`)
-          .status()
+        record_in(novice, 1, "judged").status()
       } else {
         director().patch("/judges/1", `{"divisions":[1]}`).status()
       }

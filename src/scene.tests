@@ -64,6 +64,11 @@ pub fn schedule_round(number: Int, starts_at: Str) {
 }
 
 pub fn start_round(number: Int) { schedule_round(number, "2027-03-01T08:00:00Z") }
+
+pub fn start_rounds(through: Int) {
+  for number in 1..=through { start_round(number) }
+}
+
 pub fn put_off_round(number: Int) { schedule_round(number, "2099-03-01T00:00:00Z") }
 
 // Rounds 1 to 3 start at 10:00, 12:00 and 14:00 on the scene's third day.
@@ -199,9 +204,20 @@ pub fn TestSchool.substitute(self, first_judge: Int, substitute: Int) -> Reply {
   @coach.post("{@path}/judges/{first_judge}/substitute", substitution(substitute))
 }
 
-pub fn record(assignment: Int, attendance: Str) -> Reply {
+pub fn record(assignment: Int, attendance: Str, asker: TestClient = director()) -> Reply {
   body = json.object().put("attendance", attendance).finish()
-  director().put("/assignments/{assignment}/attendance", body)
+  asker.put("/assignments/{assignment}/attendance", body)
+}
+
+// Records the round, and seats its judge in that division.
+pub fn record_in(
+  division_id: Int,
+  assignment: Int,
+  attendance: Str,
+  asker: TestClient = director(),
+) -> Reply {
+  body = json.object().put("attendance", attendance).put("division_id", division_id).finish()
+  asker.put("/assignments/{assignment}/attendance", body)
 }
 
 // ## Statements, waivers and bills
@@ -233,11 +249,7 @@ pub fn TestSchool.remove_waiver(self, id: Int) -> Reply {
 
 pub fn TestSchool.send_bill(self) -> Reply { director().post("{@path}/bill", "") }
 
-// Voids the bill that was sent with this reply, and returns how it should read from then on.
-pub fn void_bill(sent: Reply) -> Text {
-  voided_at = director().post("/bills/{new_id(sent)}/void", "").json_at("voided_at")
-  "{sent.body[..sent.body.size - 1]},\"voided_at\":{voided_at}}"
-}
+pub fn void(id: Int, asker: TestClient = director()) -> Reply { asker.post("/bills/{id}/void", "") }
 
 // ## Payments and balances
 
@@ -281,8 +293,8 @@ pub fn fully_pledged_school() -> TestSchool {
 pub fn billed_school() -> TestSchool {
   ash = fully_pledged_school()
   _ = new_id(ash.pay("100", "1041"))
+  start_rounds(through: 6)
   for round in 1..=6 {
-    start_round(round)
     _ = record(round, if round == 1 { "missed" } else { "judged" })
   }
 

@@ -3,7 +3,7 @@ import tasks
 import server/scenarios { Reply, kill, start }
 import ./scene {
   TestSchool, column, conflict, director, new_id, new_pool_judge, new_school, new_staff, novice,
-  record, slot, start_round, substitution, varsity, with_long_tournament,
+  record, record_in, slot, start_round, start_rounds, substitution, varsity, with_long_tournament,
 }
 
 with scenarios
@@ -77,7 +77,7 @@ test "rounds that have started or been recorded stay with the first judge, whoev
   is_staff = each(false, true)
   with_long_tournament(() => {
     ash = school_with_pat()
-    for round in 1..=2 { start_round(round) }
+    start_rounds(through: 2)
     _ = (record(6, "judged"), record(1, "missed"))
     expect short(ash) == 1 and ash.charged() == "170.00"
 
@@ -171,8 +171,7 @@ test "a substitute takes the seat too, so they have to be able to judge both div
     ash = school_with_pat(first_novice_round: 6)
     _ = (ash.enter("EF", novice), ash.enter("GH", novice))
     for (id, seat) in [(4, novice), (1, varsity)] {
-      moved = "\{\"attendance\":\"pledged\",\"division_id\":{seat}}"
-      expect director().put("/assignments/{id}/attendance", moved).status() == 200
+      expect record_in(seat, id, "pledged").status() == 200
     }
 
     shortages = director().get("/shortages").body
@@ -337,7 +336,7 @@ test "staff are shown the rounds that a coach's substitution leaves behind, unti
     expect birch.coach.get("{birch.path}/assignments").body == listed.body
     expect birch.charged() == "265.00"
 
-    expect staff.put("/assignments/6/attendance", `{"attendance":"pledged"}`).status() == 200
+    expect record(6, "pledged", asker: staff).status() == 200
     expect to_confirm() == [5, 6]
     passed = staff.post("{ash.path}/judges/{pat}/substitute", substitution(sam))
     expect column(passed, "round") == [4, 5, 6] and to_confirm().is_empty()

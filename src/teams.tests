@@ -51,15 +51,15 @@ test "a drop is judged by its own division's deadline, at the time" {
     ash = new_school("Ash")
     (early, late) = (new_id(ash.enter("AB")), new_id(ash.enter("CD")))
     other = new_id(ash.enter("EF", novice))
-    extension = `{"drop_deadline":"2027-03-03T00:00:00Z"}`
-    expect director().patch("/divisions/2", extension).status() == 200
+    extension = "2027-03-03T00:00:00Z"
+    set_deadline(extension, novice)
     expect ash.drop(early) == "dropped"
 
     pass_deadline()
     expect ash.drop(late) == "dropped_late" and ash.drop(other) == "dropped"
     expect ash.drop(early) == "dropped"
 
-    expect director().patch("/divisions/1", extension).status() == 200
+    set_deadline(extension, varsity)
     expect ash.drop(late) == "dropped_late"
   })
 }
@@ -103,16 +103,19 @@ test "a drop and a move that race with a change of deadline are each judged by o
   with_tournament(() => {
     ash = new_school("Ash")
     (dropped, moved) = (new_id(ash.enter("AB")), new_id(ash.enter("CD")))
-    replies = simulate(only: [], () => tasks.map_index(3, i => match i {
-      0 => ash.coach.post("{ash.path}/teams/{dropped}/drop", "")
-      1 => ash.coach.patch("{ash.path}/teams/{moved}", `{"division_id":2}`)
-      else => director().patch("/divisions/1", `{"drop_deadline":"2027-01-01T00:00:00Z"}`)
-    }))
+    (drop, move, _) = simulate(
+      only: [],
+      () => tasks.all(
+        () => ash.coach.post("{ash.path}/teams/{dropped}/drop", ""),
+        () => ash.coach.patch("{ash.path}/teams/{moved}", `{"division_id":2}`),
+        () => set_deadline("2027-01-01T00:00:00Z"),
+      ),
+    )
 
-    expect replies[0].status() == 200 and replies[2].status() == 200
+    expect drop.status() == 200
     listed = ash.coach.get("{ash.path}/teams")
-    expect listed.json_at("items.0") == replies[0].body
-    expect (replies[1].status(), listed.int_at("items.1.division_id")) is (200, 2) | (409, 1)
+    expect listed.json_at("items.0") == drop.body
+    expect (move.status(), listed.int_at("items.1.division_id")) is (200, 2) | (409, 1)
   })
 }
 
@@ -178,16 +181,19 @@ test "a drop and a move that race with the start of a round are each judged by o
   with_tournament(() => {
     ash = new_school("Ash")
     (dropped, moved) = (new_id(ash.enter("AB")), new_id(ash.enter("CD")))
-    replies = simulate(only: [], () => tasks.map_index(3, i => match i {
-      0 => ash.coach.post("{ash.path}/teams/{dropped}/drop", "")
-      1 => ash.coach.patch("{ash.path}/teams/{moved}", `{"division_id":2}`)
-      else => director().put("/rounds/3", `{"starts_at":"2027-01-01T00:00:00Z"}`)
-    }))
+    (drop, move, _) = simulate(
+      only: [],
+      () => tasks.all(
+        () => ash.coach.post("{ash.path}/teams/{dropped}/drop", ""),
+        () => ash.coach.patch("{ash.path}/teams/{moved}", `{"division_id":2}`),
+        () => start_round(3),
+      ),
+    )
 
-    expect replies[0].status() == 200 and replies[2].status() == 200
+    expect drop.status() == 200
     listed = ash.coach.get("{ash.path}/teams")
-    expect listed.json_at("items.0") == replies[0].body
-    expect (replies[1].status(), listed.int_at("items.1.division_id")) is (200, 2) | (409, 1)
+    expect listed.json_at("items.0") == drop.body
+    expect (move.status(), listed.int_at("items.1.division_id")) is (200, 2) | (409, 1)
   })
 }
 

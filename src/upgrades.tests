@@ -8,7 +8,8 @@ import ./charges { Money }
 import ./database { Migrations }
 import ./main
 import ./scene {
-  TestSchool, column, conflict, director, expect_refused, named, novice, with_server, with_token,
+  TestSchool, column, conflict, director, expect_refused, named, novice, record_in, varsity, void,
+  with_server, with_token,
 }
 
 with scenarios
@@ -77,7 +78,7 @@ test "the newer rules take over a tournament that's under way" {
     expect director().get("/schools/1/bill").json_at("statement")
       == director().get("/schools/1/statement").body
     expect director().patch("/divisions/1", `{"rounds":[1,2]}`).status() == 409
-    expect director().post("/bills/1/void", "").status() == 200
+    expect void(1).status() == 200
     expect director().patch("/schools/1/teams/1", `{"name":"AC"}`).status() == 200
     expect director().post("/schools/1/bill", "").json_at("statement.total") == "75.00"
     expect director().get("/bills/1").text_at("statement.sections.0.teams.0.name") == "AB"
@@ -206,7 +207,7 @@ test "an upgrade seats each judge in their present division, and leaves a bill a
       expect column(listed, field) == List.filled(6, novice)
     }
 
-    moved = director().put("/assignments/1/attendance", `{"attendance":"judged","division_id":1}`)
+    moved = record_in(varsity, 1, "judged")
     expect moved.status() == 409 and moved.contains("final bill")
   })
 }

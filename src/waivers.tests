@@ -3,7 +3,7 @@ import tasks
 import server/scenarios { Reply }
 import ./scene {
   conflict, director, new_id, new_pool_judge, new_school, new_staff, novice, pass_last_round,
-  record, run_sql, start_round, waiver, with_long_tournament, with_tournament,
+  record, run_sql, start_round, void, waiver, with_long_tournament, with_tournament,
 }
 
 with scenarios
@@ -67,7 +67,7 @@ test "a school's waivers are frozen while its bill stands" {
     }
 
     expect birch.remove_waiver(new_id(birch.waive(1, "entry"))).status() == 204
-    expect director().post("/bills/{bill}/void", "").status() == 200
+    expect void(bill).status() == 200
     expect ash.remove_waiver(granted).status() == 204
   })
 }
