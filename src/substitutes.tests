@@ -23,7 +23,7 @@ fn school_with_judges() -> TestSchool {
   ash
 }
 
-// Pat is pledged from the last round to the first, so round n is assignment 7 - n.
+// Pat is pledged from the last round to the first, so that a list in order of id would show.
 fn school_with_pat(first_novice_round: Int = 7) -> TestSchool {
   ash = school_with_judges()
   for round in reverse 1..=6 {
@@ -31,6 +31,34 @@ fn school_with_pat(first_novice_round: Int = 7) -> TestSchool {
   }
 
   ash
+}
+
+// Pat has rounds 1 to 3 for Ash. For Birch, which has two teams in the division given, Pat is hired
+// there in round 6, and pledged in 5 and then 4.
+fn schools_sharing_pat(division_id: Int = varsity) -> (TestSchool, TestSchool) {
+  (ash, birch) = (school_with_judges(), new_school("Birch"))
+  _ = (birch.enter("AB", division_id), birch.enter("CD", division_id))
+  for round in 1..=3 { _ = new_id(ash.pledge(pat, round)) }
+  _ = new_id(birch.hire(pat, 6, division_id))
+  for round in [5, 4] {
+    _ = new_id(director().post("{birch.path}/pledges", slot(pat, round, division_id)))
+  }
+
+  (ash, birch)
+}
+
+// The id of the assignment that Pat now has in a round, for any school.
+fn pats_round(round: Int) -> Int {
+  listed = director().get("/assignments?round={round}")
+  at = column(listed, "judge_id").find(pat) else panic("Pat doesn't have that round")
+  listed.int_at("items.{at}.id")
+}
+
+// The JSON of each item, in order of round.
+fn items_by_round(reply: Reply) -> List<Text> {
+  rounds = column(reply, "round")
+  places = List.filled_by(rounds.size, i => i).sorted_by(i => rounds[i])
+  places.map(i => reply.json_at("items.{i}"))
 }
 
 // The judge of each assignment, newest first, which puts Pat's six in order of round.
@@ -53,17 +81,17 @@ test "a substitute takes each of a judge's rounds, and the judge is free again" 
     before = lists.map(path => director().get(path).body)
     expect short(ash) == 0 and ash.charged() == "120.00"
 
+    first = pats_round(1)
     passed = ash.substitute(pat, sam)
     expect column(passed, "round") == [1, 2, 3, 4, 5, 6]
     expect passed.json_at("items.0")
-      == `{"id":6,"school_id":1,"judge_id":2,"judge":"Sam","division_id":1,`
+      == "\{\"id\":{first},"
+        + `"school_id":1,"judge_id":2,"judge":"Sam","division_id":1,`
         + `"seated_division_id":1,"round":1,"is_hired":false,"attendance":"pledged"}`
     for i, listed in [ash.coach.get(lists[0]), new_staff().get(lists[1])] {
       expect listed.body
         == before[i].replace(`"judge_id":1,"judge":"Pat"`, `"judge_id":2,"judge":"Sam"`)
-      for at in 0..6 {
-        expect passed.json_at("items.{at}") == listed.json_at("items.{5 - at}")
-      }
+      expect items_by_round(passed) == items_by_round(listed)
     }
 
     expect short(ash) == 0 and ash.charged() == "120.00"
@@ -78,7 +106,7 @@ test "rounds that have started or been recorded stay with the first judge, whoev
   with_long_tournament(() => {
     ash = school_with_pat()
     start_rounds(through: 2)
-    _ = (record(6, "judged"), record(1, "missed"))
+    _ = (record(pats_round(1), "judged"), record(pats_round(6), "missed"))
     expect short(ash) == 1 and ash.charged() == "170.00"
 
     client = if is_staff { new_staff() } else { copy ash.coach }
@@ -150,10 +178,8 @@ test "one of two substitutes who are sent at once takes every round" {
 test "a bill names the substitute, and no later substitution changes it" {
   with_long_tournament(() => {
     ash = school_with_pat()
-    for id in column(ash.substitute(pat, sam), "id") {
-      start_round(7 - id)
-      _ = record(id, "judged")
-    }
+    for id in column(ash.substitute(pat, sam), "id") { _ = record(id, "judged") }
+    start_rounds(through: 6)
 
     bill = ash.send_bill()
     expect bill.json_at("statement.total") == "120.00"
@@ -170,15 +196,15 @@ test "a substitute takes the seat too, so they have to be able to judge both div
   with_long_tournament(() => {
     ash = school_with_pat(first_novice_round: 6)
     _ = (ash.enter("EF", novice), ash.enter("GH", novice))
-    for (id, seat) in [(4, novice), (1, varsity)] {
-      expect record_in(seat, id, "pledged").status() == 200
+    for (round, seat) in [(3, novice), (6, varsity)] {
+      expect record_in(seat, pats_round(round), "pledged").status() == 200
     }
 
     shortages = director().get("/shortages").body
     expect_refusal(ash.substitute(pat, kim), "not_eligible", 3)
-    _ = record(4, "unused")
+    _ = record(pats_round(3), "unused")
     expect_refusal(ash.substitute(pat, kim), "not_eligible", 6)
-    _ = record(4, "pledged")
+    _ = record(pats_round(3), "pledged")
     expect judges_by_round(ash) == List.filled(6, pat)
 
     passed = ash.substitute(pat, sam)
@@ -188,22 +214,13 @@ test "a substitute takes the seat too, so they have to be able to judge both div
   })
 }
 
-// Pat has round 1 for Ash. For Birch, Pat is pledged in round 2 and hired in round 3, in Novice.
-fn schools_sharing_pat() -> (TestSchool, TestSchool) {
-  (ash, birch) = (school_with_judges(), new_school("Birch"))
-  _ = (birch.enter("AB", novice), new_id(ash.pledge(pat, 1)))
-  _ = new_id(director().post("{birch.path}/pledges", slot(pat, 2, novice)))
-  _ = new_id(birch.hire(pat, 3, novice))
-  (ash, birch)
-}
-
 test "a coach's substitution neither shows nor changes the judge's rounds for another school" {
   with_long_tournament(() => {
-    (ash, birch) = schools_sharing_pat()
+    (ash, birch) = schools_sharing_pat(novice)
     before = birch.coach.get("{birch.path}/assignments").body
 
     // Birch's rounds would refuse Kim, who may not judge Novice.
-    expect column(ash.substitute(pat, kim), "round") == [1]
+    expect column(ash.substitute(pat, kim), "round") == [1, 2, 3]
     expect column(ash.substitute(pat, sam), "round").is_empty()
 
     // Birch has Pat's rounds, but didn't register Pat.
@@ -217,16 +234,17 @@ test "a coach's substitution neither shows nor changes the judge's rounds for an
 
 test "staff pass a judge's rounds for every school, and no school's figures change" {
   with_long_tournament(() => {
-    (_, staff) = (schools_sharing_pat(), new_staff())
+    (_, staff) = (schools_sharing_pat(novice), new_staff())
     reports = ["/balances", "/shortages"]
     before = reports.map(report => staff.get(report).body)
     path = "/schools/1/judges/{pat}/substitute"
-    expect_refusal(staff.post(path, substitution(kim)), "not_eligible", 2)
+    expect_refusal(staff.post(path, substitution(kim)), "not_eligible", 4)
 
     passed = staff.post(path, substitution(sam))
-    expect column(passed, "school_id") == [1, 2, 2] and column(passed, "judge_id") == [2, 2, 2]
-    expect passed.json_at("items.2.is_hired") == "true"
-    expect passed.body == staff.get("/assignments").body
+    expect column(passed, "school_id") == [1, 1, 1, 2, 2, 2]
+    expect column(passed, "judge_id") == List.filled(6, sam)
+    expect passed.json_at("items.5.is_hired") == "true"
+    expect passed.json_at("items") == "[{items_by_round(staff.get("/assignments")).join(",")}]"
     expect reports.map(report => staff.get(report).body) == before
   })
 }
@@ -243,14 +261,15 @@ test "a substitute's round for another school is taken, even if it's recorded as
 // What someone else asks for while Sam is being sent in place of Pat.
 type Rival = hire_sam | pledge_sam | bar_sam | record_round | withdraw_round | send_sam_for_lee
 
-// Each of these is about round 5, which is in Novice. Lee has it too, as assignment 7.
-fn Rival.send(self, ash: TestSchool, birch: TestSchool) -> Reply {
+// Each of these is about round 5, which is in Novice. Pat has it as `assignment`, and Lee has
+// it too.
+fn Rival.send(self, ash: TestSchool, birch: TestSchool, assignment: Int) -> Reply {
   match self {
     :hire_sam => birch.hire(sam, 5)
     :pledge_sam => ash.pledge(sam, 5)
     :bar_sam => director().patch("/judges/{sam}", `{"divisions":[1]}`)
-    :record_round => record(2, "missed")
-    :withdraw_round => ash.coach.delete("{ash.path}/assignments/2")
+    :record_round => record(assignment, "missed")
+    :withdraw_round => ash.coach.delete("{ash.path}/assignments/{assignment}")
     :send_sam_for_lee => ash.substitute(lee, sam)
   }
 }
@@ -261,9 +280,10 @@ test "a substitution comes wholly before or after a request that races with it" 
   with_long_tournament(() => {
     (ash, birch) = (school_with_pat(first_novice_round: 5), new_school("Birch"))
     _ = new_id(ash.pledge(lee, 5))
+    assignment = pats_round(5)
     (ours, theirs) = simulate(
       only: [],
-      () => tasks.all(() => ash.substitute(pat, sam), () => rival.send(ash, birch)),
+      () => tasks.all(() => ash.substitute(pat, sam), () => rival.send(ash, birch, assignment)),
     )
 
     // The newest assignments aren't Pat's.
@@ -301,20 +321,6 @@ test "a retry shows the rounds that passed, even if a reply is lost" {
   })
 }
 
-// Pat has rounds 1 to 3 for Ash. For Birch, Pat is hired in round 6, and pledged in 5 and then 4.
-// So Birch's round n is assignment 10 - n.
-fn pat_lent_to_birch() -> (TestSchool, TestSchool) {
-  (ash, birch) = (school_with_judges(), new_school("Birch"))
-  _ = (birch.enter("AB"), birch.enter("CD"))
-  for round in 1..=3 { _ = new_id(ash.pledge(pat, round)) }
-  _ = new_id(birch.hire(pat, 6))
-  for round in [5, 4] {
-    _ = new_id(director().post("{birch.path}/pledges", slot(pat, round)))
-  }
-
-  (ash, birch)
-}
-
 fn to_confirm(field: Str = "round") -> List<Int> {
   report = director().get("/shortages")
   List.filled_by(report.int_at("to_confirm.size"), i => report.int_at("to_confirm.{i}.{field}"))
@@ -322,7 +328,7 @@ fn to_confirm(field: Str = "round") -> List<Int> {
 
 test "staff are shown the rounds that a coach's substitution leaves behind, until they deal with them" {
   with_long_tournament(() => {
-    ((ash, birch), staff) = (pat_lent_to_birch(), new_staff())
+    ((ash, birch), staff) = (schools_sharing_pat(), new_staff())
     (report, listed) = (staff.get("/shortages"), birch.coach.get("{birch.path}/assignments"))
     expect to_confirm().is_empty() and birch.charged() == "265.00"
 
@@ -330,13 +336,13 @@ test "staff are shown the rounds that a coach's substitution leaves behind, unti
     expect to_confirm() == [4, 5, 6]
     kill()
     start([])
-    left = [2, 1, 0].map(i => listed.json_at("items.{i}")).join(",")
+    left = items_by_round(listed).join(",")
     expect staff.get("/shortages").body
       == report.body.replace(`"to_confirm":[]`, `"to_confirm":[` + left + "]")
     expect birch.coach.get("{birch.path}/assignments").body == listed.body
     expect birch.charged() == "265.00"
 
-    expect record(6, "pledged", asker: staff).status() == 200
+    expect record(pats_round(4), "pledged", asker: staff).status() == 200
     expect to_confirm() == [5, 6]
     passed = staff.post("{ash.path}/judges/{pat}/substitute", substitution(sam))
     expect column(passed, "round") == [4, 5, 6] and to_confirm().is_empty()
@@ -345,12 +351,12 @@ test "staff are shown the rounds that a coach's substitution leaves behind, unti
 
 test "a substitution that passes nothing lists each round once, and one that's refused lists none" {
   with_long_tournament(() => {
-    (ash, birch) = pat_lent_to_birch()
+    (ash, birch) = schools_sharing_pat()
     _ = new_id(ash.pledge(lee, 1))
     expect conflict(ash.substitute(pat, lee)) == "judge_booked" and to_confirm().is_empty()
 
-    for id in 1..=3 {
-      expect ash.coach.delete("{ash.path}/assignments/{id}").status() == 204
+    for round in 1..=3 {
+      expect ash.coach.delete("{ash.path}/assignments/{pats_round(round)}").status() == 204
     }
 
     for _ in 0..2 { expect column(ash.substitute(pat, lee), "id").is_empty() }
@@ -358,15 +364,15 @@ test "a substitution that passes nothing lists each round once, and one that's r
     start_round(4)
     expect to_confirm() == [4, 5, 6]
 
-    expect record(6, "missed").status() == 200
-    expect birch.coach.delete("{birch.path}/assignments/5").status() == 204
+    expect record(pats_round(4), "missed").status() == 200
+    expect birch.coach.delete("{birch.path}/assignments/{pats_round(5)}").status() == 204
     expect to_confirm() == [6]
   })
 }
 
 test "neither school's coach can tell that a round is listed" {
   with_long_tournament(() => {
-    (ash, birch) = pat_lent_to_birch()
+    (ash, birch) = schools_sharing_pat()
     _ = ash.substitute(pat, sam)
     paths = [ash, birch].flat_map(school => {
       ["assignments", "judges", "obligations", "statement", "balance"].map(
@@ -384,11 +390,12 @@ test "neither school's coach can tell that a round is listed" {
 
 test "rounds that are dealt with while a coach sends a substitute don't stay listed" {
   with_long_tournament(() => {
-    (ash, birch) = pat_lent_to_birch()
+    (ash, birch) = schools_sharing_pat()
+    (recorded, withdrawn) = (pats_round(4), pats_round(5))
     statuses = simulate(only: [], () => tasks.map_index(4, i => match i {
       0 => ash.substitute(pat, sam).status()
-      1 => record(6, "missed").status()
-      2 => birch.coach.delete("{birch.path}/assignments/5").status()
+      1 => record(recorded, "missed").status()
+      2 => birch.coach.delete("{birch.path}/assignments/{withdrawn}").status()
       else => ash.substitute(pat, lee).status()
     }))
 
