@@ -20,25 +20,19 @@ type PerTeams = Int where 1 <= it <= 4
 type Units = Int where 1 <= it <= 4
 type Amount = Cash where 0.01 <= it <= 1000
 
-// Pat and Lee are school 1's, Sam and Kim are school 2's, and Hal is the pool's. Lee may only judge
-// division 1, and Sam only division 2.
 type JudgeId = Int where 1 <= it <= 5
-const judge_names: List<Text> = ["Pat", "Sam", "Hal", "Lee", "Kim"]
 
-table school_of(judge: JudgeId) -> Int? {
-  1 or 4 => 1
-  2 or 5 => 2
-  else   => none
-}
+// A school's judge has one colleague there, and the pool's has none.
+data Judge { name: Text, school: Int?, colleague: JudgeId?, divisions: List<Int> }
 
-// The other judge of the same school. The pool has no other.
-table colleague_of(judge: JudgeId) -> JudgeId {
-  1    => 4
-  4    => 1
-  2    => 5
-  5    => 2
-  else => 3
-}
+// A judge's id is one more than their place here.
+const roster: List<Judge> = [
+  Judge { name: "Pat", school: 1, colleague: 4, divisions: [1, 2] },
+  Judge { name: "Sam", school: 2, colleague: 5, divisions: [2] },
+  Judge { name: "Hal", school: none, colleague: none, divisions: [1, 2] },
+  Judge { name: "Lee", school: 1, colleague: 1, divisions: [1] },
+  Judge { name: "Kim", school: 2, colleague: 2, divisions: [1, 2] },
+]
 
 type Asker = coach | staff
 
@@ -84,8 +78,15 @@ data Game {
 // No two fees are alike, so a charge at the wrong one shows. Varsity's are those in scene.tests.
 fn new_game() -> Game {
   schools: List<TestSchool> = [new_school("Ash"), new_school("Birch")]
-  _ = (schools[0].new_judge("Pat"), schools[1].new_judge("Sam", [2]), new_pool_judge("Hal"))
-  _ = (schools[0].new_judge("Lee", [1]), schools[1].new_judge("Kim"))
+  for i, judge in roster {
+    id = match judge.school {
+      some(school) => schools[school - 1].new_judge(judge.name, judge.divisions)
+      none => new_pool_judge(judge.name)
+    }
+
+    expect id == i + 1
+  }
+
   novice_terms = `{"judging":{"rounds_owed":3,"per_teams":2},"fees":{"entry_fee":45.01,`
     + `"late_drop_fee":7,"missed_round_fee":3,"hire_fee":19.99,"uncovered_round_fee":31}}`
   expect director().patch("/divisions/2", novice_terms).status() == 200
@@ -109,7 +110,8 @@ fn new_game() -> Game {
     },
   ]
 
-  Game { schools, model: Model { schools: ["Ash", "Birch"], divisions } }
+  names = roster.map(judge => copy judge.name)
+  Game { schools, model: Model { schools: ["Ash", "Birch"], judges: names, divisions } }
 }
 
 fn Game.has_debated(self, division: Int) -> Bool {
@@ -125,8 +127,12 @@ fn Game.is_late(self, division: Int) -> Bool {
   }
 }
 
-fn may_judge(judge: Str, division: Int, round: Int) -> Bool {
-  if division == 1 { judge != "Sam" } else { judge != "Lee" and round != 3 }
+fn Game.may_judge(self, judge_id: Int, division: Int, round: Int) -> Bool {
+  roster[judge_id - 1].divisions.has(division) and @model.divisions[division - 1].rounds.has(round)
+}
+
+fn Game.is_booked(self, judge_id: Int, round: Int) -> Bool {
+  @model.rounds.any(other => other.judge_id == judge_id and other.round == round)
 }
 
 fn Game.drop(edit self, pick: u8) {
@@ -157,28 +163,25 @@ fn Game.reinstate(edit self, pick: u8, asker: Asker) {
 }
 
 // Sends a judge's colleague in their place.
-fn Game.substitute(edit self, first: JudgeId, asker: Asker) {
-  school = @schools[(school_of(first) else 1) - 1]
+fn Game.substitute(edit self, first: Int, asker: Asker) {
+  judge = roster[first - 1]
+  (school, substitute) = (@schools[(judge.school else 1) - 1], judge.colleague else first)
   client = if asker == :staff { director() } else { copy school.coach }
-  reply = client.post("{school.path}/judges/{first}/substitute", substitution(colleague_of(first)))
-  if school_of(first) is none {
+  reply = client.post("{school.path}/judges/{first}/substitute", substitution(substitute))
+  if judge.school is none {
     expect reply.status() == 404
     return
   }
 
-  substitute = judge_names[colleague_of(first) - 1]
   ahead = @model.rounds.sorted_by(round => round.round).filter(round => {
-    round.judge == judge_names[first - 1]
-      and round.outcome == :pledged
-      and not @started_rounds.has(round.round)
+    round.judge_id == first and round.outcome == :pledged and not @started_rounds.has(round.round)
   })
 
   passing = ahead.filter(round => asker == :staff or round.school == school.id)
 
   for round in passing {
-    is_eligible = [round.division, round.seat].all(id => may_judge(substitute, id, round.round))
-    is_booked = @model.rounds.any(other => other.judge == substitute and other.round == round.round)
-    if is_eligible and not is_booked { continue }
+    is_eligible = [round.division, round.seat].all(id => @may_judge(substitute, id, round.round))
+    if is_eligible and not @is_booked(substitute, round.round) { continue }
     expect conflict(reply) == if is_eligible { "judge_booked" } else { "not_eligible" }
     expect reply.text_at("error").contains("round {round.round}")
     return
@@ -188,12 +191,7 @@ fn Game.substitute(edit self, first: JudgeId, asker: Asker) {
   for i, round in passing { expect reply.int_at("items.{i}.id") == round.id }
   for edit round in @model.rounds {
     if passing.any(passed => passed.id == round.id) {
-      round = Round {
-        ..copy round,
-        judge_id: colleague_of(first),
-        judge: substitute,
-        is_in_doubt: false,
-      }
+      round = Round { ..copy round, judge_id: substitute, is_in_doubt: false }
     } else if ahead.any(left => left.id == round.id) {
       round.is_in_doubt = true
     }
@@ -225,12 +223,11 @@ fn Game.run(edit self, step: Step) {
       if status == 200 { team.division = 3 - team.division }
     }
     :assign(school, judge_id, division, round, loan, outcome) => {
-      judge = judge_names[judge_id - 1]
-      is_hired = judge_id == 3 or (school_of(judge_id) != school and loan == :hired)
+      home = roster[judge_id - 1].school
+      is_hired = home is none or (home != school and loan == :hired)
       kind = if is_hired { "hires" } else { "pledges" }
       reply = director().post("/schools/{school}/{kind}", slot(judge_id, round, division))
-      is_refused = not may_judge(judge, division, round)
-        or @model.rounds.any(other => other.judge == judge and other.round == round)
+      is_refused = not @may_judge(judge_id, division, round) or @is_booked(judge_id, round)
       expect reply.status() == if is_refused { 409 } else { 201 }
       if is_refused { return }
       id = new_id(reply)
@@ -242,7 +239,6 @@ fn Game.run(edit self, step: Step) {
         seat: division,
         round,
         judge_id,
-        judge,
         is_hired,
         outcome,
       })
@@ -253,12 +249,13 @@ fn Game.run(edit self, step: Step) {
       round = Round { ..copy round, outcome, is_in_doubt: false }
     }
     :record_elsewhere(pick, outcome) => if not @model.rounds.is_empty() {
-      edit round = @model.rounds[Int(pick) % @model.rounds.size]
+      at = Int(pick) % @model.rounds.size
+      round = @model.rounds[at]
       seat = 3 - round.seat
       status = record_in(seat, round.id, outcome.name).status()
-      expect status == if may_judge(round.judge, seat, round.round) { 200 } else { 409 }
+      expect status == if @may_judge(round.judge_id, seat, round.round) { 200 } else { 409 }
       if status == 200 {
-        round = Round { ..copy round, seat, outcome, is_in_doubt: false }
+        @model.rounds[at] = Round { ..round, seat, outcome, is_in_doubt: false }
       }
     }
     :remove(pick) => if not @model.rounds.is_empty() {
@@ -266,8 +263,7 @@ fn Game.run(edit self, step: Step) {
       expect director().delete("/schools/{round.school}/assignments/{round.id}").status() == 204
     }
     :substitute(pick, asker) => if not @model.rounds.is_empty() {
-      judge = @model.rounds[Int(pick) % @model.rounds.size].judge
-      @substitute((judge_names.find(judge) else panic("every judge is listed")) + 1, asker)
+      @substitute(@model.rounds[Int(pick) % @model.rounds.size].judge_id, asker)
     }
     :move_deadline(division, deadline) => {
       day = match deadline {

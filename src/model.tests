@@ -27,7 +27,6 @@ pub data Round {
   seat: Int,
   round: Int,
   judge_id: Int,
-  judge: Text,
   is_hired: Bool,
   outcome: Outcome = :pledged,
   is_in_doubt: Bool = false,
@@ -38,9 +37,10 @@ pub data Waiver { id: Int, school: Int, division: Int, charge: Charge, quantity:
 // A refund has a negative amount.
 pub data Payment { id: Int, school: Int, amount: Cash, is_reversed: Bool = false }
 
-// A school's id is one more than its place in `schools`.
+// A school's id is one more than its place in `schools`, and likewise a judge's in `judges`.
 pub data Model {
   schools: List<Text>,
+  judges: List<Text>,
   divisions: List<Terms>,
   teams: List<Team> = [],
   rounds: List<Round> = [],
@@ -113,7 +113,7 @@ fn waived_line(usual: Line, waivers: [Waiver]) -> Line? {
   }
 }
 
-fn section(terms: Terms, teams: [Team], rounds: [Round], waivers: [Waiver]) -> Section {
+fn Model.section(self, terms: Terms, teams: [Team], rounds: [Round], waivers: [Waiver]) -> Section {
   entries = teams.count(team => team.status != :dropped)
   judging = match_judges(terms.owed_by(entries), rounds)
   var lines = List<Line>()
@@ -139,7 +139,7 @@ fn section(terms: Terms, teams: [Team], rounds: [Round], waivers: [Waiver]) -> S
     teams: teams.map(team => ListedTeam { name: team.name, status: team.status }),
     rounds: rounds.sorted_by(round => round.round).map(round => ListedRound {
       round: round.round,
-      judge: round.judge,
+      judge: @judges[round.judge_id - 1],
       is_hired: round.is_hired,
       attendance: round.outcome,
     }),
@@ -153,7 +153,7 @@ fn Model.priced(self, school: Int) -> Statement {
   var statement = Statement { sections: [], total: 0 }
   for terms in @divisions {
     waivers = @waivers.filter(waiver => waiver.school == school and waiver.division == terms.id)
-    part = section(terms, @teams_of(school, terms), @rounds_of(school, terms), waivers)
+    part = @section(terms, @teams_of(school, terms), @rounds_of(school, terms), waivers)
     if part.teams.is_empty() and part.rounds.is_empty() { continue }
     statement.total += part.subtotal
     statement.sections.push(part)
@@ -277,7 +277,7 @@ pub fn Model.shortages(self) -> Text {
         id: doubtful.id,
         school_id: doubtful.school,
         judge_id: doubtful.judge_id,
-        judge: doubtful.judge,
+        judge: @judges[doubtful.judge_id - 1],
         division_id: doubtful.division,
         seated_division_id: doubtful.seat,
         round,
