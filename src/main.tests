@@ -1,7 +1,7 @@
 // Runs generated tournaments on the server and on the plain model in model.tests.
 import json
 import keys
-import server/scenarios
+import server/scenarios { Reply }
 import ./model { Cash, Charge, Model, Outcome, Payment, Round, Team, Terms, Waiver }
 import ./scene {
   TestSchool, conflict, director, new_id, new_pool_judge, new_school, pass_deadline,
@@ -135,8 +135,47 @@ fn Game.is_booked(self, judge_id: Int, round: Int) -> Bool {
   @model.rounds.any(other => other.judge_id == judge_id and other.round == round)
 }
 
+// ## Steps
+// Each sends its request, checks the reply, and makes the same change to the model.
+
+fn Game.run(edit self, step: Step) {
+  match step {
+    :enter(school, division) => @enter(school, division)
+    :drop(pick) => @drop(pick)
+    :drop_late(pick) => @drop_late(pick)
+    :reinstate(pick, asker) => @reinstate(pick, asker)
+    :switch_division(pick) => @switch_division(pick)
+    :assign(school, judge_id, division, round, loan, outcome) =>
+      @assign(school, judge_id, division, round, loan, outcome)
+    :correct(pick, outcome) => @correct(pick, outcome)
+    :record_elsewhere(pick, outcome) => @record_elsewhere(pick, outcome)
+    :remove(pick) => @remove(pick)
+    :substitute(pick, asker) => @substitute(pick, asker)
+    :move_deadline(division, deadline) => @move_deadline(division, deadline)
+    :set_ratio(division, rounds_owed, per_teams) => @set_ratio(division, rounds_owed, per_teams)
+    :start(round) => @start(round)
+    :put_off(round) => @put_off(round)
+    :waive(school, division, charge, quantity) => @waive(school, division, charge, quantity)
+    :remove_waiver(pick) => @remove_waiver(pick)
+    :pay(school, amount) => @pay(school, amount)
+    :refund(school, amount) => @refund(school, amount)
+    :reverse_payment(pick) => @reverse_payment(pick)
+  }
+}
+
+// A step that has nothing to pick from does nothing.
+fn place(pick: u8, size: Size) -> Int? {
+  if size == 0 { none } else { Int(pick) % size }
+}
+
+fn Game.enter(edit self, school: Int, division: Int) {
+  name = "Team {@model.teams.size}"
+  id = new_id(@schools[school - 1].enter(name, division))
+  @model.teams.push(Team { id, school, division, name })
+}
+
 fn Game.drop(edit self, pick: u8) {
-  at = Int(pick) % @model.teams.size
+  at = place(pick, @model.teams.size) else return
   is_late = @is_late(@model.teams[at].division)
   edit team = @model.teams[at]
   if team.status == :entered {
@@ -146,8 +185,14 @@ fn Game.drop(edit self, pick: u8) {
   expect @schools[team.school - 1].drop(team.id) == team.status.name
 }
 
+fn Game.drop_late(edit self, pick: u8) {
+  if not @has_day_passed { pass_deadline() }
+  @has_day_passed = true
+  @drop(pick)
+}
+
 fn Game.reinstate(edit self, pick: u8, asker: Asker) {
-  at = Int(pick) % @model.teams.size
+  at = place(pick, @model.teams.size) else return
   team = @model.teams[at]
   school = @schools[team.school - 1]
   client = if asker == :staff { director() } else { copy school.coach }
@@ -162,8 +207,69 @@ fn Game.reinstate(edit self, pick: u8, asker: Asker) {
   }
 }
 
-// Sends a judge's colleague in their place.
-fn Game.substitute(edit self, first: Int, asker: Asker) {
+fn Game.switch_division(edit self, pick: u8) {
+  at = place(pick, @model.teams.size) else return
+  is_late = @is_late(@model.teams[at].division)
+  edit team = @model.teams[at]
+  school = @schools[team.school - 1]
+  body = json.object().put("division_id", 3 - team.division).finish()
+  status = school.coach.patch("{school.path}/teams/{team.id}", body).status()
+  expect status == if team.status != :entered or is_late { 409 } else { 200 }
+  if status == 200 { team.division = 3 - team.division }
+}
+
+fn Game.assign(
+  edit self,
+  school: Int,
+  judge_id: Int,
+  division: Int,
+  round: Int,
+  loan: Loan,
+  outcome: Outcome,
+) {
+  home = roster[judge_id - 1].school
+  is_hired = home is none or (home != school and loan == :hired)
+  kind = if is_hired { "hires" } else { "pledges" }
+  reply = director().post("/schools/{school}/{kind}", slot(judge_id, round, division))
+  if not @may_judge(judge_id, division, round) or @is_booked(judge_id, round) {
+    expect reply.status() == 409
+    return
+  }
+
+  id = new_id(reply)
+  if outcome != :pledged { expect record(id, outcome.name).status() == 200 }
+  added = Round { id, school, division, seat: division, round, judge_id, is_hired, outcome }
+  @model.rounds.push(added)
+}
+
+fn Game.correct(edit self, pick: u8, outcome: Outcome) {
+  at = place(pick, @model.rounds.size) else return
+  edit round = @model.rounds[at]
+  expect record(round.id, outcome.name).status() == 200
+  round = Round { ..round, outcome, is_in_doubt: false }
+}
+
+fn Game.record_elsewhere(edit self, pick: u8, outcome: Outcome) {
+  at = place(pick, @model.rounds.size) else return
+  round = @model.rounds[at]
+  seat = 3 - round.seat
+  status = record_in(seat, round.id, outcome.name).status()
+  expect status == if @may_judge(round.judge_id, seat, round.round) { 200 } else { 409 }
+  if status == 200 {
+    @model.rounds[at] = Round { ..round, seat, outcome, is_in_doubt: false }
+  }
+}
+
+fn Game.remove(edit self, pick: u8) {
+  at = place(pick, @model.rounds.size) else return
+  round = @model.rounds.remove(at)
+  expect director().delete("/schools/{round.school}/assignments/{round.id}").status() == 204
+}
+
+// Sends the colleague of a round's judge in their place.
+fn Game.substitute(edit self, pick: u8, asker: Asker) {
+  at = place(pick, @model.rounds.size) else return
+  first = @model.rounds[at].judge_id
   judge = roster[first - 1]
   (school, substitute) = (@schools[(judge.school else 1) - 1], judge.colleague else first)
   client = if asker == :staff { director() } else { copy school.coach }
@@ -178,7 +284,6 @@ fn Game.substitute(edit self, first: Int, asker: Asker) {
   })
 
   passing = ahead.filter(round => asker == :staff or round.school == school.id)
-
   for round in passing {
     is_eligible = [round.division, round.seat].all(id => @may_judge(substitute, id, round.round))
     if is_eligible and not @is_booked(substitute, round.round) { continue }
@@ -198,126 +303,69 @@ fn Game.substitute(edit self, first: Int, asker: Asker) {
   }
 }
 
-fn Game.run(edit self, step: Step) {
-  match step {
-    :enter(school, division) => {
-      name = "Team {@model.teams.size}"
-      id = new_id(@schools[school - 1].enter(name, division))
-      @model.teams.push(Team { id, school, division, name })
-    }
-    :drop(pick) => @drop(pick)
-    :drop_late(pick) => {
-      if not @has_day_passed { pass_deadline() }
-      @has_day_passed = true
-      @drop(pick)
-    }
-    :reinstate(pick, asker) => @reinstate(pick, asker)
-    :switch_division(pick) => {
-      at = Int(pick) % @model.teams.size
-      is_late = @is_late(@model.teams[at].division)
-      edit team = @model.teams[at]
-      school = @schools[team.school - 1]
-      body = json.object().put("division_id", 3 - team.division).finish()
-      status = school.coach.patch("{school.path}/teams/{team.id}", body).status()
-      expect status == if team.status != :entered or is_late { 409 } else { 200 }
-      if status == 200 { team.division = 3 - team.division }
-    }
-    :assign(school, judge_id, division, round, loan, outcome) => {
-      home = roster[judge_id - 1].school
-      is_hired = home is none or (home != school and loan == :hired)
-      kind = if is_hired { "hires" } else { "pledges" }
-      reply = director().post("/schools/{school}/{kind}", slot(judge_id, round, division))
-      is_refused = not @may_judge(judge_id, division, round) or @is_booked(judge_id, round)
-      expect reply.status() == if is_refused { 409 } else { 201 }
-      if is_refused { return }
-      id = new_id(reply)
-      if outcome != :pledged { expect record(id, outcome.name).status() == 200 }
-      @model.rounds.push(Round {
-        id,
-        school,
-        division,
-        seat: division,
-        round,
-        judge_id,
-        is_hired,
-        outcome,
-      })
-    }
-    :correct(pick, outcome) => if not @model.rounds.is_empty() {
-      edit round = @model.rounds[Int(pick) % @model.rounds.size]
-      expect record(round.id, outcome.name).status() == 200
-      round = Round { ..copy round, outcome, is_in_doubt: false }
-    }
-    :record_elsewhere(pick, outcome) => if not @model.rounds.is_empty() {
-      at = Int(pick) % @model.rounds.size
-      round = @model.rounds[at]
-      seat = 3 - round.seat
-      status = record_in(seat, round.id, outcome.name).status()
-      expect status == if @may_judge(round.judge_id, seat, round.round) { 200 } else { 409 }
-      if status == 200 {
-        @model.rounds[at] = Round { ..round, seat, outcome, is_in_doubt: false }
-      }
-    }
-    :remove(pick) => if not @model.rounds.is_empty() {
-      round = @model.rounds.remove(Int(pick) % @model.rounds.size)
-      expect director().delete("/schools/{round.school}/assignments/{round.id}").status() == 204
-    }
-    :substitute(pick, asker) => if not @model.rounds.is_empty() {
-      @substitute(@model.rounds[Int(pick) % @model.rounds.size].judge_id, asker)
-    }
-    :move_deadline(division, deadline) => {
-      day = match deadline {
-        :usual => "03-02"
-        :passed => "02-01"
-        :extended => "04-01"
-      }
+fn Game.move_deadline(edit self, division: Int, deadline: Deadline) {
+  day = match deadline {
+    :usual => "03-02"
+    :passed => "02-01"
+    :extended => "04-01"
+  }
 
-      set_deadline("2027-{day}T00:00:00Z", division)
-      @deadlines[division - 1] = deadline
-    }
-    :set_ratio(division, rounds_owed, per_teams) => {
-      ratio = json.object().put("rounds_owed", rounds_owed).put("per_teams", per_teams)
-      body = json.object().object("judging", ratio).finish()
-      expect director().patch("/divisions/{division}", body).status() == 200
-      edit terms = @model.divisions[division - 1]
-      terms.rounds_owed = rounds_owed
-      terms.per_teams = per_teams
-    }
-    :start(round) => {
-      start_round(round)
-      @started_rounds.push(round)
-    }
-    :put_off(round) => {
-      schedule_round(round, "2027-03-03T18:00:00Z")
-      @started_rounds.retain(started => started != round)
-    }
-    :waive(school, division, charge, quantity) => {
-      id = new_id(@schools[school - 1].waive(quantity, charge.name, division))
-      @model.waivers.push(Waiver { id, school, division, charge, quantity })
-    }
-    :remove_waiver(pick) => if not @model.waivers.is_empty() {
-      waiver = @model.waivers.remove(Int(pick) % @model.waivers.size)
-      expect @schools[waiver.school - 1].remove_waiver(waiver.id).status() == 204
-    }
-    :pay(school, amount) => {
-      id = new_id(@schools[school - 1].pay("{amount}"))
-      @model.payments.push(Payment { id, school, amount })
-    }
-    :refund(school, amount) => {
-      reply = @schools[school - 1].refund("{amount}")
-      if @model.balance(school).balance + amount > 0 {
-        expect conflict(reply) == "over_credit"
-      } else {
-        @model.payments.push(Payment { id: new_id(reply), school, amount: Cash(amount) * -1 })
-      }
-    }
-    :reverse_payment(pick) => if not @model.payments.is_empty() {
-      edit payment = @model.payments[Int(pick) % @model.payments.size]
-      expect @schools[payment.school - 1].reverse_payment(payment.id).status() == 200
-      payment.is_reversed = true
-    }
+  set_deadline("2027-{day}T00:00:00Z", division)
+  @deadlines[division - 1] = deadline
+}
+
+fn Game.set_ratio(edit self, division: Int, rounds_owed: Int, per_teams: Int) {
+  ratio = json.object().put("rounds_owed", rounds_owed).put("per_teams", per_teams)
+  body = json.object().object("judging", ratio).finish()
+  expect director().patch("/divisions/{division}", body).status() == 200
+  edit terms = @model.divisions[division - 1]
+  terms.rounds_owed = rounds_owed
+  terms.per_teams = per_teams
+}
+
+fn Game.start(edit self, round: Int) {
+  start_round(round)
+  @started_rounds.push(round)
+}
+
+fn Game.put_off(edit self, round: Int) {
+  schedule_round(round, "2027-03-03T18:00:00Z")
+  @started_rounds.retain(started => started != round)
+}
+
+fn Game.waive(edit self, school: Int, division: Int, charge: Charge, quantity: Int) {
+  id = new_id(@schools[school - 1].waive(quantity, charge.name, division))
+  @model.waivers.push(Waiver { id, school, division, charge, quantity })
+}
+
+fn Game.remove_waiver(edit self, pick: u8) {
+  at = place(pick, @model.waivers.size) else return
+  waiver = @model.waivers.remove(at)
+  expect @schools[waiver.school - 1].remove_waiver(waiver.id).status() == 204
+}
+
+fn Game.pay(edit self, school: Int, amount: Cash) {
+  id = new_id(@schools[school - 1].pay("{amount}"))
+  @model.payments.push(Payment { id, school, amount })
+}
+
+fn Game.refund(edit self, school: Int, amount: Cash) {
+  reply = @schools[school - 1].refund("{amount}")
+  if @model.balance(school).balance + amount > 0 {
+    expect conflict(reply) == "over_credit"
+  } else {
+    @model.payments.push(Payment { id: new_id(reply), school, amount: -amount })
   }
 }
+
+fn Game.reverse_payment(edit self, pick: u8) {
+  at = place(pick, @model.payments.size) else return
+  edit payment = @model.payments[at]
+  expect @schools[payment.school - 1].reverse_payment(payment.id).status() == 200
+  payment.is_reversed = true
+}
+
+// ## Whole tournaments
 
 // Starting with these means that even a short run has debates to staff, and judging to match.
 const opening: List<Step> = [
@@ -335,68 +383,87 @@ const corrections: List<Step> = [
   :waive(2, 2, :entry, 1),
 ]
 
-// Voids the bill that was sent with this reply, and returns how it should read from then on.
-fn void_and_foresee(sent: scenarios.Reply) -> Text {
-  voided_at = void(new_id(sent)).json_at("voided_at")
-  "{sent.body[..sent.body.size - 1]},\"voided_at\":{voided_at}}"
-}
-
 fn play(steps: [Step]) {
   with_tournament(() => {
     var game = new_game()
-    for step in opening + steps {
-      game.run(step)
-
-      // A later step could take a round off the list before it had been seen there.
-      if step is :substitute(_, _) or game.model.rounds.any(round => round.is_in_doubt) {
-        expect director().get("/shortages").body == game.model.shortages()
-      }
-    }
-
-    shortages = director().get("/shortages").body
-    expect shortages == game.model.shortages()
-    for school in game.schools {
-      expect school.coach.get("{school.path}/obligations").json_at("items")
-        == game.model.obligations(school.id)
-      expect school.coach.get("{school.path}/statement").body == game.model.statement(school.id)
-      expect school.balance().body == json.encode(game.model.balance(school.id))
-    }
-
-    expect director().get("/balances").body == game.model.balances(billed: 0)
-    foretold = game.schools.map(school => school.charged())
-
-    // Every judge who is still pledged comes.
-    pass_last_round()
-    for at in 0..game.model.rounds.size {
-      if game.model.rounds[at].outcome == :pledged { game.run(:correct(u8(at), :judged)) }
-    }
-
-    short_schools = json.parse(shortages).at("schools").items().list()
-    var sent = List<scenarios.Reply>()
-    for school in game.schools {
-      sent.push(school.send_bill())
-      bill = sent[school.id - 1].json_at("statement")
-      expect bill == game.model.statement(school.id)
-      expect json.parse(bill).at("total").json() == foretold[school.id - 1]
-      expect school.balance().body == json.encode(game.model.balance(school.id, is_final: true))
-      expect director().get("/balances").body == game.model.balances(billed: school.id)
-
-      // What a school was told it was short of is what it's charged for.
-      short = short_schools.filter(row => row.at("school_id").int() == school.id)
-      sections = json.parse(bill).at("sections").items().list()
-      expect short.sum(row => row.at("short").int())
-        == sections.sum(part => part.at("judging").at("uncovered").int())
-    }
-
-    // Each bill reads as it was sent, even once it's voided and the records have moved on.
-    for bill in sent {
-      expect director().get("/bills/{new_id(bill)}").body == bill.body
-    }
-
-    voided = sent.map(bill => void_and_foresee(bill))
-    for step in corrections { game.run(step) }
-    expect sent.map(bill => director().get("/bills/{new_id(bill)}").body) == voided
+    game.run_all(opening + steps)
+    forecasts = game.compare_forecasts()
+    game.finish_rounds()
+    game.void_bills(game.send_bills(forecasts))
   })
+}
+
+fn Game.run_all(edit self, steps: [Step]) {
+  for step in steps {
+    @run(step)
+
+    // A later step could take a round off the list before it had been seen there.
+    if step is :substitute(_, _) or @model.rounds.any(round => round.is_in_doubt) {
+      expect director().get("/shortages").body == @model.shortages()
+    }
+  }
+}
+
+// What the server said beforehand that a school would be charged, and how many rounds it was short.
+data Forecast { charged: Text, short: Int }
+
+// Returns each school's forecast.
+fn Game.compare_forecasts(self) -> List<Forecast> {
+  shortages = director().get("/shortages").body
+  expect shortages == @model.shortages()
+  for school in @schools {
+    expect school.coach.get("{school.path}/obligations").json_at("items")
+      == @model.obligations(school.id)
+    expect school.statement().body == @model.statement(school.id)
+    expect school.balance().body == json.encode(@model.balance(school.id))
+  }
+
+  expect director().get("/balances").body == @model.balances(billed: 0)
+  short_schools = json.parse(shortages).at("schools").items().list()
+  @schools.map(school => {
+    rows = short_schools.filter(row => row.at("school_id").int() == school.id)
+    Forecast { charged: school.charged(), short: rows.sum(row => row.at("short").int()) }
+  })
+}
+
+// Every judge who is still pledged comes.
+fn Game.finish_rounds(edit self) {
+  pass_last_round()
+  for at in 0..@model.rounds.size {
+    if @model.rounds[at].outcome == :pledged { @correct(u8(at), :judged) }
+  }
+}
+
+// Each bill has to agree with the model, and to bear out its school's forecast.
+fn Game.send_bills(self, forecasts: [Forecast]) -> List<Reply> {
+  @schools.map(school => {
+    sent = school.send_bill()
+    bill = sent.json_at("statement")
+    expect bill == @model.statement(school.id)
+    expect school.balance().body == json.encode(@model.balance(school.id, is_final: true))
+    expect director().get("/balances").body == @model.balances(billed: school.id)
+
+    forecast = forecasts[school.id - 1]
+    sections = json.parse(bill).at("sections").items().list()
+    expect sent.json_at("statement.total") == forecast.charged
+    expect sections.sum(part => part.at("judging").at("uncovered").int()) == forecast.short
+    sent
+  })
+}
+
+// Each bill reads as it was sent, even once it's voided and the records have moved on.
+fn Game.void_bills(edit self, sent: [Reply]) {
+  for bill in sent {
+    expect director().get("/bills/{new_id(bill)}").body == bill.body
+  }
+
+  voided = sent.map(bill => {
+    voided_at = void(new_id(bill)).json_at("voided_at")
+    "{bill.body[..bill.body.size - 1]},\"voided_at\":{voided_at}}"
+  })
+
+  for step in corrections { @run(step) }
+  expect sent.map(bill => director().get("/bills/{new_id(bill)}").body) == voided
 }
 
 test "statements, bills, balances and shortages agree with a plain model" (steps: Steps) {
