@@ -5,7 +5,6 @@ import json { Json }
 import sql { Row }
 import server/db { Page, Tx }
 import server/http { Created }
-import server/row
 import server/row_ids { Id }
 import server/verbs { Verbs }
 import ./access { Assignments, Bearer, ForSchool, Staff }
@@ -13,6 +12,7 @@ import ./divisions
 import ./fields { Paging }
 import ./judges { Judge }
 import ./judging { Attendance }
+import ./quotas
 import ./rounds { RoundNumber }
 
 pub fn add_routes(edit router: http.Router<Bearer>) {
@@ -21,8 +21,6 @@ pub fn add_routes(edit router: http.Router<Bearer>) {
   router.change("POST /schools/:school_id/hires", hire)
   router.change("DELETE /schools/:school_id/assignments/:id", withdraw)
 }
-
-const max_assignments = 10_000
 
 // The round counts toward `division_id`, wherever staff seat the judge.
 pub data Assignment is Json, Row {
@@ -110,10 +108,7 @@ pub fn check_may_judge(edit tx: Tx, judge: Judge, division_id: Int, round: Round
 
 fn assign(agent: ForSchool, edit tx: Tx, slot: Slot, is_hired: Bool) -> Assignment {
   assignments = access.assignments_of(agent)
-  if row.required(tx.one<Int>("select count(*) from {assignments}")) >= max_assignments {
-    fail error.conflict("A school can have {max_assignments} assignments.", code: "over_quota")
-  }
-
+  quotas.check_room(edit tx, :assignments, assignments)
   id = tx.execute_one<Int>("""
     insert into {access.editable_assignments(agent)}
       (school_id, judge_id, division_id, round, is_hired)

@@ -12,6 +12,7 @@ import ./charges { Fees }
 import ./fields { Items, Name }
 import ./judging { Ratio }
 import ./ledger { Terms }
+import ./quotas
 import ./rounds { RoundNumber }
 
 pub fn add_routes(edit router: http.Router<Bearer>) {
@@ -19,8 +20,6 @@ pub fn add_routes(edit router: http.Router<Bearer>) {
   router.change("PATCH /divisions/:id", change_division)
   router.query("GET /divisions", list_divisions)
 }
-
-const max_divisions = 50
 
 type RoundNumbers = Set<RoundNumber> where not it.is_empty(), "needs at least one round"
 
@@ -73,10 +72,7 @@ fn list_divisions(_: Member, edit tx: Tx) -> Items<Division> {
 
 fn add_division(director: Director, edit tx: Tx, new: Details) -> Created<Division> {
   divisions = access.editable_divisions(director)
-  if row.required(tx.one<Int>("select count(*) from {divisions}")) >= max_divisions {
-    fail error.conflict("A tournament can have {max_divisions} divisions.", code: "over_quota")
-  }
-
+  quotas.check_room(edit tx, :divisions, divisions.read_only())
   check_name_is_free(edit tx, new.name)
   tx.insert(divisions, new.columns())
   id = row.required(tx.one<Int>("select id from {divisions} where name = {new.name}"))

@@ -12,6 +12,7 @@ import server/row_ids { Id }
 import server/verbs { Verbs }
 import ./access { Bearer, ForSchool, Judges, Staff }
 import ./fields { Name, Paging }
+import ./quotas
 
 pub fn add_routes(edit router: http.Router<Bearer>) {
   router.query("GET /schools/:school_id/judges", list_school_judges)
@@ -20,9 +21,6 @@ pub fn add_routes(edit router: http.Router<Bearer>) {
   router.change("POST /judges", add_pool_judge)
   router.change("PATCH /judges/:id", change_judge)
 }
-
-// For each school, and for the pool.
-const max_judges = 1000
 
 // The address is what tells one person from another.
 type Email = Text where is_email(it), "must be an email address"
@@ -78,10 +76,7 @@ fn add_pool_judge(staff: Staff, edit tx: Tx, new: Details) -> Created<Judge> {
 }
 
 fn register(edit tx: Tx, roster: Roster, school_id: Int?, new: Details) -> Judge {
-  if row.required(tx.one<Int>("select count(*) from {roster}")) >= max_judges {
-    fail error.conflict("A school or the pool can have {max_judges} judges.", code: "over_quota")
-  }
-
+  quotas.check_room(edit tx, :judges, roster.read_only())
   email = unicode.lower(new.email)
   key = free_email_key(edit tx, email, judge_id: none)
   id = row.required(tx.execute_one<Int>("""

@@ -13,6 +13,7 @@ import ./access { Bearer, Director, ForSchool, Payments, Staff }
 import ./balances
 import ./charges { Money }
 import ./fields { Items, Name }
+import ./quotas
 
 pub fn add_routes(edit router: http.Router<Bearer>) {
   router.query("GET /schools/:school_id/payments", list_payments)
@@ -20,8 +21,6 @@ pub fn add_routes(edit router: http.Router<Bearer>) {
   router.change("POST /schools/:school_id/refunds", record_refund)
   router.change("POST /schools/:school_id/payments/:id/reverse", reverse_payment)
 }
-
-const max_payments = 1000
 
 type Kind = payment | refund
 Kind is Json
@@ -97,12 +96,7 @@ fn is_repeat(agent: ForSchool, edit tx: Tx, kind: Kind, reference: Name?) -> Boo
 fn reference_key(reference: Str) -> Text { unicode.name_key(unicode.words(reference).join("")) }
 
 fn check_quota(agent: ForSchool, edit tx: Tx) {
-  if row.required(tx.one<Int>("select count(*) from {access.payments_of(agent)}")) >= max_payments {
-    fail error.conflict(
-      "A school can have {max_payments} payments and refunds.",
-      code: "over_quota",
-    )
-  }
+  quotas.check_room(edit tx, :payments, access.payments_of(agent))
 }
 
 fn reverse_payment(director: Director, edit tx: Tx, school_id: Int, id: Int) -> Payment {

@@ -4,28 +4,23 @@ import json { Json }
 import sql { Row }
 import server/db { Page, Tx }
 import server/http { Created }
-import server/row
 import server/row_ids { Id }
 import server/verbs { Verbs }
 import ./access { Bearer, Director, Member, Schools }
 import ./fields { Name, Paging }
+import ./quotas
 
 pub fn add_routes(edit router: http.Router<Bearer>) {
   router.change("POST /schools", add_school)
   router.query("GET /schools", list_schools)
 }
 
-const max_schools = 1000
-
 data School is Json, Row { id: Id<Schools>, name: Text }
 data NewSchool is Json { name: Name }
 
 fn add_school(director: Director, edit tx: Tx, new: NewSchool) -> Created<School> {
   schools = access.editable_schools(director)
-  if row.required(tx.one<Int>("select count(*) from {schools}")) >= max_schools {
-    fail error.conflict("A tournament can have {max_schools} schools.", code: "over_quota")
-  }
-
+  quotas.check_room(edit tx, :schools, schools.read_only())
   Created(
     tx.execute_one<School>("""
       insert into {schools} (name) values ({new.name}) on conflict (name) do nothing returning *

@@ -12,6 +12,7 @@ import ./database
 import ./divisions
 import ./fields { Items, Name }
 import ./judging { Cutoff, TeamStatus }
+import ./quotas
 import ./rounds
 
 pub fn add_routes(edit router: http.Router<Bearer>) {
@@ -21,8 +22,6 @@ pub fn add_routes(edit router: http.Router<Bearer>) {
   router.change("POST /schools/:school_id/teams/:id/drop", drop_team)
   router.change("POST /schools/:school_id/teams/:id/reinstate", reinstate_team)
 }
-
-const max_teams = 1000
 
 data Entry is Json { name: Name, division_id: Int }
 
@@ -40,10 +39,7 @@ fn list_teams(agent: ForSchool, edit tx: Tx) -> Items<Team> {
 
 fn enter_team(agent: ForSchool, edit tx: Tx, entry: Entry) -> Created<Team> {
   teams = access.teams_of(agent)
-  if row.required(tx.one<Int>("select count(*) from {teams}")) >= max_teams {
-    fail error.conflict("A school can enter {max_teams} teams.", code: "over_quota")
-  }
-
+  quotas.check_room(edit tx, :teams, teams.read_only())
   check_entry(agent, edit tx, entry)
   Created(row.required(tx.execute_one<Team>("""
     insert into {teams} (school_id, division_id, name)

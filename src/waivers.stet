@@ -12,14 +12,13 @@ import ./access { Bearer, Director, ForSchool, Waivers }
 import ./charges { Charge, WaivedUnits }
 import ./divisions
 import ./fields { Items, Name }
+import ./quotas
 
 pub fn add_routes(edit router: http.Router<Bearer>) {
   router.query("GET /schools/:school_id/waivers", list_waivers)
   router.change("POST /schools/:school_id/waivers", grant_waiver)
   router.change("DELETE /schools/:school_id/waivers/:id", remove_waiver)
 }
-
-const max_waivers = 1000
 
 data Grant is Json { division_id: Int, charge: Charge, quantity: WaivedUnits, reason: Name }
 
@@ -39,10 +38,7 @@ fn grant_waiver(director: Director, edit tx: Tx, school_id: Int, grant: Grant) -
   agent = access.director_for_school(director, edit tx, school_id)
   _ = divisions.find(edit tx, grant.division_id)
   waivers = access.editable_waivers(director, agent)
-  if row.required(tx.one<Int>("select count(*) from {waivers}")) >= max_waivers {
-    fail error.conflict("A school can have {max_waivers} waivers.", code: "over_quota")
-  }
-
+  quotas.check_room(edit tx, :waivers, waivers.read_only())
   Created(row.required(tx.execute_one<Waiver>("""
     insert into {waivers} (school_id, division_id, charge, quantity, reason)
     values ({school_id}, {grant.division_id}, {grant.charge}, {grant.quantity}, {grant.reason})
