@@ -56,10 +56,7 @@ fn send_bill(director: Director, edit tx: Tx, school_id: Int) -> Created<Bill> {
   check_ready(agent, edit tx)
 
   statement = statements.current(agent, edit tx)
-  school = row.required(
-    tx.one<Text>("select name from {access.editable_schools(director)} where id = {school_id}")
-  )
-
+  school = row.required(tx.one<Text>("select name from {access.school_of(agent)}"))
   Created(row.required(tx.execute_one<Bill>("""
     insert into {access.editable_bills(director)} (school_id, school, total, statement)
     values ({school_id}, {school}, {statement.total}, {json.AsText(statement)}) returning *

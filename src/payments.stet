@@ -12,7 +12,7 @@ import server/verbs { Verbs }
 import ./access { Bearer, Director, ForSchool, Payments, Staff }
 import ./balances
 import ./charges { Money }
-import ./fields { Items, Name }
+import ./fields { Items, ShortText }
 import ./quotas
 
 pub fn add_routes(edit router: http.Router<Bearer>) {
@@ -27,7 +27,8 @@ Kind is Json
 Kind is Row
 
 type Amount = Money where 0.01 <= it <= 1_000_000
-data Transfer is Json { amount: Amount, reference: Name? }
+type Reference = ShortText
+data Transfer is Json { amount: Amount, reference: Reference? }
 
 data Payment is Json, Row {
   id: Id<Payments>,
@@ -44,11 +45,7 @@ fn list_payments(agent: ForSchool, edit tx: Tx) -> Items<Payment> {
 
 fn record_payment(staff: Staff, edit tx: Tx, school_id: Int, paid: Transfer) -> Created<Payment> {
   agent = access.staff_for_school(staff, edit tx, school_id)
-  check_quota(agent, edit tx)
-  if is_repeat(agent, edit tx, :payment, paid.reference) {
-    fail error.conflict("That school has a payment with that reference.", code: "duplicate_payment")
-  }
-
+  check_may_record(agent, edit tx, :payment, paid.reference)
   Created(row.required(tx.execute_one<Payment>("""
     insert into {access.receivable_payments(staff, agent)} (school_id, kind, amount, reference)
     values ({school_id}, {Kind.payment}, {paid.amount}, {paid.reference}) returning *
@@ -64,11 +61,7 @@ fn record_refund(
   refund: Transfer,
 ) -> Created<Payment> {
   agent = access.director_for_school(director, edit tx, school_id)
-  check_quota(agent, edit tx)
-  if is_repeat(agent, edit tx, :refund, refund.reference) {
-    fail error.conflict("That school has a refund with that reference.", code: "duplicate_refund")
-  }
-
+  check_may_record(agent, edit tx, :refund, refund.reference)
   balance = balances.current(agent, edit tx)
   if not balance.may_refund(refund.amount) {
     fail error.conflict("That's more than the school's credit.", code: "over_credit")
@@ -80,11 +73,23 @@ fn record_refund(
     """)))
 }
 
+fn check_may_record(agent: ForSchool, edit tx: Tx, kind: Kind, reference: Reference?) {
+  quotas.check_room(edit tx, :payments, access.payments_of(agent))
+  if reference is some(typed) and is_repeat(agent, edit tx, kind, typed) {
+    code: error.Sentence = match kind {
+      :payment => "duplicate_payment"
+      :refund => "duplicate_refund"
+    }
+
+    fail error.conflict("That school has a {kind} with that reference.", code: code)
+  }
+}
+
 // The references are compared here and not by an index, since SQL's idea of case depends on its
 // locale, and some stored records are repeats already. The quota keeps them few, and the
 // transaction's level keeps the answer true until it commits.
-fn is_repeat(agent: ForSchool, edit tx: Tx, kind: Kind, reference: Name?) -> Bool {
-  key = reference_key(reference else return false)
+fn is_repeat(agent: ForSchool, edit tx: Tx, kind: Kind, reference: Reference) -> Bool {
+  key = reference_key(reference)
   in_use = tx.all<Text>("""
     select reference from {access.payments_of(agent)}
     where kind = {kind} and reversed_at is null and reference is not null
@@ -94,10 +99,6 @@ fn is_repeat(agent: ForSchool, edit tx: Tx, kind: Kind, reference: Name?) -> Boo
 
 // References that differ only in case or spaces have the same key.
 fn reference_key(reference: Str) -> Text { unicode.name_key(unicode.words(reference).join("")) }
-
-fn check_quota(agent: ForSchool, edit tx: Tx) {
-  quotas.check_room(edit tx, :payments, access.payments_of(agent))
-}
 
 fn reverse_payment(director: Director, edit tx: Tx, school_id: Int, id: Int) -> Payment {
   agent = access.director_for_school(director, edit tx, school_id)

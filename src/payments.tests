@@ -50,7 +50,9 @@ test "a school can't repeat a reference until that payment is reversed" {
   with_tournament(() => {
     (ash, birch) = (new_school("Ash"), new_school("Birch"))
     first = new_id(ash.pay("5", "7"))
-    expect conflict(ash.pay("6", "7")) == "duplicate_payment"
+    repeat = ash.pay("6", "7")
+    expect conflict(repeat) == "duplicate_payment"
+    expect repeat.text_at("error") == "That school has a payment with that reference."
     _ = (new_id(birch.pay("5", "7")), new_id(ash.pay("5")), new_id(ash.pay("5")))
 
     expect ash.reverse_payment(first).status() == 200
@@ -178,7 +180,9 @@ test "money isn't recorded twice, whatever the case or the spaces in its referen
 
     refund = new_id(ash.refund("50", "chk 7"))
     for amount in ["50", "60"] {
-      expect conflict(ash.refund(amount, "CHK 7")) == "duplicate_refund"
+      repeat = ash.refund(amount, "CHK 7")
+      expect conflict(repeat) == "duplicate_refund"
+      expect repeat.text_at("error") == "That school has a refund with that reference."
     }
 
     expect ash.balance().json_at("paid") == "50.00"

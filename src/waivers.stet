@@ -11,7 +11,7 @@ import server/verbs { Verbs }
 import ./access { Bearer, Director, ForSchool, Waivers }
 import ./charges { Charge, WaivedUnits }
 import ./divisions
-import ./fields { Items, Name }
+import ./fields { Items, ShortText }
 import ./quotas
 
 pub fn add_routes(edit router: http.Router<Bearer>) {
@@ -20,7 +20,8 @@ pub fn add_routes(edit router: http.Router<Bearer>) {
   router.change("DELETE /schools/:school_id/waivers/:id", remove_waiver)
 }
 
-data Grant is Json { division_id: Int, charge: Charge, quantity: WaivedUnits, reason: Name }
+type Reason = ShortText
+data Grant is Json { division_id: Int, charge: Charge, quantity: WaivedUnits, reason: Reason }
 
 data Waiver is Json, Row {
   id: Id<Waivers>,
