@@ -305,12 +305,7 @@ pub proof fn hires_cost_the_same_either_way(one: Activity, other: Activity) {
   claim section(other).lines == section(one).lines
   claim section(other).subtotal == section(one).subtotal
 
-  prove other.duties.count(duty => not duty.is_hired and duty.attendance is :judged | :unused)
-    == one.duties.count(duty => not duty.is_hired and duty.attendance is :judged | :unused)
-  prove other.duties.count(duty => not duty.is_hired and duty.attendance is :missed)
-    == one.duties.count(duty => not duty.is_hired and duty.attendance is :missed)
-  prove other.duties.count(duty => duty.is_hired and duty.attendance is not :pledged)
-    == one.duties.count(duty => duty.is_hired and duty.attendance is not :pledged)
+  rounds_count_alike(one.duties, other.duties)
 }
 
 // Who holds a round makes no difference to what a school owes or pays.
@@ -328,12 +323,26 @@ pub proof fn substitutes_cost_the_same(before: Activity, after: Activity) {
   claim section(after).lines == section(before).lines
   claim section(after).subtotal == section(before).subtotal
 
-  prove after.duties.count(duty => not duty.is_hired and duty.attendance is :judged | :unused)
-    == before.duties.count(duty => not duty.is_hired and duty.attendance is :judged | :unused)
-  prove after.duties.count(duty => not duty.is_hired and duty.attendance is :missed)
-    == before.duties.count(duty => not duty.is_hired and duty.attendance is :missed)
-  prove after.duties.count(duty => duty.is_hired and duty.attendance is not :pledged)
-    == before.duties.count(duty => duty.is_hired and duty.attendance is not :pledged)
+  rounds_count_alike(before.duties, after.duties)
+}
+
+// A section's figures go by these three counts alone.
+proof fn rounds_count_alike(one: [Duty], other: [Duty]) {
+  require other.size == one.size
+  require every i, duty in one {
+    other[i].is_hired == duty.is_hired
+      and (other[i].attendance == duty.attendance
+        or (duty.is_hired
+          and duty.attendance is not :pledged
+          and other[i].attendance is not :pledged))
+  }
+
+  claim other.count(duty => not duty.is_hired and duty.attendance is :judged | :unused)
+    == one.count(duty => not duty.is_hired and duty.attendance is :judged | :unused)
+  claim other.count(duty => not duty.is_hired and duty.attendance is :missed)
+    == one.count(duty => not duty.is_hired and duty.attendance is :missed)
+  claim other.count(duty => duty.is_hired and duty.attendance is not :pledged)
+    == one.count(duty => duty.is_hired and duty.attendance is not :pledged)
 }
 
 // Whatever is waived, the judging and the usual lines stay, and the school pays no more for it.

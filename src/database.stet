@@ -187,7 +187,7 @@ pub Migrations is db.Schema {
           check (status in ('entered', 'dropped', 'dropped_late'))
         """,
     ).ignorable(),
-    // Nor is a school charged for a late drop that wasn't one.
+    // This is no longer in force. `late_drop_is_past_cutoff` replaces it, further down.
     db_rules.on_update(
       "late_drop_is_late",
       "team",
@@ -283,6 +283,7 @@ pub Migrations is db.Schema {
             where division_round.division_id = old.division_id and round.starts_at <= now())
         """,
     ),
+    // Nor is a school charged for a late drop that wasn't one.
     db_rules.on_update(
       "late_drop_is_past_cutoff",
       "team",
@@ -294,6 +295,7 @@ pub Migrations is db.Schema {
               where division_round.division_id = old.division_id and round.starts_at <= new.dropped_at)))
         """,
     ),
+    // That older rule went by the deadline alone, so it refused a drop that debating had made late.
     db_rules.drop("late_drop_is_late"),
     // This is null while the judge sits in the assignment's own division, so the rows so far,
     // including those that a bill has frozen, are right as they are.

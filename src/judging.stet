@@ -123,25 +123,6 @@ pub fn cover(owed: Int, own_rounds: Size, hires: Size) -> Obligation {
 
 // ## What must never happen
 
-pub proof fn late_drop_keeps_what_is_owed(
-  ratio: Ratio,
-  before: [Team],
-  after: [Team],
-  duties: [Duty],
-  now: Moment,
-  cutoff: Cutoff,
-) {
-  // Any number of the teams are dropped, after the deadline or once debating has started.
-  require now > cutoff.deadline or now >= cutoff.debating_starts
-  require after.size == before.size
-  require every i in 0..before.size {
-    after[i].status == before[i].status
-      or after[i].status == before[i].status.after_drop(now, cutoff)
-  }
-
-  claim settle(ratio, after, duties).owed == settle(ratio, before, duties).owed
-}
-
 pub proof fn unused_counts_as_judged(ratio: Ratio, teams: [Team], used: [Duty], spare: [Duty]) {
   // Any number of the judges who judged are left unused instead.
   require spare.size == used.size

@@ -28,7 +28,8 @@ fn send_substitute(agent: ForSchool, edit tx: Tx, id: Int, choice: Choice) -> It
   ahead = tx.all<Assignment>("select * from {assignments.with_judges(rows)} order by round")
   passed = ahead.map(assignment => pass(agent, edit tx, assignment, substitute))
 
-  // Whatever the judge still has ahead is another school's, which only staff may pass.
+  // For a coach, whatever the judge still has ahead is another school's, which only staff may pass.
+  // Staff have just passed every school's rounds, so for them nothing is left to list.
   access.mark_unconfirmed(agent, edit tx, id)
   Items { items: passed }
 }
