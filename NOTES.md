@@ -112,9 +112,6 @@
   `duplicate_refund`, which comes after `over_quota` and ahead of `over_credit`. Repeats that an older
   build stored all count, and each blocks a new one.
 
-### Limits
+### Retries
 - There's no rate limit. Each write with a new `idempotency-key` keeps its reply for a day, which is about
   30 KB for the longest substitution, so a script could fill the disk before its token is revoked.
-- Quotas: 50 rounds, 50 divisions and 1,000 schools. Each school may have 1,000 teams, 1,000 judges,
-  10,000 assignments, 1,000 waivers, and 1,000 payments and refunds together, counting those reversed.
-  The pool may have 1,000 judges. A name, a reason or a reference has up to 100 characters.

@@ -1,28 +1,21 @@
 # Debate entries and judging owed
 
-An HTTP service for one debate tournament, with its data in Postgres. Coaches enter teams and pledge
-judges, staff record who served, and the director sees shortages beforehand and sends each school an
-itemized bill afterward. Staff record payments, the director may waive charges, and each school can see
-its balance. NOTES.md has the finer rules.
-
-## Running it
-
-Postgres 14 or later has to be installed.
-
-    export DIRECTOR_TOKEN=$(openssl rand -hex 16)
-    stet run        # serves http://127.0.0.1:8080, on a development database
-    stet release    # builds out/, which runs on the Postgres that DATABASE_URL names
-
-`HOST` and `PORT` say where it listens, and `HOSTS` lists the names that it answers to.
-`DIRECTOR_TOKEN` is the only token of account 1. To replace it, change it and restart every server.
-
-Once this build has started on a database, a build from before waivers and payments refuses to start there,
-since it would bill for what has been waived. **One that's already running has to be stopped,** as nothing
-else ends it. Later builds still start, but only keep the rules that they had, so stop those too.
+This is an HTTP service that runs the entries, judging and bills of one debate tournament, and keeps its
+data in Postgres. Each school owes fees and rounds of judging, in proportion to the teams that it brings.
+Coaches enter teams and pledge judges, and staff record who served and what was paid. The director sees
+shortages beforehand, may waive charges, and sends each school an itemized bill afterward. NOTES.md has
+the finer rules.
 
 ## A small tournament
 
-In a shell that has the same `DIRECTOR_TOKEN`, on an empty database:
+You need Stet, Postgres 14 or later, and curl 7.82 or later. This example takes one school from its entries
+to its bill. Run it in one shell, from the project's folder. It expects an empty database, as the first
+`stet run` makes. To start afresh, stop the server and remove the folder that `stet run` names.
+
+    # Start the server on a development database, and wait for it.
+    export DIRECTOR_TOKEN=$(openssl rand -hex 16)
+    stet run &
+    until curl -sf 127.0.0.1:8080/healthz; do sleep 1; done
 
     api() { curl -s -w '\n' -H "Authorization: Bearer $1" -X "$2" "127.0.0.1:8080$3" ${4:+--json} ${4:+"$4"}; }
     D=$DIRECTOR_TOKEN
@@ -48,6 +41,43 @@ In a shell that has the same `DIRECTOR_TOKEN`, on an empty database:
     api $D PUT /assignments/1/attendance '{"attendance": "unused"}'
     api $D POST /schools/1/bill
     api $C GET /schools/1/bill
+
+    # Stop the server.
+    kill $!
+
+The server's log appears among the replies. The last reply is the school's bill, which has a line for three
+entries, a line for one uncovered round, and a `total` of 220.00.
+
+## Running it for a real tournament
+
+`stet release` builds the server in out/. Give each tournament a database of its own, and name it in
+`DATABASE_URL`. Several copies of the server may share it. `HOST` and `PORT` say where a copy listens, and
+`HOSTS` lists the names that it answers to. `DIRECTOR_TOKEN` is the only token of account 1, which is the
+first director's. To replace it, change it and restart every server.
+
+### How large a tournament can be
+
+A request that would go past one of these quotas is refused with `over_quota`.
+- A tournament can have 50 divisions and 1,000 schools, and 1,000 judges in its pool.
+- Each school can have 1,000 teams, 1,000 judges, 10,000 assignments and 1,000 waivers. It can have 1,000
+  payments and refunds together, counting those that were reversed.
+
+Rounds are numbered from 1 to 50. A name, a reason or a reference can have up to 100 characters.
+
+The reports get slower as a tournament grows. The scripts in slow/ build these two cases.
+- With 1,000 schools in 50 divisions, and one of them full, its bill took about 0.15 s. `GET /shortages`
+  took about 0.25 s, `GET /balances` about 0.07 s, and passing all 50 rounds to a substitute about 0.01 s.
+- With every school full, `GET /shortages` took about 5 s, and `GET /balances` about 1.5 s.
+
+`GET /shortages` sends its `to_confirm` list whole, and **fails if that list is too long.** 10,000 entries
+added about 0.05 s to the report and 300,000 about 0.8 s, but with 500,000 it failed.
+
+### Upgrading, and going back
+
+Stop every older server when you upgrade, since nothing else ends one that's already running. Once this
+build has started on a database, a build from before waivers and payments refuses to start there, because
+it would bill for what has been waived. Later builds still start, so you can go back one release, but
+each keeps only the rules that it had. For example, a build without `to_confirm` adds nothing to that list.
 
 ## Routes
 
@@ -103,13 +133,15 @@ A waiver forgives up to `quantity` units of a charge. A statement shows that as 
 A balance is `charged` less `paid`, and a negative one is credit. Until a bill stands, `charged` counts on
 every judge who is still pledged, so it's what a school should bring, even if its statement shows more.
 
-## What's checked, and how
+## What's proved, and what's only tested
+
+`stet prove` checks the proofs, and `stet test --scripts` runs the tests.
 
 ### Proved
 The proofs are of the arithmetic, in src/judging.stet, charges.stet, ledger.stet, outlook.stet and
 dues.stet. Every answer that this code gives keeps the rules below, but a panic isn't ruled out.
 
-What's owed:
+These rules are about what a school owes:
 - In each division, a school owes judging in proportion to its teams, rounded up to a whole round.
   Teams that were dropped in time don't count.
 - Dropping teams after the deadline, or once debating has started, leaves the judging on its statement
@@ -121,7 +153,7 @@ What's owed:
   uncovered. A round is uncovered only if the school's judges who came and its recorded hires are too
   few. A hire who is recorded as missed still counts.
 
-Statements:
+These are about statements:
 - There's one section for each division in which the school has a team or a round. It has that
   division's name, ratio and fees, and just the teams, rounds and waivers that name that division.
 - No team or round is left out or counted twice, given that each names one of the divisions.
@@ -135,14 +167,14 @@ Statements:
 - Changing which judges hold a school's rounds doesn't change its judging, lines or subtotals. That a
   substitution also leaves the shortages and the balance alone is only tested.
 
-Obligations and shortages, given true counts of the teams and rounds in each status:
+These are about obligations and shortages, and assume true counts of the teams and rounds:
 - A school is told that it owes as many rounds as its bill will count, and that it's short by as many as
   its bill will leave uncovered. That's if each of its own pledged judges comes, whether or not its
   hires do, and nothing else changes.
 - A round is short by just enough judges to give one to each pair of teams that are still entered.
 - The report's `schools` and `rounds` have each shortage once, and nothing else.
 
-Balances, given true counts of a school's records, and true sums of its waivers, payments and refunds:
+These are about balances. They assume the same counts, and true sums of the waivers, payments and refunds:
 - A balance is the charges, less payments, plus refunds. While a bill stands, the charges are its total.
 - With no bill, `charged` is what the bill will total, if each of the school's own judges who is still
   pledged comes, whether or not its hires do, and nothing else changes.
@@ -180,23 +212,21 @@ These are checked at run time, on every write, whichever route makes it. They're
   and shortage report with a plain model, in src/model.tests. They have two schools and two divisions,
   and vary the ratios, the deadlines, which rounds have started, and the substitutes, waivers,
   payments and refunds. Each bill is then voided, and has to read as it was sent.
-- **Who may see and do what,** including that a coach can't give their school credit, and that no
-  route serves a token that has been revoked or replaced.
+- **Access.** Tests check who may see and do what, including that a coach can't give their school credit,
+  and that no route serves a token that has been revoked or replaced.
 - **What a coach can learn.** Rule 6 in NOTES.md lists it: that an address is registered, that their
   own judge's round is taken, the name and id of a judge who serves for them, and what gaps in ids
   show. src/privacy.tests plays two scenes with other schools' data changed, and finds no other
   difference in a coach's replies. It evens out the ids first, and doesn't compare how long replies take.
-- **Substitutions:** which rounds pass, the order of the refusals, and that all pass or none do, even
-  when a pledge, a hire, a record or another substitution races with them. Also which rounds are listed
-  in `to_confirm`, and when they leave it.
-- **Repeated references:** that a payment or a refund is refused if the school has an unreversed one of
-  that kind whose reference differs only in case or spaces, even when requests race.
-- **The routes' own checks:** when a team may be reinstated, a pledge changed or a bill sent, who
-  may be hired, and the quotas.
-- **Which older builds may start.** src/upgrades.tests stands in for each with its migrations.
-- **Retries, races and size.** test/two_copies.py races two built servers, and slow/largest.py, which
-  takes a few minutes, fills the quotas for the tournament and one school. There the largest bill took
-  about 0.15 s, the longest shortage report about 0.25 s, and `GET /balances` about 0.07 s. Passing all 50
-  rounds to a substitute took about 0.01 s. With all 1,000 schools at their quotas, as in
-  slow/every_school_full.py, `GET /balances` took about 1.5 s. `to_confirm` is sent whole. 10,000 entries
-  added about 0.05 s to the report and 300,000 about 0.8 s, but with 500,000 the report failed.
+- **Substitutions.** Tests check which rounds pass, the order of the refusals, and that all pass or none
+  do, even when a pledge, a hire, a record or another substitution races with them. They also check which
+  rounds are listed in `to_confirm`, and when they leave it.
+- **Repeated references.** Tests check that a payment or a refund is refused if the school has an
+  unreversed one of that kind whose reference differs only in case or spaces, even when requests race.
+- **The routes' own checks.** Tests cover when a team may be reinstated, a pledge changed or a bill sent,
+  who may be hired, and the quotas.
+- **Upgrades.** src/upgrades.tests starts this build on data that older ones wrote, and checks which of them
+  may start afterward. It stands in for each with its migrations.
+- **Retries, races and size.** test/two_copies.py races two built servers. slow/largest.py fills the quotas
+  for the tournament and one school, and slow/every_school_full.py fills them for every school. Those two
+  take a few minutes each, so they're run by hand.

@@ -1,5 +1,5 @@
 #!/usr/bin/env python3
-"""Times GET /balances when each of 1,000 schools has all the teams, assignments, waivers and payments
+"""Times the two reports when each of 1,000 schools has all the teams, assignments, waivers and payments
 that it may. That's 13 million rows, so psql adds them, which takes about five minutes and 3 GB.
 
 It needs PROGRAM, PORT and an empty database in DATABASE_URL, and writes a log in the current folder.
@@ -56,3 +56,8 @@ with running():
     assert [school["charged"] for school in balances["items"]] == [charged] * 1000
     assert balances["due"] == 1000 * (charged - 1000 * FEE)
     assert call("GET", "/schools/500/balance")["charged"] == charged
+
+    start = time.monotonic()
+    shortages = call("GET", "/shortages")
+    print(f"GET /shortages: {time.monotonic() - start:.2f} s")
+    assert [school["short"] for school in shortages["schools"]] == [2000 - 160 - 20] * 50_000
