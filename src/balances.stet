@@ -7,6 +7,7 @@ import server/db { Tx }
 import server/http
 import server/verbs { Verbs }
 import ./access { Bearer, Bills, ForSchool, Payments, Schools, Staff, Waivers }
+import ./charges { Units }
 import ./divisions
 import ./dues { Balance, Billable, Outstanding, Totals }
 import ./outlook { Tally }
@@ -17,26 +18,38 @@ pub fn add_routes(edit router: http.Router<Bearer>) {
   router.query("GET /balances", list_balances)
 }
 
+data Granted is Row { school_id: Int, division_id: Int, units: Units }
+
+const none_granted = Units {
+  entry: 0,
+  late_drop: 0,
+  missed_round: 0,
+  hired_round: 0,
+  uncovered_round: 0,
+}
+
 // A division where a school has only waivers is left out, since there's nothing for them to
-// forgive.
+// forgive. Matching the sums to the tallies here is quicker than a join.
 fn add_waivers(
   edit tx: Tx,
   counted: sql.Rows<Tally>,
   waivers: sql.Rows<Waivers>,
 ) -> List<Billable> {
-  tx.all<Billable>("""
-    select tally.*, coalesce(entry, 0) as entry, coalesce(late_drop, 0) as late_drop,
-      coalesce(missed_round, 0) as missed_round, coalesce(hired_round, 0) as hired_round,
-      coalesce(uncovered_round, 0) as uncovered_round
-    from {counted} tally left join (
-      select school_id, division_id,
-        sum(quantity) filter (where charge = 'entry') as entry,
-        sum(quantity) filter (where charge = 'late_drop') as late_drop,
-        sum(quantity) filter (where charge = 'missed_round') as missed_round,
-        sum(quantity) filter (where charge = 'hired_round') as hired_round,
-        sum(quantity) filter (where charge = 'uncovered_round') as uncovered_round
-      from {waivers} group by school_id, division_id) granted using (school_id, division_id)
+  sums = tx.all<Granted>("""
+    select school_id, division_id,
+      coalesce(sum(quantity) filter (where charge = 'entry'), 0) as entry,
+      coalesce(sum(quantity) filter (where charge = 'late_drop'), 0) as late_drop,
+      coalesce(sum(quantity) filter (where charge = 'missed_round'), 0) as missed_round,
+      coalesce(sum(quantity) filter (where charge = 'hired_round'), 0) as hired_round,
+      coalesce(sum(quantity) filter (where charge = 'uncovered_round'), 0) as uncovered_round
+    from {waivers} group by school_id, division_id
     """)
+
+  granted = Map.of(sums, sum => ((sum.school_id, sum.division_id), sum.units))
+  tx.all<Tally>("select * from {counted}").map(tally => Billable {
+    tally,
+    granted: granted.get((tally.school_id, tally.division_id)) else none_granted,
+  })
 }
 
 data SchoolTotals is Row { school_id: Int, school: Text, totals: Totals }

@@ -9,7 +9,7 @@ import ./outlook { Tally }
 // ## Charges
 
 // What one school has in one division, and the units that its waivers there add up to.
-pub data Billable is Row { tally: Tally, granted: Units }
+pub data Billable { tally: Tally, granted: Units }
 
 spec fn is_count_of(part: Billable, activity: Activity) -> Bool {
   Activity { teams, duties, waivers, .. } = activity

@@ -17,17 +17,22 @@ const duty_counts: Sql = """
   count(*) filter (where attendance = 'missed') as missed
   """
 
-// There's one for each division in which a school has a team or a round.
+// There's one for each division in which a school has a team or a round. Counting each table by
+// itself is quicker than counting their union.
 pub fn by_school(teams: sql.Rows<Teams>, assignments: sql.Rows<Assignments>) -> sql.Rows<Tally> {
   """
-    select school_id, division_id, {team_counts}, {duty_counts},
-      count(*) filter (where is_hired) as hires
+    select school_id, division_id, coalesce(entered, 0) as entered, coalesce(dropped, 0) as dropped,
+      coalesce(dropped_late, 0) as dropped_late, coalesce(pledged, 0) as pledged,
+      coalesce(judged, 0) as judged, coalesce(unused, 0) as unused, coalesce(missed, 0) as missed,
+      coalesce(hires, 0) as hires
     from (
-      select school_id, division_id, status, null as attendance, null as is_hired from {teams}
-      union all
-      select school_id, division_id, null, case when not is_hired then attendance end, is_hired
-      from {assignments}) counted
-    group by school_id, division_id
+      select school_id, division_id, {team_counts} from {teams} group by school_id, division_id) entries
+    full join (
+      select school_id, division_id, {duty_counts}, count(*) filter (where is_hired) as hires
+      from (
+        select school_id, division_id, is_hired, case when not is_hired then attendance end as attendance
+        from {assignments}) own
+      group by school_id, division_id) duties using (school_id, division_id)
     """
 }
 
